@@ -19,6 +19,7 @@ pub type Damage =
   | bad_counter
   | bad_index
   | cut_short
+  | other_station  // Only a stream.Reader can tell.
 
 // `corrupt(:cut_short)` means that the bytes are right so far, and more of them may mend it.
 pub type Decoded = good(Frame, length: Size) | corrupt(Damage)
