@@ -1,0 +1,207 @@
+// Merges the stations' frames, and settles each packet in turn as whole or as a gap. It uses no
+// ports, so its rules can be proved. Packets are kept by their place (see counter.stet).
+import ./assembly { Assembly }
+import ./counter { Counter }
+import ./frame { Frame }
+
+// A `sequence` numbers the pass's packets from 0, gaps included, and doesn't wrap.
+pub data Packet { sequence: Int, counter: Counter, payload: List<u8> }
+pub data Gap { sequence: Int, counter: Counter, packets: Int, reason: GapReason }
+pub type GapReason = missing | incomplete | disputed
+pub type Settled = packet(Packet) | gap(Gap)
+
+// What became of a good frame. It's late if its packet is behind the newest.
+pub table Arrival | is_late: Bool {
+  first           | false  // a new fragment
+  fill_in         | true
+  duplicate       | false  // a fragment that had come already
+  late_copy       | true
+  too_late        | true   // its packet was declared a gap, or is from before the first
+  conflict        | false  // its count or its payload differs from an earlier frame's
+}
+
+type State = live | ended
+
+// `reached` is the furthest place that the station has sent a good frame of.
+data Station { state: State = :live, reached: Int? = none }
+
+// Whether the station can't be expected to send anything more for this place.
+fn Station.is_done_with(self, place: Int) -> Bool {
+  @state is not :live or (@reached is some(reached) and reached > place)
+}
+
+pub type Merger {
+  stations: List<Station>,
+  // The places from `first` up to `next` are settled. A slower station may begin further back, so
+  // both can move back while they're equal.
+  first: Int = 0,
+  next: Int = 0,
+  newest: Int? = none,
+  pending: Map<Int, Assembly> = Map(),
+  pub readonly gaps: List<Gap> = [],
+}
+  claim @first <= @next
+  claim if @newest is some(newest) { @next <= newest + 1 } else { @first == @next }
+  claim every place, _ in @pending { @newest is some(newest) and @next <= place <= newest }
+
+pub fn Merger.new(station_count: Size) -> Merger {
+  claim result.settled_count() == 0
+
+  Merger { stations: List.filled(station_count, Station {}) }
+}
+
+fn Merger.settled_count(self) -> Int { @next - @first }
+
+// Takes a frame from the station with this index.
+pub fn Merger.accept(edit self, sender: Size, take frame: Frame) -> Arrival {
+  require sender < @stations.size
+
+  // What's settled stays settled.
+  claim @settled_count() == old @settled_count()
+  claim if old @settled_count() > 0 { @next == old @next }
+
+  // The newest packet moves only for a counter that's less than half the range ahead of it.
+  claim if old @newest is some(before) {
+    forward = (old frame.counter - before).floor_mod(16384)
+    @newest == if forward < 8192 { before + forward } else { before }
+  }
+
+  // A fragment never joins a packet with another counter.
+  claim every place: Int {
+    place.floor_mod(16384) == old frame.counter
+      or identical(@pending.get(place), (old @pending).get(place))
+  }
+
+  place = @place_of(frame.counter)
+  is_late = @newest is some(newest) and place < newest
+  if @first == @next and (@newest is none or place < @first) {
+    @first = place
+    @next = place
+  }
+
+  @newest = max(@newest else place, place)
+  edit station = @stations[sender]
+  station.reached = max(station.reached else place, place)
+
+  fit: assembly.Fit = if place >= @next {
+    @pending.get_or_insert(place, Assembly.new(frame.fragment.count)).add(frame.fragment)
+  } else if @was_written(place) {
+    :duplicate
+  } else {
+    return :too_late
+  }
+
+  match fit {
+    :added => if is_late { :fill_in } else { :first }
+    :duplicate => if is_late { :late_copy } else { :duplicate }
+    :conflict => :conflict
+  }
+}
+
+fn Merger.place_of(self, packet_counter: Counter) -> Int {
+  newest = @newest else return packet_counter
+  counter.place_near(newest, packet_counter)
+}
+
+fn Merger.was_written(self, place: Int) -> Bool {
+  sequence = place - @first
+  earlier_gaps = @gaps[..@gaps.partition_point(gap => gap.sequence <= sequence)]
+  sequence >= if earlier_gaps.last() is some(gap) { gap.sequence + gap.packets } else { 0 }
+}
+
+// Notes that a station will send no more.
+pub fn Merger.end(edit self, sender: Size) {
+  require sender < @stations.size
+  claim identical(self, Merger { ..old self, stations: @stations })
+
+  @stations[sender].state = :ended
+}
+
+fn Merger.all_are_done_with(self, place: Int) -> Bool {
+  @stations.all(station => station.is_done_with(place))
+}
+
+spec fn Merger.has_whole(self, place: Int) -> Bool {
+  @pending.get(place) is some(held) and held.is_whole()
+}
+
+// Settles the next packet, or a run of missing ones. Returns none if that has to wait. Call it
+// until then, after each change.
+pub fn Merger.settle_next(edit self) -> Settled? {
+  claim @first == old @first and @newest == old @newest and @stations == old @stations
+  claim if result is none { identical(self, old self) }
+
+  // Each result takes up where the last left off, so none is repeated, skipped or out of order.
+  claim if result is some(:packet(packet)) {
+    packet.sequence == old @settled_count()
+      and @settled_count() == packet.sequence + 1
+      and packet.counter == (old @next).floor_mod(16384)
+  }
+
+  claim if result is some(:gap(gap)) {
+    gap.sequence == old @settled_count()
+      and @settled_count() == gap.sequence + gap.packets
+      and gap.counter == (old @next).floor_mod(16384)
+      and gap.packets > 0
+      and @gaps == old @gaps + [gap]
+  }
+
+  // A packet is all of its fragments, in order.
+  claim if result is some(:packet(packet)) {
+    (old @pending).get(old @next) is some(held)
+      and held.is_whole()
+      and packet.payload == assembly.joined(held.fragments, held.count)
+  }
+
+  // A gap has no whole packet in it, and every live station has gone past all of it.
+  claim if result is some(:gap(_)) {
+    every place in old @next..@next { not (old self).has_whole(place) }
+  }
+
+  claim if result is some(:gap(_)) {
+    every station in @stations {
+      station.state is not :live or (station.reached is some(reached) and reached >= @next)
+    }
+  }
+
+  // No later packet is touched, and none is left behind once the stations have ended.
+  claim every place: Int {
+    place < @next or identical(@pending.get(place), (old @pending).get(place))
+  }
+
+  claim if result is none and every station in @stations { station.state is not :live } {
+    every place: Int { not @pending.has(place) }
+  }
+
+  newest = try @newest
+  if @next > newest { return none }
+
+  // The pass begins once no station can bring anything earlier.
+  if @first == @next and not @all_are_done_with(@first - 1) { return none }
+
+  place = @next
+  sequence = @settled_count()
+  if @pending.get(place) is some(held) and held.is_whole() {
+    packet = Packet { sequence, counter: counter.at(place), payload: held.payload() }
+    @pending.swap_remove(place)
+    @next += 1
+    return :packet(packet)
+  }
+
+  if not @all_are_done_with(place) { return none }
+  reason: GapReason = match @pending.get(place) {
+    none => :missing
+    some(held) => if held.is_disputed { :disputed } else { :incomplete }
+  }
+
+  var end = place + 1
+  while reason is :missing and end <= newest and not @pending.has(end) and @all_are_done_with(end) {
+    end += 1
+  }
+
+  gap = Gap { sequence, counter: counter.at(place), packets: end - place, reason }
+  @pending.swap_remove(place)
+  @next = end
+  @gaps.push(gap)
+  :gap(gap)
+}

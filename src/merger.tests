@@ -1,0 +1,111 @@
+import ./frame { Fragment }
+
+// Returns all that can be settled now, as in "5 missing:6+2 8".
+fn Merger.drain(edit self) -> Text {
+  var words = List<Text>()
+  while @settle_next() is some(settled) {
+    words.push(match settled {
+      :packet(packet) => "{packet.counter}"
+      :gap(gap) => "{gap.reason.name}:{gap.counter}+{gap.packets}"
+    })
+  }
+
+  words.join(" ")
+}
+
+fn Merger.offer(
+  edit self,
+  sender: Size,
+  number: Counter,
+  index: u16 = 0,
+  count: u16 = 1,
+) -> Arrival {
+  fragment = Fragment { index, count, payload: [] }
+  @accept(sender, Frame { station: u16(sender), counter: number, fragment })
+}
+
+// Sends whole packets, and returns what they settle.
+fn Merger.send(edit self, sender: Size, numbers: [Counter]) -> Text {
+  for number in numbers { _ = @offer(sender, number) }
+  @drain()
+}
+
+// Two stations that have both sent packet 0, which is settled.
+fn under_way() -> Merger {
+  var merger = Merger.new(2)
+  expect merger.send(0, [0]) == "" and merger.send(1, [0]) == "0"
+  merger
+}
+
+test "16383 followed by 0 is the next packet" {
+  var merger = Merger.new(1)
+  expect merger.send(0, [16382, 16383, 0, 1]) == "16382 16383 0 1"
+}
+
+test "a gap can span the wrap" {
+  var merger = Merger.new(1)
+  expect merger.send(0, [16381, 2]) == "16381 missing:16382+4 2"
+}
+
+test "a late copy from before the wrap is thrown away" {
+  var merger = Merger.new(2)
+  _ = merger.send(1, [16382])
+  expect merger.send(0, [16382, 16383, 0, 1]) == "16382 16383 0 1"
+  expect merger.offer(1, 16383) == :late_copy and merger.offer(1, 1) == :duplicate
+  expect merger.drain() == "" and merger.gaps.is_empty()
+}
+
+test "half the range ahead is behind" {
+  var merger = Merger.new(1)
+  expect merger.send(0, [0]) == "0"
+  expect merger.offer(0, 8192) == :too_late and merger.drain() == ""
+  expect merger.send(0, [8191]) == "missing:1+8190 8191"
+}
+
+test "a slower station fills a hole" {
+  var merger = under_way()
+  expect merger.send(0, [1, 3, 4]) == "1"
+  expect merger.offer(1, 2) == :fill_in and merger.drain() == "2 3 4"
+}
+
+test "a gap waits until every station has gone past it or ended" {
+  var merger = under_way()
+  expect merger.send(0, [2, 5]) == "" and merger.send(1, [2]) == "missing:1+1 2"
+  merger.end(1)
+  expect merger.drain() == "missing:3+2 5"
+}
+
+test "a frame for a declared gap is too late, and isn't a second gap" {
+  var merger = under_way()
+  expect merger.send(0, [3]) == "" and merger.send(1, [3]) == "missing:1+2 3"
+  expect merger.offer(1, each(1, 2)) == :too_late and merger.offer(1, 0) == :late_copy
+  expect merger.drain() == "" and merger.gaps.size == 1
+}
+
+test "stations can each bring a part of a packet" {
+  var merger = under_way()
+  expect merger.offer(0, 1, 0, 2) == :first and merger.drain() == ""
+  expect merger.offer(1, 1, 1, 2) == :first and merger.drain() == "1"
+}
+
+test "a gap says why it's one" {
+  var merger = under_way()
+  _ = merger.offer(0, 1, 0, 2)
+  _ = merger.offer(0, 2, 0, 2)
+  expect merger.offer(1, 2, 1, 3) == :conflict
+  _ = merger.offer(0, 4, 0, 2)
+  for sender in [0, 1] { merger.end(sender) }
+  expect merger.drain() == "incomplete:1+1 disputed:2+1 missing:3+1 incomplete:4+1"
+}
+
+test "the pass begins with the earliest packet of any station" {
+  var merger = Merger.new(2)
+  expect merger.send(0, [1, 2]) == ""
+  expect merger.send(1, [16383]) == "16383" and merger.send(1, [0]) == "0 1 2"
+}
+
+test "a pass with no frames has no gaps" {
+  var merger = Merger.new(1)
+  merger.end(0)
+  expect merger.drain() == ""
+}
