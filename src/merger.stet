@@ -20,10 +20,22 @@ pub table Arrival | is_late: Bool {
   conflict        | false  // its count or its payload differs from an earlier frame's
 }
 
-type State = live | ended
+type State = live | timed_out | ended
 
-// `reached` is the furthest place that the station has sent a good frame of.
-data Station { state: State = :live, reached: Int? = none }
+// Times are measured from the start of the run.
+data Station {
+  state: State = :live,
+  reached: Int? = none,  // The furthest place that it has sent a good frame of.
+  // Since when it has been both silent and behind the newest packet. Silence alone doesn't count,
+  // or a pause in the downlink would time out the slower stations just before they're needed.
+  awaited_since: Duration? = none,
+}
+
+fn Station.is_behind(self, newest: Int) -> Bool { not (@reached is some(at) and at >= newest) }
+
+fn Station.deadline(self, timeout: Duration) -> Duration? {
+  if @state is :live { (try @awaited_since) + timeout } else { none }
+}
 
 // Whether the station can't be expected to send anything more for this place.
 fn Station.is_done_with(self, place: Int) -> Bool {
@@ -31,6 +43,7 @@ fn Station.is_done_with(self, place: Int) -> Bool {
 }
 
 pub type Merger {
+  timeout: Duration,
   stations: List<Station>,
   // The places from `first` up to `next` are settled. A slower station may begin further back, so
   // both can move back while they're equal.
@@ -44,16 +57,21 @@ pub type Merger {
   claim if @newest is some(newest) { @next <= newest + 1 } else { @first == @next }
   claim every place, _ in @pending { @newest is some(newest) and @next <= place <= newest }
 
-pub fn Merger.new(station_count: Size) -> Merger {
+  // No station that's behind is waited for without a time limit.
+  claim every station in @stations {
+    if @newest is some(newest) and station.is_behind(newest) { station.awaited_since is not none }
+  }
+
+pub fn Merger.new(station_count: Size, timeout: Duration) -> Merger {
   claim result.settled_count() == 0
 
-  Merger { stations: List.filled(station_count, Station {}) }
+  Merger { timeout, stations: List.filled(station_count, Station {}) }
 }
 
 fn Merger.settled_count(self) -> Int { @next - @first }
 
 // Takes a frame from the station with this index.
-pub fn Merger.accept(edit self, sender: Size, take frame: Frame) -> Arrival {
+pub fn Merger.accept(edit self, sender: Size, take frame: Frame, now: Duration) -> Arrival {
   require sender < @stations.size
 
   // What's settled stays settled.
@@ -72,6 +90,14 @@ pub fn Merger.accept(edit self, sender: Size, take frame: Frame) -> Arrival {
       or identical(@pending.get(place), (old @pending).get(place))
   }
 
+  // The sender is live, with its full time again. No other station is moved on, or loses time.
+  claim @stations.size == old @stations.size and @stations[sender].state is :live
+  claim @stations[sender].awaited_since is none or @stations[sender].awaited_since == now
+  claim every index, station in @stations {
+    before = (old @stations)[index]
+    index == sender or station == before or station == Station { ..before, awaited_since: now }
+  }
+
   place = @place_of(frame.counter)
   is_late = @newest is some(newest) and place < newest
   if @first == @next and (@newest is none or place < @first) {
@@ -79,9 +105,14 @@ pub fn Merger.accept(edit self, sender: Size, take frame: Frame) -> Arrival {
     @next = place
   }
 
-  @newest = max(@newest else place, place)
-  edit station = @stations[sender]
-  station.reached = max(station.reached else place, place)
+  newest_place = max(@newest else place, place)
+  @newest = newest_place
+  @stations[sender] = Station { reached: max(@stations[sender].reached else place, place) }
+  for edit station in @stations {
+    if station.awaited_since is none and station.is_behind(newest_place) {
+      station.awaited_since = now
+    }
+  }
 
   fit: assembly.Fit = if place >= @next {
     @pending.get_or_insert(place, Assembly.new(frame.fragment.count)).add(frame.fragment)
@@ -115,6 +146,32 @@ pub fn Merger.end(edit self, sender: Size) {
   claim identical(self, Merger { ..old self, stations: @stations })
 
   @stations[sender].state = :ended
+}
+
+// Returns when the next station will time out, if nothing comes from it first.
+pub fn Merger.next_deadline(self) -> Duration? {
+  @stations.filter_map(station => station.deadline(@timeout)).min()
+}
+
+// Stops waiting for the stations whose time is up, and returns their indexes.
+pub fn Merger.time_out(edit self, now: Duration) -> List<Size> {
+  claim identical(self, Merger { ..old self, stations: @stations })
+  claim @stations.size == old @stations.size
+  claim every index, before in old @stations {
+    is_due =
+      before.state is :live and before.awaited_since is some(since) and since + @timeout <= now
+    @stations[index] == if is_due { Station { ..before, state: :timed_out } } else { before }
+  }
+
+  var timed_out = List<Size>()
+  for index, edit station in @stations {
+    if station.deadline(@timeout) is some(deadline) and deadline <= now {
+      station.state = :timed_out
+      timed_out.push(index)
+    }
+  }
+
+  timed_out
 }
 
 fn Merger.all_are_done_with(self, place: Int) -> Bool {

@@ -19,36 +19,37 @@ fn Merger.offer(
   number: Counter,
   index: u16 = 0,
   count: u16 = 1,
+  at: Duration = 0s,
 ) -> Arrival {
   fragment = Fragment { index, count, payload: [] }
-  @accept(sender, Frame { station: u16(sender), counter: number, fragment })
+  @accept(sender, Frame { station: u16(sender), counter: number, fragment }, at)
 }
 
 // Sends whole packets, and returns what they settle.
-fn Merger.send(edit self, sender: Size, numbers: [Counter]) -> Text {
-  for number in numbers { _ = @offer(sender, number) }
+fn Merger.send(edit self, sender: Size, numbers: [Counter], at: Duration = 0s) -> Text {
+  for number in numbers { _ = @offer(sender, number, at: at) }
   @drain()
 }
 
 // Two stations that have both sent packet 0, which is settled.
 fn under_way() -> Merger {
-  var merger = Merger.new(2)
+  var merger = Merger.new(2, 5s)
   expect merger.send(0, [0]) == "" and merger.send(1, [0]) == "0"
   merger
 }
 
 test "16383 followed by 0 is the next packet" {
-  var merger = Merger.new(1)
+  var merger = Merger.new(1, 5s)
   expect merger.send(0, [16382, 16383, 0, 1]) == "16382 16383 0 1"
 }
 
 test "a gap can span the wrap" {
-  var merger = Merger.new(1)
+  var merger = Merger.new(1, 5s)
   expect merger.send(0, [16381, 2]) == "16381 missing:16382+4 2"
 }
 
 test "a late copy from before the wrap is thrown away" {
-  var merger = Merger.new(2)
+  var merger = Merger.new(2, 5s)
   _ = merger.send(1, [16382])
   expect merger.send(0, [16382, 16383, 0, 1]) == "16382 16383 0 1"
   expect merger.offer(1, 16383) == :late_copy and merger.offer(1, 1) == :duplicate
@@ -56,7 +57,7 @@ test "a late copy from before the wrap is thrown away" {
 }
 
 test "half the range ahead is behind" {
-  var merger = Merger.new(1)
+  var merger = Merger.new(1, 5s)
   expect merger.send(0, [0]) == "0"
   expect merger.offer(0, 8192) == :too_late and merger.drain() == ""
   expect merger.send(0, [8191]) == "missing:1+8190 8191"
@@ -99,13 +100,49 @@ test "a gap says why it's one" {
 }
 
 test "the pass begins with the earliest packet of any station" {
-  var merger = Merger.new(2)
+  var merger = Merger.new(2, 5s)
   expect merger.send(0, [1, 2]) == ""
   expect merger.send(1, [16383]) == "16383" and merger.send(1, [0]) == "0 1 2"
 }
 
 test "a pass with no frames has no gaps" {
-  var merger = Merger.new(1)
+  var merger = Merger.new(1, 5s)
   merger.end(0)
   expect merger.drain() == ""
+}
+
+test "a silent station holds up a gap until its time is up" {
+  var merger = under_way()
+  expect merger.send(0, [2], 1s) == "" and merger.send(0, [3], 4s) == ""
+  expect merger.next_deadline() == 6s
+  expect merger.time_out(5999ms) == [] and merger.drain() == ""
+  expect merger.time_out(6s) == [1] and merger.drain() == "missing:1+1 2 3"
+  expect merger.next_deadline() is none
+}
+
+test "a slow station doesn't time out while it keeps sending" {
+  var merger = under_way()
+  expect merger.send(0, [1, 2, 4], 1s) == "1 2" and merger.send(1, [1], 5s) == ""
+  expect merger.time_out(9s) == [] and merger.send(1, [2, 3], 9s) == "3 4"
+}
+
+test "a station that timed out is waited for again once it sends" {
+  var merger = under_way()
+  expect merger.send(0, [1]) == "1" and merger.time_out(5s) == [1]
+  expect merger.send(1, [1], 6s) == "" and merger.send(0, [3], 7s) == ""
+  expect merger.send(1, [2], 8s) == "2 3"
+}
+
+test "nobody times out before the pass, or in a pause of the downlink" {
+  var merger = Merger.new(2, 5s)
+  expect merger.time_out(1h) == [] and merger.send(0, [1], 1h) == ""
+  expect merger.time_out(1h + 1s) == [] and merger.send(1, [1], 1h + 1s) == "1"
+  expect merger.time_out(2h) == [] and merger.send(0, [3], 2h) == ""
+  expect merger.time_out(2h + 1s) == [] and merger.send(1, [2], 2h + 1s) == "2 3"
+}
+
+test "a station that never sends holds up the start only until it times out" {
+  var merger = Merger.new(2, 5s)
+  expect merger.send(0, [7, 8], 1s) == ""
+  expect merger.time_out(6s) == [1] and merger.drain() == "7 8"
 }
