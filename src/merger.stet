@@ -20,6 +20,9 @@ pub table Arrival | is_late: Bool {
   conflict        | false  // its count or its payload differs from an earlier frame's
 }
 
+const max_step_back = 1024
+const max_step_after_stall = 16
+
 type State = live | timed_out | ended
 
 // Times are measured from the start of the run.
@@ -32,6 +35,13 @@ data Station {
 }
 
 fn Station.is_behind(self, newest: Int) -> Bool { not (@reached is some(at) and at >= newest) }
+
+// Whether a step of this many packets continues the station's stream. A live station hasn't had
+// time to miss a lap. One that timed out may have, so it has to resume about where it stopped, as
+// it does when a stalled link delivers its backlog.
+fn Station.carries_on(self, step: Int) -> Bool {
+  if @state is :live { step >= -max_step_back } else { 0 <= step <= max_step_after_stall }
+}
 
 fn Station.deadline(self, timeout: Duration) -> Duration? {
   if @state is :live { (try @awaited_since) + timeout } else { none }
@@ -57,6 +67,10 @@ pub type Merger {
   claim if @newest is some(newest) { @next <= newest + 1 } else { @first == @next }
   claim every place, _ in @pending { @newest is some(newest) and @next <= place <= newest }
 
+  claim every station in @stations {
+    if station.reached is some(reached) { @newest is some(newest) and reached <= newest }
+  }
+
   // No station that's behind is waited for without a time limit.
   claim every station in @stations {
     if @newest is some(newest) and station.is_behind(newest) { station.awaited_since is not none }
@@ -78,10 +92,21 @@ pub fn Merger.accept(edit self, sender: Size, take frame: Frame, now: Duration) 
   claim @settled_count() == old @settled_count()
   claim if old @settled_count() > 0 { @next == old @next }
 
-  // The newest packet moves only for a counter that's less than half the range ahead of it.
+  // The newest packet moves only for a counter that's less than half the range ahead of it. Then it
+  // always does, unless that counter carries on from where a station that's far behind had got to.
   claim if old @newest is some(before) {
     forward = (old frame.counter - before).floor_mod(16384)
-    @newest == if forward < 8192 { before + forward } else { before }
+    is_far_behind = old (@stations[sender].reached else @first) < before - 7168
+    @newest == (if forward < 8192 { before + forward } else { before })
+      or (is_far_behind and @newest == before)
+  }
+
+  // However far behind a live station is, its next packets aren't taken for those of a later lap.
+  claim if (old @stations)[sender] is Station { state: :live, reached: some(before), .. } {
+    forward = (old frame.counter - before).floor_mod(16384)
+    if forward < 8192 and old @newest is some(newest) and before + forward <= newest {
+      @stations[sender].reached == before + forward and @newest == newest
+    }
   }
 
   // A fragment never joins a packet with another counter.
@@ -98,7 +123,7 @@ pub fn Merger.accept(edit self, sender: Size, take frame: Frame, now: Duration) 
     index == sender or station == before or station == Station { ..before, awaited_since: now }
   }
 
-  place = @place_of(frame.counter)
+  place = @place_of(@stations[sender], frame.counter)
   is_late = @newest is some(newest) and place < newest
   if @first == @next and (@newest is none or place < @first) {
     @first = place
@@ -129,9 +154,17 @@ pub fn Merger.accept(edit self, sender: Size, take frame: Frame, now: Duration) 
   }
 }
 
-fn Merger.place_of(self, packet_counter: Counter) -> Int {
+// A counter is compared with the newest one. But the packets of a station that has fallen out of
+// the window would then look new, and be written again, so it's compared with its own last one.
+fn Merger.place_of(self, station: Station, packet_counter: Counter) -> Int {
   newest = @newest else return packet_counter
-  counter.place_near(newest, packet_counter)
+  last = station.reached else @first
+  own_place = counter.place_near(last, packet_counter)
+  if own_place < newest - counter.window and station.carries_on(own_place - last) {
+    own_place
+  } else {
+    counter.place_near(newest, packet_counter)
+  }
 }
 
 fn Merger.was_written(self, place: Int) -> Bool {

@@ -146,3 +146,40 @@ test "a station that never sends holds up the start only until it times out" {
   expect merger.send(0, [7, 8], 1s) == ""
   expect merger.time_out(6s) == [1] and merger.drain() == "7 8"
 }
+
+// Sends the whole packets from place `from` up to `to`, and returns how many things they settle.
+fn Merger.send_run(edit self, sender: Size, from: Int, to: Int) -> Int {
+  for place in from..to { _ = @offer(sender, counter.at(place)) }
+  @drain().words().count()
+}
+
+test "a live station that's laps behind fills holes, and repeats nothing" {
+  var merger = under_way()
+  lead = each(8194, 9000, 16384, 20_000)
+  expect merger.send_run(0, 2, lead) == 0
+  expect merger.send_run(1, 1, lead) == lead - 1 and merger.gaps.is_empty()
+}
+
+test "a station that starts late, but in time, is in the first lap" {
+  var merger = Merger.new(2, 5s)
+  expect merger.send_run(0, 100, 10_000) == 0
+  expect merger.send_run(1, 0, 10_000) == 10_000 and merger.gaps.is_empty()
+}
+
+test "the backlog of a stalled link isn't taken for new packets" {
+  var merger = under_way()
+  expect merger.send_run(0, 1, 12_000) == 11_999 and merger.time_out(5s) == [1]
+  expect merger.send_run(1, 1, 12_001) == 1 and merger.gaps.is_empty()
+}
+
+test "a station that's back from a long outage is in the newest lap" {
+  var merger = under_way()
+  lead = each(9000, 16_000, 17_000)
+  expect merger.send_run(0, 1, lead) == lead - 1 and merger.time_out(5s) == [1]
+  expect merger.send_run(1, lead, lead + 2) == 2 and merger.gaps.is_empty()
+}
+
+test "a live station can follow another over a long gap" {
+  var merger = under_way()
+  expect merger.send(0, [8000]) == "" and merger.send(1, [8300]) == "missing:1+7999 8000"
+}
