@@ -8,10 +8,13 @@ import ./receivers { Receivers }
 // packets in counter order.
 data Options {
   receivers: Commands,
+  report: cli.File,       // where to save the report of gaps and stations
   timeout: Timeout = 5s,  // how long to wait for a station that's behind and silent
 }
 
-Options is cli.Cli { receivers as "RECEIVER", timeout as "--timeout DURATION" }
+Options is cli.Cli {
+  receivers as "RECEIVER", report as "--report FILE", timeout as "--timeout DURATION"
+}
 
 type Commands = List<Text> where it.size > 0
 type Timeout = Duration where it > 0s, "must be more than 0s"
@@ -19,7 +22,18 @@ type Timeout = Duration where it > 0s, "must be more than 0s"
 fn main() -> u8 {
   options = cli.read<Options>("reassemble") catch e { return cli.report(e) }
   var pass = Pass.new(options.receivers, options.timeout)
+  report_path = options.report.path()
+
+  // A pass can't be repeated, so find out now if its report can't be saved.
+  pass.report(:unfinished).save(report_path) catch e {
+    return io.report(2, "can't save the report: {e}")
+  }
+
   var receivers = Receivers.start(options.receivers)
   receivers.merge(edit pass) catch e { return io.report(3, "packets were lost: {e}") }
-  0
+  pass.report(:finished).save(report_path) catch e {
+    return io.report(3, "can't save the report: {e}")
+  }
+
+  if pass.has_failed_receiver { 1 } else { 0 }
 }

@@ -3,7 +3,9 @@ import codec
 import io
 import json
 import tasks
-import server/scenarios { run_command, start_command }
+import server/scenarios { CommandResult, read_file, run_command, set_disk_fault, start_command }
+import ./merger { Gap }
+import ./report { FrameCounts, Report, StationReport }
 import ./samples { encode }
 
 // Stands in for the shell. A receiver's command is a list of steps:
@@ -42,6 +44,12 @@ fn on_machine(scene: fn()) {
   scenarios.run(main, autostart: false, other_programs: play_receiver, scene)
 }
 
+fn reassemble(arguments: Str) -> CommandResult { run_command("--report report.json {arguments}") }
+
+fn saved_report() -> Report {
+  json.decode<Report>(read_file("report.json") else panic("there's no report"))
+}
+
 // Returns the payloads in the output's complete lines.
 fn payloads(output: Str) -> List<Text> {
   (complete, some(_)) = output.cut_last('\n') else return []
@@ -53,7 +61,7 @@ fn payloads(output: Str) -> List<Text> {
 
 test "a packet is one line of JSON" with scenarios {
   on_machine(() => {
-    result = run_command("'1 16383 1'")
+    result = reassemble("'1 16383 1'")
     expect result.exit_code == 0
     expect result.stdout.lines() == [
       `{"sequence":0,"counter":16383,"payload":"3c31363338332e303e"}`,
@@ -64,7 +72,7 @@ test "a packet is one line of JSON" with scenarios {
 
 test "a slow station mends what a fast one lost, across the wrap" with scenarios {
   on_machine(() => {
-    result = run_command("'1 16382 16383! 0:1/2 1' '2 2s 16382 16383 0:0/2 1'")
+    result = reassemble("'1 16382 16383! 0:1/2 1' '2 2s 16382 16383 0:0/2 1'")
     expect payloads(result.stdout) == ["<16382.0>", "<16383.0>", "<0.0><0.1>", "<1.0>"]
   })
 }
@@ -72,7 +80,7 @@ test "a slow station mends what a fast one lost, across the wrap" with scenarios
 test "packets come out during the pass, and a hung station delays them by the timeout"
     with scenarios {
   on_machine(() => {
-    process = start_command("--timeout 10s '1 1 1s 3 600s' '2 1 600s'")
+    process = start_command("--report report.json --timeout 10s '1 1 1s 3 600s' '2 1 600s'")
     expect process.wait_for_exit(10s) is none and payloads(process.stdout()) == ["<1.0>"]
     expect process.wait_for_exit(2s) is none and payloads(process.stdout()) == ["<1.0>", "<3.0>"]
     expect process.wait_for_exit(1h) == 0
@@ -81,6 +89,77 @@ test "packets come out during the pass, and a hung station delays them by the ti
 
 test "a wrong command line exits with 2" with scenarios {
   on_machine(() => {
-    expect run_command(each("", "--timeout 0s '1 1'")).exit_code == 2
+    expect reassemble(each("", "--timeout 0s '1 1'")).exit_code == 2
+    expect run_command("'1 1'").exit_code == 2
+  })
+}
+
+test "the report has the gaps, and what became of each station's frames" with scenarios {
+  on_machine(() => {
+    fast = "7 16383 0! 3 4:0/2 5"
+    slow = "9 1s 16383 2s 0 3 1 4:1/3 5"
+    expect reassemble("'{fast}' '{slow}'").exit_code == 0
+
+    report = saved_report()
+    expect report.ending == :finished and report.packets == 4 and report.lost_packets == 3
+    expect report.gaps == [
+      Gap { sequence: 2, counter: 1, packets: 2, reason: :missing },
+      Gap { sequence: 5, counter: 4, packets: 1, reason: :disputed },
+    ]
+    expect report.stations == [
+      StationReport {
+        receiver: fast,
+        station: 7,
+        exit: "exit code 0",
+        frames: FrameCounts { total: 5, first: 4, corrupt: 1 },
+      },
+      StationReport {
+        receiver: slow,
+        station: 9,
+        exit: "exit code 0",
+        frames: FrameCounts {
+          total: 6,
+          late: 4,
+          fill_in: 1,
+          late_copy: 2,
+          too_late: 1,
+          conflict: 1,
+          duplicate: 1,
+        },
+      },
+    ]
+  })
+}
+
+test "a station that timed out and came back is reported" with scenarios {
+  on_machine(() => {
+    expect payloads(reassemble("'1 1 3' '2 1 20s 2 4'").stdout) == ["<1.0>", "<3.0>", "<4.0>"]
+    slow = saved_report().stations[1]
+    expect slow.timeouts == 1 and slow.frames.too_late == 1
+  })
+}
+
+test "a receiver that fails doesn't stop the others, and the exit code is 1" with scenarios {
+  on_machine(() => {
+    result = reassemble("'1 exit=127' '2 1 1s 2'")
+    expect result.exit_code == 1 and payloads(result.stdout) == ["<1.0>", "<2.0>"]
+    failed = saved_report().stations[0]
+    expect failed.exit == "exit code 127" and failed.station is none
+  })
+}
+
+test "a report that can't be saved is found out before the pass" with scenarios {
+  on_machine(() => {
+    result = run_command("--report missing/report.json '1 1'")
+    expect result.exit_code == 2 and result.stdout == ""
+  })
+}
+
+test "a report that can't be saved after the pass says that it's unfinished" with scenarios {
+  on_machine(() => {
+    process = start_command("--report report.json '1 1 10s'")
+    expect process.wait_for_exit(5s) is none
+    set_disk_fault(:full)
+    expect process.wait_for_exit(1m) == 3 and saved_report().ending == :unfinished
   })
 }

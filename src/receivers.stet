@@ -36,7 +36,7 @@ fn Receivers.wait_for_round(edit self, edit pass: Pass) {
   while @running.next() is some(event) {
     match event {
       :output(index, chunk) => pass.receive(index, chunk, now)
-      :exited(index, _) => pass.end_receiver(index, now)
+      :exited(index, result) => pass.end_receiver(index, result.status, now)
       :error(_, _) | :writable(_) => {}
     }
   }

@@ -10,5 +10,6 @@ header = checked(b"\x1a\xcf\xfc\x1d" + struct.pack(">5H", 24, 7, 5, 0, 1))
 sys.stdout.buffer.write(checked(header + b"hi"))
 END
 
-"$PROGRAM" 'cat frame.bin' 'sleep 0.1; cat frame.bin' > out
+"$PROGRAM" --report report.json 'cat frame.bin' 'sleep 0.1; cat frame.bin' > out
 echo '{"sequence":0,"counter":5,"payload":"6869"}' | diff - out
+grep -q '"duplicate": 1' report.json
