@@ -1,6 +1,7 @@
 // The command line and the exit code.
 import cli
 import io
+import logging
 import ./pass { Pass }
 import ./receivers { Receivers }
 
@@ -10,6 +11,7 @@ data Options {
   receivers: Commands,
   report: cli.File,       // where to save the report of gaps and stations
   timeout: Timeout = 5s,  // how long to wait for a station that's behind and silent
+  verbose: Bool,          // also log each duplicate and fill-in
 }
 
 Options is cli.Cli {
@@ -19,8 +21,7 @@ Options is cli.Cli {
 type Commands = List<Text> where it.size > 0
 type Timeout = Duration where it > 0s, "must be more than 0s"
 
-fn main() -> u8 {
-  options = cli.read<Options>("reassemble") catch e { return cli.report(e) }
+fn run(options: Options) -> u8 {
   var pass = Pass.new(options.receivers, options.timeout)
   report_path = options.report.path()
 
@@ -36,4 +37,10 @@ fn main() -> u8 {
   }
 
   if pass.has_failed_receiver { 1 } else { 0 }
+}
+
+fn main() -> u8 {
+  options = cli.read<Options>("reassemble") catch e { return cli.report(e) }
+  level: logging.Level = if options.verbose { :debug } else { :info }
+  with Log = logging.JsonLogger.new(min_level: level) { run(options) }
 }

@@ -12,14 +12,16 @@ import ./samples { encode }
 //
 //     5       sends all of packet 5        2s      sleeps
 //     5:0/2   sends its fragment 0 of 2    exit=3  exits with that code
-//     5!      sends it with a bit flipped
+//     5!      sends it with a bit flipped    say=hi  writes that to standard error
 //
 // A fragment's payload is its counter and index, as in "<5.0>". The first word is the station's id.
 fn play_receiver(_program: Str) -> u8 {
   words = "{Env.args()[1]}".words().map(word => copy word)
   for word in words[1..] {
     if word.strip_prefix("exit=") is some(code) { return u8(number(code)) }
-    if word.strip_suffix("s") is some(seconds) {
+    if word.strip_prefix("say=") is some(text) {
+      io.print_error(text)
+    } else if word.strip_suffix("s") is some(seconds) {
       if tasks.sleep(1s * number(seconds)) is not :woke { return 1 }
     } else {
       io.write_stdout(frame_for(number(words[0]), word)) catch _ { return 1 }
@@ -161,5 +163,32 @@ test "a report that can't be saved after the pass says that it's unfinished" wit
     expect process.wait_for_exit(5s) is none
     set_disk_fault(:full)
     expect process.wait_for_exit(1m) == 3 and saved_report().ending == :unfinished
+  })
+}
+
+// Returns each log record from its level on, since the time comes before that.
+fn records(stderr: Str) -> List<Text> {
+  stderr.lines().map(line => copy (line.cut(',').1 else panic("not a record: {line}")))
+}
+
+test "each event is logged as a record, with its station" with scenarios {
+  on_machine(() => {
+    result = reassemble("--verbose '7 1 2s 2! 3 20s' '9 1s 1 10s 2 1s say=bye exit=4'")
+    expect records(result.stderr) == [
+      `"level":"debug","msg":"duplicate frame","receiver":2,"station":9,"counter":1,"fragment":0}`,
+      `"level":"warn","msg":"corrupt frame","damage":"bad_check","receiver":1,"station":7}`,
+      `"level":"warn","msg":"station timed out","receiver":2,"station":9}`,
+      `"level":"warn","msg":"gap","reason":"missing","sequence":1,"counter":2,"packets":1}`,
+      `"level":"warn","msg":"frame too late","receiver":2,"station":9,"counter":2,"fragment":0}`,
+      `"level":"info","msg":"receiver said","text":"bye","receiver":2,"station":9}`,
+      `"level":"error","msg":"receiver ended","exit":"exit code 4","receiver":2,"station":9}`,
+      `"level":"info","msg":"receiver ended","exit":"exit code 0","receiver":1,"station":7}`,
+    ]
+  })
+}
+
+test "duplicates are logged only with --verbose" with scenarios {
+  on_machine(() => {
+    expect not reassemble("'1 1' '2 1'").stderr.contains("duplicate")
   })
 }

@@ -1,14 +1,44 @@
-// One pass of the satellite: turns what the receivers write into lines of packets, and a report.
+// One pass of the satellite: turns what the receivers write into lines of packets, log
+// records and a report.
 import codec
 import exec
 import json { Json }
-import ./merger { Merger }
+import logging
+import ./frame { Damage, Frame }
+import ./merger { Arrival, Gap, Merger, Packet }
 import ./report { Ending, Report, StationReport }
 import ./stream
 
 data PacketLine is Json { sequence: Int, counter: Int, payload: Text }
 
-type Receiver { reader: stream.Reader = stream.Reader.new(), report: StationReport }
+type Receiver {
+  number: Int,  // Its position on the command line, from 1.
+  reader: stream.Reader = stream.Reader.new(),
+  report: StationReport,
+}
+
+// Logs a record that says which receiver it's about, and which station once that's known.
+fn Receiver.log(
+  self,
+  level: logging.Level,
+  message: LogLine,
+  fields: [(LogLine, LogLine)] = [],
+  numbers: [(LogLine, Int)] = [],
+) {
+  if not Log.is_enabled(level) { return }
+  var all_numbers: List<(LogLine, Int)> = [("receiver", @number)]
+  if @reader.station is some(station) { all_numbers.push(("station", station)) }
+  all_numbers.extend(numbers)
+  logging.log(level, message, fields, all_numbers)
+}
+
+table record_for(arrival: Arrival) -> (logging.Level, LogLine)? {
+  :first                   => none
+  :fill_in                 => (:debug, "fill-in")
+  :duplicate or :late_copy => (:debug, "duplicate frame")
+  :too_late                => (:warn, "frame too late")
+  :conflict                => (:warn, "conflicting frame")
+}
 
 // Receivers are known by their index, and times are measured from the start of the run.
 pub type Pass {
@@ -20,7 +50,10 @@ pub type Pass {
 }
 
 pub fn Pass.new(commands: [Text], timeout: Duration) -> Pass {
-  receivers = commands.map(command => Receiver { report: StationReport { receiver: command } })
+  receivers = List.filled_by(commands.size, index => {
+    Receiver { number: index + 1, report: StationReport { receiver: commands[index] } }
+  })
+
   Pass { receivers, merger: Merger.new(commands.size, timeout) }
 }
 
@@ -28,10 +61,23 @@ pub fn Pass.receive(edit self, index: Size, chunk: [u8], now: Duration) {
   @handle(index, @receivers[index].reader.add(chunk), now)
 }
 
+// Logs what a receiver wrote to its standard error.
+pub fn Pass.relay_errors(self, index: Size, chunk: [u8]) {
+  for line in chunk.utf8_lossy().lines() {
+    @receivers[index].log(:info, "receiver said", [("text", "{line}")])
+  }
+}
+
 pub fn Pass.end_receiver(edit self, index: Size, status: exec.ExitStatus, now: Duration) {
   @handle(index, @receivers[index].reader.finish(), now)
-  @receivers[index].report.exit = report.describe_exit(status)
-  if status is not :exited(0) { @has_failed_receiver = true }
+  exit = report.describe_exit(status)
+  has_failed = status is not :exited(0)
+  @receivers[index].log(if has_failed { :error } else { :info }, "receiver ended", [
+    ("exit", "{exit}"),
+  ])
+  @receivers[index].report.exit = exit
+  if has_failed { @has_failed_receiver = true }
+
   @merger.end(index)
   @settle()
 }
@@ -39,7 +85,11 @@ pub fn Pass.end_receiver(edit self, index: Size, status: exec.ExitStatus, now: D
 pub fn Pass.next_deadline(self) -> Duration? { @merger.next_deadline() }
 
 pub fn Pass.time_out(edit self, now: Duration) {
-  for index in @merger.time_out(now) { @receivers[index].report.timeouts += 1 }
+  for index in @merger.time_out(now) {
+    @receivers[index].report.timeouts += 1
+    @receivers[index].log(:warn, "station timed out")
+  }
+
   @settle()
 }
 
@@ -56,25 +106,54 @@ pub fn Pass.report(self, ending: Ending) -> Report {
   }
 }
 
-// Settling after every frame keeps the result from depending on where the chunks end.
 fn Pass.handle(edit self, index: Size, take items: List<stream.Item>, now: Duration) {
   for item in take items {
-    edit counts = @receivers[index].report.frames
     match take item {
-      :good(frame) => counts.add_good(@merger.accept(index, frame, now))
-      :corrupt(_) => counts.add_corrupt()
+      :good(found) => @handle_good(index, found, now)
+      :corrupt(damage) => @handle_corrupt(index, damage)
     }
-
-    @settle()
   }
+}
+
+fn Pass.handle_good(edit self, index: Size, take found: Frame, now: Duration) {
+  counter = found.counter
+  fragment = found.fragment.index
+  arrival = @merger.accept(index, found, now)
+  @receivers[index].report.frames.add_good(arrival)
+  if record_for(arrival) is some((level, message)) {
+    @receivers[index].log(level, message, numbers: [("counter", counter), ("fragment", fragment)])
+  }
+
+  // Settling after every frame keeps the result from depending on where the chunks end.
+  @settle()
+}
+
+fn Pass.handle_corrupt(edit self, index: Size, damage: Damage) {
+  @receivers[index].report.frames.add_corrupt()
+  @receivers[index].log(:warn, "corrupt frame", [("damage", "{damage.name}")])
 }
 
 fn Pass.settle(edit self) {
   while @merger.settle_next() is some(settled) {
-    if settled is :packet(merger.Packet { sequence, counter, payload }) {
-      @output.add(json.encode(PacketLine { sequence, counter, payload: codec.hex(payload) }))
-      @output.push('\n')
-      @packets += 1
+    match settled {
+      :packet(packet) => {
+        @output.add(line_for(packet))
+        @packets += 1
+      }
+      :gap(gap) => log_gap(gap)
     }
   }
+}
+
+fn line_for(packet: Packet) -> Text {
+  Packet { sequence, counter, payload } = packet
+  json.encode(PacketLine { sequence, counter, payload: codec.hex(payload) }) + "\n"
+}
+
+fn log_gap(gap: Gap) {
+  logging.log(:warn, "gap", fields: [("reason", "{gap.reason.name}")], numbers: [
+    ("sequence", gap.sequence),
+    ("counter", gap.counter),
+    ("packets", gap.packets),
+  ])
 }

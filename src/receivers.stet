@@ -11,7 +11,7 @@ pub type Receivers { running: Children<Size>, started: MonotonicTime }
 pub fn Receivers.start(commands: [Text]) -> Receivers {
   var running = Children<Size>.new(max_queued_bytes: 0)  // They're sent no input.
   for index, command in commands {
-    options = exec.Start { output: :pipe, error: :inherit, group: :tree(0s) }
+    options = exec.Start { output: :pipe, error: :pipe, group: :tree(0s) }
     started = exec.start(exec.any_program("sh", ["-c", command]), options)
     if not running.add(index, started) { panic("each receiver has its own index") }
   }
@@ -37,7 +37,8 @@ fn Receivers.wait_for_round(edit self, edit pass: Pass) {
     match event {
       :output(index, chunk) => pass.receive(index, chunk, now)
       :exited(index, result) => pass.end_receiver(index, result.status, now)
-      :error(_, _) | :writable(_) => {}
+      :error(index, chunk) => pass.relay_errors(index, chunk)
+      :writable(_) => {}
     }
   }
 
