@@ -1,9 +1,11 @@
 // The command line and the exit code.
 import cli
-import io
 import logging
+import sockets
+import tasks
 import ./pass { Pass }
 import ./receivers { Receivers }
+import ./report { Report }
 
 // Runs each RECEIVER, a shell command that writes one station's frames, and prints the whole
 // packets in counter order.
@@ -21,26 +23,40 @@ Options is cli.Cli {
 type Commands = List<Text> where it.size > 0
 type Timeout = Duration where it > 0s, "must be more than 0s"
 
+// After a signal, how long the receivers and the reader of the output have to finish.
+const shutdown_time = 60s
+
+fn save(contents: Report, path: Path) -> Bool {
+  tasks.uncanceled(forever, () => contents.save(path)) catch e {
+    logging.error("can't save the report", [("cause", "{e}")])
+    return false
+  }
+
+  true
+}
+
 fn run(options: Options) -> u8 {
   var pass = Pass.new(options.receivers, options.timeout)
   report_path = options.report.path()
 
   // A pass can't be repeated, so find out now if its report can't be saved.
-  pass.report(:unfinished).save(report_path) catch e {
-    return io.report(2, "can't save the report: {e}")
-  }
+  if not save(pass.report(:unfinished), report_path) { return 2 }
 
   var receivers = Receivers.start(options.receivers)
-  receivers.merge(edit pass) catch e { return io.report(3, "packets were lost: {e}") }
-  pass.report(:finished).save(report_path) catch e {
-    return io.report(3, "can't save the report: {e}")
-  }
-
+  ending = receivers.run(edit pass)
+  if not save(pass.report(ending), report_path) or ending is :output_lost { return 3 }
   if pass.has_failed_receiver { 1 } else { 0 }
 }
 
 fn main() -> u8 {
   options = cli.read<Options>("reassemble") catch e { return cli.report(e) }
   level: logging.Level = if options.verbose { :debug } else { :info }
-  with Log = logging.JsonLogger.new(min_level: level) { run(options) }
+  with Log = logging.JsonLogger.new(min_level: level) {
+    (exit_code, received) =
+      sockets.until_signal([:int, :term, :hup], shutdown_time, () => run(options))
+
+    // Shells expect a program to end by the signal that it received, but a loss matters more.
+    if received is some(signal) and exit_code != 3 { Signals.exit_with_signal(signal) }
+    exit_code
+  }
 }

@@ -192,3 +192,25 @@ test "duplicates are logged only with --verbose" with scenarios {
     expect not reassemble("'1 1' '2 1'").stderr.contains("duplicate")
   })
 }
+
+test "a signal ends the pass, with the held packets written and the report saved" with scenarios {
+  on_machine(() => {
+    process = start_command("--report report.json --timeout 1h '1 1 1s 3 600s' '2 1 600s'")
+    expect process.wait_for_exit(10s) is none and payloads(process.stdout()) == ["<1.0>"]
+
+    process.signal(each(:int, :term, :hup))
+    expect process.wait_for_exit(5s) is some(code) and code > 128
+    expect payloads(process.stdout()) == ["<1.0>", "<3.0>"]
+    report = saved_report()
+    expect report.ending == :interrupted and report.lost_packets == 1
+    expect report.stations.all(station => station.exit == "stopped")
+  })
+}
+
+test "a reader that goes away ends the pass with 3, and the report says so" with scenarios {
+  on_machine(() => {
+    process = start_command("--report report.json '1 5s 1 600s'")
+    process.close_output()
+    expect process.wait_for_exit(10s) == 3 and saved_report().ending == :output_lost
+  })
+}

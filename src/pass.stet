@@ -71,7 +71,7 @@ pub fn Pass.relay_errors(self, index: Size, chunk: [u8]) {
 pub fn Pass.end_receiver(edit self, index: Size, status: exec.ExitStatus, now: Duration) {
   @handle(index, @receivers[index].reader.finish(), now)
   exit = report.describe_exit(status)
-  has_failed = status is not :exited(0)
+  has_failed = status is not :exited(0) | :canceled  // It's canceled if we stopped it.
   @receivers[index].log(if has_failed { :error } else { :info }, "receiver ended", [
     ("exit", "{exit}"),
   ])

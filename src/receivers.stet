@@ -2,10 +2,15 @@
 import children { Children }
 import exec
 import io
+import logging
 import tasks
 import ./pass { Pass }
+import ./report { Ending }
 
-pub type Receivers { running: Children<Size>, started: MonotonicTime }
+// How long a receiver has to finish, between SIGTERM and SIGKILL.
+const grace = 2s
+
+pub type Receivers { running: Children<Size>, count: Size, started: MonotonicTime }
 
 // Each command is a shell line from the operator.
 pub fn Receivers.start(commands: [Text]) -> Receivers {
@@ -13,18 +18,38 @@ pub fn Receivers.start(commands: [Text]) -> Receivers {
   for index, command in commands {
     options = exec.Start { output: :pipe, error: :pipe, group: :tree(0s) }
     started = exec.start(exec.any_program("sh", ["-c", command]), options)
-    if not running.add(index, started) { panic("each receiver has its own index") }
+    if not running.add(index, started, stop: exec.StopOptions { grace }) {
+      panic("each receiver has its own index")
+    }
   }
 
-  Receivers { running, started: Clock.monotonic() }
+  Receivers { running, count: commands.size, started: Clock.monotonic() }
 }
 
-// Merges until every receiver has ended.
-pub fn Receivers.merge(edit self, edit pass: Pass) {
-  while not @running.is_empty() {
+// Merges until every receiver has ended. If the task is canceled, it stops them, and merges what
+// they had still written, so that the packets behind an open hole come out.
+pub fn Receivers.run(edit self, edit pass: Pass) -> Ending {
+  {
+    @merge(edit pass)
+    if @running.is_empty() { return :finished }
+
+    for index in 0..@count { @running.stop(index) }
+    tasks.uncanceled(forever, () => @merge(edit pass))
+    :interrupted
+  } catch e {
+    logging.error("packets were lost", [("cause", "{e}")])
+    @running.stop_all()
+    :output_lost
+  }
+}
+
+fn Receivers.merge(edit self, edit pass: Pass) {
+  while not @running.is_empty() and not tasks.is_canceled() {
     @wait_for_round(edit pass)
     lines = pass.take_output()
-    if not lines.is_empty() { io.write_stdout(lines) }
+
+    // A signal mustn't cut a line short, or drop packets that count as written.
+    if not lines.is_empty() { tasks.uncanceled(forever, () => io.write_stdout(lines)) }
   }
 }
 

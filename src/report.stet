@@ -12,7 +12,7 @@ pub data Report is Json {
   stations: List<StationReport>,
 }
 
-pub type Ending = unfinished | finished
+pub type Ending = unfinished | finished | interrupted | output_lost
 
 pub data StationReport is Json {
   receiver: Text,
