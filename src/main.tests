@@ -3,7 +3,9 @@ import codec
 import io
 import json
 import tasks
-import server/scenarios { CommandResult, read_file, run_command, set_disk_fault, start_command }
+import server/scenarios {
+  CommandResult, HostProcess, read_file, run_command, set_disk_fault, start_command,
+}
 import ./merger { Gap }
 import ./report { FrameCounts, Report, StationReport }
 import ./samples { encode }
@@ -212,5 +214,59 @@ test "a reader that goes away ends the pass with 3, and the report says so" with
     process = start_command("--report report.json '1 5s 1 600s'")
     process.close_output()
     expect process.wait_for_exit(10s) == 3 and saved_report().ending == :output_lost
+  })
+}
+
+// Three stations with their own delays and losses. Between them they have all but packet 1. The
+// third is so slow that it times out.
+const three_stations = """
+  '1 16382 16383:0/2 1s 0! 2 3:1/2 4' '2 16382 1s 16383:1/2 0 2 3:0/2 4' '3 9s 16382 0 0 2 4 5'
+  """
+
+const their_packets: List<Text> = [
+  "<16382.0>", "<16383.0><16383.1>", "<0.0>", "<2.0>", "<3.0><3.1>", "<4.0>", "<5.0>",
+]
+
+// Whether each packet so far is whole, and later in the downlink than the one before it.
+fn is_in_order_once_each(process: HostProcess) -> Bool {
+  var previous = -1
+  for payload in payloads(process.stdout()) {
+    position = their_packets.find(payload) else return false
+    if position <= previous { return false }
+    previous = position
+  }
+
+  true
+}
+
+fn watch_pass(interrupt_after: Duration) -> HostProcess {
+  process = start_command("--report report.json {three_stations}")
+  always(
+    () => is_in_order_once_each(process),
+    () => {
+      if process.wait_for_exit(interrupt_after) is none { process.signal(:term) }
+      expect process.wait_for_exit(1h) is not none
+    },
+  )
+
+  process
+}
+
+test "in any order of the stations' steps, each packet is written once" with scenarios {
+  on_machine(() => {
+    process = simulate(only: [], () => watch_pass(1h))
+    expect process.exit_code() == 0 and payloads(process.stdout()) == their_packets
+    expect saved_report().gaps == [Gap { sequence: 3, counter: 1, packets: 1, reason: :missing }]
+  })
+}
+
+test "whatever fails, no packet is written twice, and the report counts those that were"
+    with scenarios {
+  on_machine(() => {
+    interrupt_after = each(500ms, 3s, 1h)
+    process = simulate(() => watch_pass(interrupt_after))
+    if read_file("report.json") is not none and saved_report().ending is :finished | :interrupted {
+      expect saved_report().packets == payloads(process.stdout()).size
+    }
   })
 }
