@@ -20,15 +20,18 @@ pub table Arrival | is_late: Bool {
   conflict        | false  // its count or its payload differs from an earlier frame's
 }
 
+// These are numbers of packets, for `Station.carries_on`.
+const long_silence = 4096
 const max_step_back = 1024
-const max_step_after_stall = 16
+const max_step_after_silence = 16
 
 type State = live | timed_out | ended
 
 // Times are measured from the start of the run.
 data Station {
   state: State = :live,
-  reached: Int? = none,  // The furthest place that it has sent a good frame of.
+  reached: Int? = none,            // The furthest place that it has sent a good frame of.
+  newest_when_heard: Int? = none,  // The newest place, as of its last good frame.
   // Since when it has been both silent and behind the newest packet. Silence alone doesn't count,
   // or a pause in the downlink would time out the slower stations just before they're needed.
   awaited_since: Duration? = none,
@@ -36,11 +39,15 @@ data Station {
 
 fn Station.is_behind(self, newest: Int) -> Bool { not (@reached is some(at) and at >= newest) }
 
-// Whether a step of this many packets continues the station's stream. A live station hasn't had
-// time to miss a lap. One that timed out may have, so it has to resume about where it stopped, as
-// it does when a stalled link delivers its backlog.
-fn Station.carries_on(self, step: Int) -> Bool {
-  if @state is :live { step >= -max_step_back } else { 0 <= step <= max_step_after_stall }
+// Whether a step of this many packets continues the station's stream. After a long silence it may
+// have missed a lap, so it has to resume about where it stopped, as it does when a stalled link
+// delivers its backlog.
+fn Station.carries_on(self, step: Int, newest: Int) -> Bool {
+  if @newest_when_heard is some(heard) and newest - heard < long_silence {
+    step >= -max_step_back
+  } else {
+    step.abs() <= max_step_after_silence
+  }
 }
 
 fn Station.deadline(self, timeout: Duration) -> Duration? {
@@ -101,10 +108,12 @@ pub fn Merger.accept(edit self, sender: Size, take frame: Frame, now: Duration) 
       or (is_far_behind and @newest == before)
   }
 
-  // However far behind a live station is, its next packets aren't taken for those of a later lap.
-  claim if (old @stations)[sender] is Station { state: :live, reached: some(before), .. } {
+  // However far behind a station is, its next packets aren't taken for those of a later lap.
+  claim if (old @stations)[sender].reached is some(before) and old @newest is some(newest) {
     forward = (old frame.counter - before).floor_mod(16384)
-    if forward < 8192 and old @newest is some(newest) and before + forward <= newest {
+    was_heard_lately =
+      (old @stations)[sender].newest_when_heard is some(heard) and newest - heard < 4096
+    if (forward <= 16 or (was_heard_lately and forward < 8192)) and before + forward <= newest {
       @stations[sender].reached == before + forward and @newest == newest
     }
   }
@@ -132,7 +141,8 @@ pub fn Merger.accept(edit self, sender: Size, take frame: Frame, now: Duration) 
 
   newest_place = max(@newest else place, place)
   @newest = newest_place
-  @stations[sender] = Station { reached: max(@stations[sender].reached else place, place) }
+  reached = max(@stations[sender].reached else place, place)
+  @stations[sender] = Station { reached, newest_when_heard: newest_place }
   for edit station in @stations {
     if station.awaited_since is none and station.is_behind(newest_place) {
       station.awaited_since = now
@@ -160,7 +170,7 @@ fn Merger.place_of(self, station: Station, packet_counter: Counter) -> Int {
   newest = @newest else return packet_counter
   last = station.reached else @first
   own_place = counter.place_near(last, packet_counter)
-  if own_place < newest - counter.window and station.carries_on(own_place - last) {
+  if own_place < newest - counter.window and station.carries_on(own_place - last, newest) {
     own_place
   } else {
     counter.place_near(newest, packet_counter)

@@ -160,10 +160,22 @@ test "a live station that's laps behind fills holes, and repeats nothing" {
   expect merger.send_run(1, 1, lead) == lead - 1 and merger.gaps.is_empty()
 }
 
-test "a station that starts late, but in time, is in the first lap" {
+test "a station that starts late, at about the first packet, is in the first lap" {
   var merger = Merger.new(2, 5s)
-  expect merger.send_run(0, 100, 10_000) == 0
+  expect merger.send_run(0, 16, 10_000) == 0
   expect merger.send_run(1, 0, 10_000) == 10_000 and merger.gaps.is_empty()
+}
+
+test "a station whose first frame comes a lap into the pass is in the newest lap" {
+  var merger = Merger.new(2, 1h)
+  expect merger.send_run(0, 0, 16_284) == 0
+  expect merger.send_run(1, 16_284, 16_286) == 16_286 and merger.gaps.is_empty()
+}
+
+test "a station that's far behind, and still sending, can skip packets" {
+  var merger = under_way()
+  expect merger.send_run(0, 1, 12_000) == 11_999 and merger.send_run(1, 1, 2) == 0
+  expect merger.send_run(1, 2000, 12_001) == 1 and merger.gaps.is_empty()
 }
 
 test "the backlog of a stalled link isn't taken for new packets" {
@@ -175,7 +187,8 @@ test "the backlog of a stalled link isn't taken for new packets" {
 test "a station that's back from a long outage is in the newest lap" {
   var merger = under_way()
   lead = each(9000, 16_000, 17_000)
-  expect merger.send_run(0, 1, lead) == lead - 1 and merger.time_out(5s) == [1]
+  expect merger.send_run(0, 1, lead) == lead - 1
+  if each(true, false) { expect merger.time_out(5s) == [1] }
   expect merger.send_run(1, lead, lead + 2) == 2 and merger.gaps.is_empty()
 }
 
