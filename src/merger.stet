@@ -124,6 +124,23 @@ pub fn Merger.accept(edit self, sender: Size, take frame: Frame, now: Duration) 
       or identical(@pending.get(place), (old @pending).get(place))
   }
 
+  // A new fragment is kept, and nothing that was held is lost.
+  claim if result is :first | :fill_in {
+    any place, held in @pending {
+      place.floor_mod(16384) == old frame.counter
+        and held.fragments.get(old frame.fragment.index) == old frame.fragment
+    }
+  }
+
+  claim every place, before in old @pending {
+    @pending.get(place) is some(held)
+      and every index, fragment in before.fragments { held.fragments.get(index) == fragment }
+  }
+
+  // A station gets no further than a counter that it sent.
+  claim @stations[sender].reached == (old @stations)[sender].reached
+    or (@stations[sender].reached is some(place) and place.floor_mod(16384) == old frame.counter)
+
   // The sender is live, with its full time again. No other station is moved on, or loses time.
   claim @stations.size == old @stations.size and @stations[sender].state is :live
   claim @stations[sender].awaited_since is none or @stations[sender].awaited_since == now
@@ -187,6 +204,8 @@ fn Merger.was_written(self, place: Int) -> Bool {
 pub fn Merger.end(edit self, sender: Size) {
   require sender < @stations.size
   claim identical(self, Merger { ..old self, stations: @stations })
+  claim @stations
+    == (old @stations).with_item_at(sender, Station { ..(old @stations)[sender], state: :ended })
 
   @stations[sender].state = :ended
 }
@@ -264,13 +283,16 @@ pub fn Merger.settle_next(edit self) -> Settled? {
     }
   }
 
+  // Once the pass has begun, a whole packet waits only for those before it.
+  claim if old (@settled_count() > 0 and @has_whole(@next)) { result is some(:packet(_)) }
+
   // No later packet is touched, and none is left behind once the stations have ended.
   claim every place: Int {
     place < @next or identical(@pending.get(place), (old @pending).get(place))
   }
 
   claim if result is none and every station in @stations { station.state is not :live } {
-    every place: Int { not @pending.has(place) }
+    (@newest is none or @newest == @next - 1) and every place: Int { not @pending.has(place) }
   }
 
   newest = try @newest
