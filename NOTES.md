@@ -6,8 +6,15 @@
   the frames behind it. If the real receivers differ, src/frame.stet has the layout.
 - **What if a station is more than 8192 packets behind?** By the counter comparison alone, its old
   packets look new, and would be written again. "Emitted once" is taken to matter more: a frame that
-  carries on from its own station's last one stays in that station's lap of the counter. The price
-  is that a station which misses 16384 packets almost exactly is taken to be a lap behind.
+  carries on from its own station's last one stays in that station's lap of the counter. After a
+  silence of 4096 packets, "carries on" means within 16 packets. Two cases still go wrong, and only
+  a longer counter or a timestamp in the frame would settle them:
+  - A station that misses a whole number of laps, to within 16 packets, is taken to be that far
+    behind. It then holds up gaps, and may fill them from the wrong lap.
+  - A station that's that far behind, and skips over 16 packets after such a silence, is taken to be
+    in the newest lap, so its old packets can be written as new ones.
+- **What if every station misses 8192 packets or more in a row?** SPEC.md's comparison is followed,
+  so what comes next may be dropped as late copies, and the gap is reported short by whole laps.
 - **What if fragments disagree on the count?** Nothing says which is right, so a packet that isn't
   yet whole is withheld and reported as a gap, even if a full set that agrees arrives later.
 
@@ -19,3 +26,22 @@
 4. No gap is declared while a live station could still fill it.
 5. Every packet from the first to the newest is either written or reported as a gap.
 6. Decoding a frame never reads beyond its stated length, and a damaged frame is never used.
+
+## Other rules
+- A counter exactly 8192 ahead of the newest is behind it.
+- The pass begins at the earliest packet of any station, so nothing is written until each has sent a
+  good frame, timed out or ended. Holes after that packet are gaps, whichever station was faster.
+  Packets lost before it, or after the newest, can't be seen and aren't reported.
+- A station's timeout runs only while it's behind the newest packet, so not before the pass, nor in
+  a pause once it has caught up. A good frame restarts it, and makes a timed-out station live again.
+- A timed-out receiver is left running, and one that exits isn't restarted.
+- A gap is final, and is declared as soon as it may be, so a station should send in counter order.
+- Of two payloads for one fragment, the first is kept. A packet that's whole stays whole. Frames of
+  a packet that's already written count as copies, without being compared.
+- A receiver's station id is the one in its first good frame. A frame with another id is corrupt.
+- Everything from a corrupt frame to the next marker counts as one corrupt frame.
+- The report is saved as `unfinished` before the receivers start, replacing any earlier file. After
+  `output_lost`, its `packets` includes some that didn't get out.
+- Receivers aren't read while the output is blocked. Frames that wait in their pipes meanwhile are
+  read before anyone is timed out.
+- At SIGINT, SIGTERM or SIGHUP, receivers get 2 s to exit, and the program 60 s to write the rest.
