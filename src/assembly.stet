@@ -56,11 +56,7 @@ pub fn Assembly.payload(self) -> List<u8> {
   claim result == joined(@fragments, @count)
 
   var payload = List<u8>()
-  for index in 0..Int(@count) {
-    invariant payload == joined(@fragments, index)
-
-    payload.extend(@fragments[index].payload)
-  }
+  for index in 0..Int(@count) { payload.extend(@fragments[index].payload) }
 
   payload
 }
