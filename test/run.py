@@ -64,6 +64,17 @@ def test_a_signal_stops_the_receivers_and_writes_what_was_held():
         assert not os.path.exists(f"/proc/{int(file.read())}")
 
 
+def test_frames_that_a_receiver_flushes_as_it_stops_are_merged():
+    record("early", [frame(1, 0)])
+    record("last", [frame(1, 1)])
+    process = start("trap 'cat last; exit' TERM; cat early; while :; do sleep 0.1; done")
+    assert json.loads(process.stdout.readline())["sequence"] == 0
+    time.sleep(0.3)
+    process.send_signal(signal.SIGTERM)
+    packets, _ = finish(process, exit_code=-signal.SIGTERM)
+    assert packets == [(1, b"hi")]
+
+
 def test_a_blocked_output_times_nobody_out():
     # Packet 0 fills the output pipe, while the station that has packet 1 is being waited for.
     largest = bytes(65513)
@@ -112,5 +123,6 @@ def test_a_long_pass():
 
 test_copies_and_a_missing_receiver()
 test_a_signal_stops_the_receivers_and_writes_what_was_held()
+test_frames_that_a_receiver_flushes_as_it_stops_are_merged()
 test_a_blocked_output_times_nobody_out()
 test_a_long_pass()
