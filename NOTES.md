@@ -6,13 +6,18 @@
   the frames behind it. If the real receivers differ, src/frame.stet has the layout.
 - **What if a station is more than 8192 packets behind?** By the counter comparison alone, its old
   packets look new, and would be written again. "Emitted once" is taken to matter more: a frame that
-  carries on from its own station's last one stays in that station's lap of the counter. After a
-  silence of 4096 packets, "carries on" means within 16 packets. Two cases still go wrong, and only
-  a longer counter or a timestamp in the frame would settle them:
+  carries on from its own station's furthest one stays in that station's lap of the counter.
+  "Carries on" means from 1024 packets back to 8191 ahead. After a silence of 4096 packets, it means
+  within 16 packets, and for a station's first frame, within 16 of the pass's first packet. Three
+  cases still go wrong. The counters can't tell them from sound ones, so it would take a longer
+  counter or a timestamp in the frame to rule them out:
   - A station that misses a whole number of laps, to within 16 packets, is taken to be that far
-    behind. It then holds up gaps, and may fill them from the wrong lap.
-  - A station that's that far behind, and skips over 16 packets after such a silence, is taken to be
-    in the newest lap, so its old packets can be written as new ones.
+    behind. Its new packets are dropped as late, it holds up gaps, and it may fill them from the
+    wrong lap, so that a payload is written under another packet's number.
+  - The same goes for a station that's far behind and still sending, if it skips ahead by a whole
+    number of laps, less up to 1024 packets or plus up to 8191, as by dropping its backlog.
+  - A station that's over 8192 behind, and whose frame doesn't carry on, is taken to be in the
+    newest lap, so its old packets can be written as new ones.
 - **What if every station misses 8192 packets or more in a row?** SPEC.md's comparison is followed,
   so what comes next may be dropped as late copies, and the gap is reported short by whole laps.
 - **What if fragments disagree on the count?** Nothing says which is right, so a packet that isn't

@@ -62,7 +62,9 @@ disagreed on the count. Each station has its receiver's `exit`, its `timeouts`, 
 
 ## What's proved
 - A packet within half the counter's range of the newest is compared rightly, across any number of
-  wraps. A counter in the window behind the newest never moves the newest on.
+  wraps, if its station is at most 7168 packets behind. For a station that's further behind, it's
+  only proved that NOTES.md's rule for choosing a lap is followed, and that rule can choose wrongly.
+  A counter in the window behind the newest never moves the newest on.
 - The merger settles each sequence number once and in order, as a packet or in a gap. It loses no
   fragment that it has taken, and holds nothing back once every station has ended.
 - A packet is all of its fragments in order, and they agree on the count.

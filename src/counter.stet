@@ -29,6 +29,7 @@ pub fn place_near(known: Int, counter: Counter) -> Int {
 }
 
 // However often the counter has wrapped, a packet within half its range is put where it belongs.
+// `Merger.place_of` can overrule this, and its own claims say when.
 pub proof fn nearby_packets_are_placed_rightly(newest: Int, packet: Int) {
   require newest - 8192 <= packet < newest + 8192
 

@@ -50,6 +50,12 @@ fn Station.carries_on(self, step: Int, newest: Int) -> Bool {
   }
 }
 
+// The same rule for claims, in the numbers that NOTES.md gives.
+spec fn Station.may_step(self, step: Int, newest: Int) -> Bool {
+  was_heard_lately = @newest_when_heard is some(heard) and newest - heard < 4096
+  -16 <= step <= 16 or (was_heard_lately and -1024 <= step < 8192)
+}
+
 fn Station.deadline(self, timeout: Duration) -> Duration? {
   if @state is :live { (try @awaited_since) + timeout } else { none }
 }
@@ -94,6 +100,12 @@ fn Merger.settled_count(self) -> Int { @next - @first }
 // Takes a frame from the station with this index.
 pub fn Merger.accept(edit self, sender: Size, take frame: Frame, now: Duration) -> Arrival {
   require sender < @stations.size
+
+  // The frame goes where `place_of` says. That may move its station and the newest packet on.
+  spec target = old @place_of(@stations[sender], frame.counter)
+  claim @newest == max((old @newest) else target, target)
+  claim @stations[sender].reached == max((old @stations)[sender].reached else target, target)
+  claim @stations[sender].newest_when_heard == @newest
 
   // What's settled stays settled.
   claim @settled_count() == old @settled_count()
@@ -184,6 +196,32 @@ pub fn Merger.accept(edit self, sender: Size, take frame: Frame, now: Duration) 
 // A counter is compared with the newest one. But the packets of a station that has fallen out of
 // the window would then look new, and be written again, so it's compared with its own last one.
 fn Merger.place_of(self, station: Station, packet_counter: Counter) -> Int {
+  claim result.floor_mod(16384) == packet_counter
+
+  // Unless its station is far behind, a packet within half the range of the newest is put where it
+  // belongs, however often the counter has wrapped.
+  spec previous = station.reached else @first
+  claim if @newest is some(newest) and previous >= newest - 7168 {
+    every packet in newest - 8192..newest + 8192 {
+      if packet.floor_mod(16384) == packet_counter { result == packet }
+    }
+  }
+
+  // The comparison with the newest is overruled when an earlier lap carries on from the station's
+  // own stream, and only then. The packet may really be a new one: see NOTES.md.
+  claim if @newest is some(newest) {
+    newest - 8192 <= result < newest + 8192
+      or (result < newest - 8192 and station.may_step(result - previous, newest))
+  }
+
+  claim if @newest is some(newest) {
+    every packet: Int {
+      if packet < newest - 8192 and station.may_step(packet - previous, newest) {
+        packet.floor_mod(16384) != packet_counter or result == packet
+      }
+    }
+  }
+
   newest = @newest else return packet_counter
   last = station.reached else @first
   own_place = counter.place_near(last, packet_counter)

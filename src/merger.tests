@@ -196,3 +196,56 @@ test "a live station can follow another over a long gap" {
   var merger = under_way()
   expect merger.send(0, [8000]) == "" and merger.send(1, [8300]) == "missing:1+7999 8000"
 }
+
+// A station has got to `reached`, and was last heard when the newest packet was `heard`. Returns by
+// how many laps its next frame, of `packet`, is misplaced.
+fn laps_off(reached: Int, heard: Int, newest: Int, packet: Int) -> Int {
+  merger = Merger { timeout: 5s, stations: [], newest }
+  place = merger.place_of(Station { reached, newest_when_heard: heard }, counter.at(packet))
+  (place - packet) / 16384
+}
+
+test laps_off {
+  // A station that was heard lately may step back by 1024 packets, or on by 8191.
+  5000, 30_000, 30_000, 3976   => 0
+  5000, 30_000, 30_000, 3975   => 2
+  5000, 30_000, 30_000, 13_191 => 0
+  5000, 30_000, 30_000, 13_192 => 1
+  // After a silence of 4096 packets, it may step by 16.
+  5000, 25_905, 30_000, 5017   => 0
+  5000, 25_904, 30_000, 5017   => 2
+  5000, 25_904, 30_000, 5016   => 0
+  5000, 25_904, 30_000, 4984   => 0
+  5000, 25_904, 30_000, 4983   => 2
+  // One that's 7168 behind is never kept in an earlier lap, and one that's further behind can be.
+  2832, 10_000, 10_000, 18_191 => 0
+  2831, 10_000, 10_000, 18_191 => -1
+}
+
+test "a station that's far behind can repeat its packets" {
+  var merger = under_way()
+  expect merger.send_run(0, 1, 12_000) == 11_999 and merger.send_run(1, 1, 2001) == 0
+  expect merger.offer(1, each(1999, 976)) == :late_copy and merger.drain() == ""
+}
+
+// The next three tests record the limits that NOTES.md lists as open. In each, a station that had
+// kept to its own lap, or left it, could have sent the same counters.
+test "known limit: a station that misses a lap to within 16 packets is taken to be a lap behind" {
+  var merger = under_way()
+  expect merger.send_run(1, 1, 11) == 10
+  expect merger.send_run(0, 1, 20) == 9 and merger.send_run(0, 21, 16_400) == 0
+  expect merger.offer(1, counter.at(16_400)) == :late_copy
+  expect merger.offer(1, counter.at(16_404)) == :fill_in and merger.drain().starts_with("20 21 ")
+}
+
+test "known limit: a station that's laps behind and drops its backlog is still taken to be behind" {
+  var merger = under_way()
+  expect merger.send_run(0, 1, 20_000) == 19_999 and merger.send_run(1, 1, 2) == 0
+  expect merger.offer(1, counter.at(20_000)) == :late_copy and merger.drain() == ""
+}
+
+test "known limit: a backlog that skips over 16 packets is taken for new packets" {
+  var merger = under_way()
+  expect merger.send_run(0, 1, 12_000) == 11_999
+  expect merger.offer(1, 17) == :first and merger.newest == 16384 + 17
+}
