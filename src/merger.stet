@@ -84,13 +84,16 @@ pub type Merger {
     if station.reached is some(reached) { @newest is some(newest) and reached <= newest }
   }
 
-  // No station that's behind is waited for without a time limit.
+  // No station that's behind is waited for without a time limit, and no other has its time run.
   claim every station in @stations {
-    if @newest is some(newest) and station.is_behind(newest) { station.awaited_since is not none }
+    (station.awaited_since is not none)
+      == (@newest is some(newest) and (station.reached is none or station.reached != newest))
   }
 
 pub fn Merger.new(station_count: Size, timeout: Duration) -> Merger {
-  claim result.settled_count() == 0
+  claim result.settled_count() == 0 and result.newest is none and result.timeout == timeout
+  claim result.stations.size == station_count
+  claim every station in result.stations { station.state is :live }
 
   Merger { timeout, stations: List.filled(station_count, Station {}) }
 }
@@ -153,12 +156,16 @@ pub fn Merger.accept(edit self, sender: Size, take frame: Frame, now: Duration) 
   claim @stations[sender].reached == (old @stations)[sender].reached
     or (@stations[sender].reached is some(place) and place.floor_mod(16384) == old frame.counter)
 
-  // The sender is live, with its full time again. No other station is moved on, or loses time.
+  // The sender is live, with its full time again. No other station is moved on. Its timer may start
+  // now, but one that's running is left alone.
+  claim @timeout == old @timeout
   claim @stations.size == old @stations.size and @stations[sender].state is :live
   claim @stations[sender].awaited_since is none or @stations[sender].awaited_since == now
   claim every index, station in @stations {
     before = (old @stations)[index]
-    index == sender or station == before or station == Station { ..before, awaited_since: now }
+    index == sender
+      or station == before
+      or (before.awaited_since is none and station == Station { ..before, awaited_since: now })
   }
 
   place = @place_of(@stations[sender], frame.counter)
@@ -248,8 +255,18 @@ pub fn Merger.end(edit self, sender: Size) {
   @stations[sender].state = :ended
 }
 
+spec fn Merger.is_due(self, station: Station, now: Duration) -> Bool {
+  station.state is :live and station.awaited_since is some(since) and since + @timeout <= now
+}
+
 // Returns when the next station will time out, if nothing comes from it first.
 pub fn Merger.next_deadline(self) -> Duration? {
+  // To sleep until then is neither too long nor too short.
+  claim every now: Duration {
+    (result is some(deadline) and deadline <= now)
+      == any station in @stations { @is_due(station, now) }
+  }
+
   @stations.filter_map(station => station.deadline(@timeout)).min()
 }
 
@@ -258,13 +275,22 @@ pub fn Merger.time_out(edit self, now: Duration) -> List<Size> {
   claim identical(self, Merger { ..old self, stations: @stations })
   claim @stations.size == old @stations.size
   claim every index, before in old @stations {
-    is_due =
-      before.state is :live and before.awaited_since is some(since) and since + @timeout <= now
+    is_due = @is_due(before, now)
     @stations[index] == if is_due { Station { ..before, state: :timed_out } } else { before }
+  }
+
+  claim every index: Size {
+    is_due = (old @stations).get(index) is some(before) and @is_due(before, now)
+    result.count_of(index) == if is_due { 1 } else { 0 }
   }
 
   var timed_out = List<Size>()
   for index, edit station in @stations {
+    invariant every each: Size {
+      was_due = each < index and (old self).is_due((old @stations)[each], now)
+      timed_out.count_of(each) == if was_due { 1 } else { 0 }
+    }
+
     if station.deadline(@timeout) is some(deadline) and deadline <= now {
       station.state = :timed_out
       timed_out.push(index)

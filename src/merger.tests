@@ -120,6 +120,15 @@ test "a silent station holds up a gap until its time is up" {
   expect merger.next_deadline() is none
 }
 
+test "the next deadline is the earliest, and others' frames don't put it off" {
+  var merger = Merger.new(3, 5s)
+  (early, late) = each((1, 2), (2, 1))
+  expect merger.send(0, [0, 5], 1s) == "" and merger.send(late, [0], 3s) == ""
+  expect merger.send(0, [6], 4s) == "" and merger.next_deadline() == 6s
+  expect merger.time_out(6s) == [early] and merger.next_deadline() == 8s
+  expect merger.time_out(8s) == [late] and merger.next_deadline() is none
+}
+
 test "a slow station doesn't time out while it keeps sending" {
   var merger = under_way()
   expect merger.send(0, [1, 2, 4], 1s) == "1 2" and merger.send(1, [1], 5s) == ""
