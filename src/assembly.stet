@@ -26,8 +26,13 @@ pub fn Assembly.is_whole(self) -> Bool {
 pub fn Assembly.add(edit self, take fragment: Fragment) -> Fit {
   claim @count == old @count
   claim (result is :added) == old (fragment.count == @count and not @fragments.has(fragment.index))
+  claim (result is :duplicate) == old (@fragments.get(fragment.index) == fragment)
   claim if result is :added { @fragments.get(old fragment.index) == old fragment }
   claim every index, held in old @fragments { @fragments.get(index) == held }
+  claim every index, _ in @fragments {
+    (old @fragments).has(index) or (result is :added and index == old fragment.index)
+  }
+
   claim @is_disputed == old (@is_disputed or (fragment.count != @count and not @is_whole()))
 
   if fragment.count != @count {

@@ -80,6 +80,18 @@ pub type Merger {
   claim if @newest is some(newest) { @next <= newest + 1 } else { @first == @next }
   claim every place, _ in @pending { @newest is some(newest) and @next <= place <= newest }
 
+  // The gaps are in order, don't overlap, and are among what's settled.
+  claim every gap in @gaps {
+    0 <= gap.sequence < gap.sequence + gap.packets <= @next - @first
+      and gap.counter == (@first + gap.sequence).floor_mod(16384)
+  }
+
+  claim every later, gap in @gaps {
+    every earlier in 0..later {
+      @gaps[earlier].sequence + @gaps[earlier].packets <= gap.sequence
+    }
+  }
+
   claim every station in @stations {
     if station.reached is some(reached) { @newest is some(newest) and reached <= newest }
   }
@@ -92,13 +104,17 @@ pub type Merger {
 
 pub fn Merger.new(station_count: Size, timeout: Duration) -> Merger {
   claim result.settled_count() == 0 and result.newest is none and result.timeout == timeout
-  claim result.stations.size == station_count
+  claim result.pending.is_empty() and result.stations.size == station_count
   claim every station in result.stations { station.state is :live }
 
   Merger { timeout, stations: List.filled(station_count, Station {}) }
 }
 
 fn Merger.settled_count(self) -> Int { @next - @first }
+
+pub spec fn is_in_gap(gaps: [Gap], sequence: Int) -> Bool {
+  any gap in gaps { gap.sequence <= sequence < gap.sequence + gap.packets }
+}
 
 // Takes a frame from the station with this index.
 pub fn Merger.accept(edit self, sender: Size, take frame: Frame, now: Duration) -> Arrival {
@@ -111,8 +127,13 @@ pub fn Merger.accept(edit self, sender: Size, take frame: Frame, now: Duration) 
   claim @stations[sender].newest_when_heard == @newest
 
   // What's settled stays settled.
-  claim @settled_count() == old @settled_count()
+  claim @settled_count() == old @settled_count() and @gaps == old @gaps
   claim if old @settled_count() > 0 { @next == old @next }
+
+  // Until then, the pass begins at the earliest packet of any station.
+  claim if old @settled_count() == 0 {
+    @first == if (old @newest) is none { target } else { min(old @first, target) }
+  }
 
   // The newest packet moves only for a counter that's less than half the range ahead of it. Then it
   // always does, unless that counter carries on from where a station that's far behind had got to.
@@ -133,17 +154,42 @@ pub fn Merger.accept(edit self, sender: Size, take frame: Frame, now: Duration) 
     }
   }
 
-  // A fragment never joins a packet with another counter.
+  // A fragment never joins another packet.
+  claim target.floor_mod(16384) == old frame.counter
   claim every place: Int {
-    place.floor_mod(16384) == old frame.counter
-      or identical(@pending.get(place), (old @pending).get(place))
+    place == target or identical(@pending.get(place), (old @pending).get(place))
   }
 
-  // A new fragment is kept, and nothing that was held is lost.
+  // A new fragment of an unsettled packet is always taken, unless its count differs.
+  spec sent = old frame.fragment
+  spec had = (old @pending).get(target)
+  spec is_settled = old (@settled_count() > 0 and target < @next)
+  spec has_other_count = had is some(held) and held.count != sent.count
+  spec earlier = if had is some(held) { held.fragments.get(sent.index) } else { none }
+  claim (result is :first | :fill_in) == not (is_settled or has_other_count or earlier is not none)
   claim if result is :first | :fill_in {
-    any place, held in @pending {
-      place.floor_mod(16384) == old frame.counter
-        and held.fragments.get(old frame.fragment.index) == old frame.fragment
+    @pending.get(target) is some(held) and held.fragments.get(sent.index) == sent
+  }
+
+  // Any other frame is a conflict, too late or a copy, for the reasons that README.md gives.
+  claim (result is :conflict) == (has_other_count or (earlier is not none and earlier != sent))
+  claim (result is :too_late)
+    == (is_settled and (target < @first or is_in_gap(@gaps, target - @first)))
+  claim if result is not :too_late | :conflict {
+    (result is :fill_in | :late_copy) == (@newest != target)
+  }
+
+  // Only another count puts a packet in dispute, and only before the packet is whole.
+  claim if @pending.get(target) is some(held) {
+    held.is_disputed
+      == (had is some(before)
+        and (before.is_disputed or (has_other_count and not before.is_whole())))
+  }
+
+  // Nothing is held that wasn't sent, and nothing that was held is lost.
+  claim if @pending.get(target) is some(held) {
+    every index, fragment in held.fragments {
+      fragment == sent or (had is some(before) and before.fragments.get(index) == fragment)
     }
   }
 
@@ -240,6 +286,8 @@ fn Merger.place_of(self, station: Station, packet_counter: Counter) -> Int {
 }
 
 fn Merger.was_written(self, place: Int) -> Bool {
+  claim result == (place >= @first and not is_in_gap(@gaps, place - @first))
+
   sequence = place - @first
   earlier_gaps = @gaps[..@gaps.partition_point(gap => gap.sequence <= sequence)]
   sequence >= if earlier_gaps.last() is some(gap) { gap.sequence + gap.packets } else { 0 }
