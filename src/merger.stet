@@ -93,7 +93,9 @@ pub type Merger {
   }
 
   claim every station in @stations {
-    if station.reached is some(reached) { @newest is some(newest) and reached <= newest }
+    if station.reached is some(reached) {
+      @newest is some(newest) and reached <= newest and (@first < @next or @first <= reached)
+    }
   }
 
   // No station that's behind is waited for without a time limit, and no other has its time run.
@@ -356,10 +358,31 @@ spec fn Merger.has_whole(self, place: Int) -> Bool {
   @pending.get(place) is some(held) and held.is_whole()
 }
 
+spec fn Merger.could_still_get(self, place: Int) -> Bool {
+  any station in @stations {
+    station.state is :live and not (station.reached is some(reached) and reached > place)
+  }
+}
+
+spec fn Merger.is_all_settled(self) -> Bool { @newest is none or @newest == @next - 1 }
+
+// The only reasons to hold a packet or a gap back.
+pub spec fn Merger.has_to_wait(self) -> Bool {
+  awaits_a_first_frame = any station in @stations {
+    station.state is :live and station.reached is none
+  }
+
+  @is_all_settled()
+    or (@first == @next and awaits_a_first_frame)
+    or (not @has_whole(@next) and @could_still_get(@next))
+}
+
 // Settles the next packet, or a run of missing ones. Returns none if that has to wait. Call it
 // until then, after each change.
 pub fn Merger.settle_next(edit self) -> Settled? {
   claim @first == old @first and @newest == old @newest and @stations == old @stations
+  claim @timeout == old @timeout
+  claim (result is none) == old @has_to_wait()
   claim if result is none { identical(self, old self) }
 
   // Each result takes up where the last left off, so none is repeated, skipped or out of order.
@@ -367,6 +390,7 @@ pub fn Merger.settle_next(edit self) -> Settled? {
     packet.sequence == old @settled_count()
       and @settled_count() == packet.sequence + 1
       and packet.counter == (old @next).floor_mod(16384)
+      and @gaps == old @gaps
   }
 
   claim if result is some(:gap(gap)) {
@@ -395,6 +419,18 @@ pub fn Merger.settle_next(edit self) -> Settled? {
     }
   }
 
+  // A gap gives its reason. It's one packet of which something came, or as long a run of missing
+  // ones as can be declared.
+  claim if result is some(:gap(gap)) {
+    match (old @pending).get(old @next) {
+      some(held) => gap.packets == 1
+        and gap.reason == if held.is_disputed { :disputed } else { :incomplete }
+      none => gap.reason is :missing
+        and (@is_all_settled() or @pending.has(@next) or @could_still_get(@next))
+        and every place in old @next..@next { not (old @pending).has(place) }
+    }
+  }
+
   // Once the pass has begun, a whole packet waits only for those before it.
   claim if old (@settled_count() > 0 and @has_whole(@next)) { result is some(:packet(_)) }
 
@@ -404,7 +440,7 @@ pub fn Merger.settle_next(edit self) -> Settled? {
   }
 
   claim if result is none and every station in @stations { station.state is not :live } {
-    (@newest is none or @newest == @next - 1) and every place: Int { not @pending.has(place) }
+    @is_all_settled() and every place: Int { not @pending.has(place) }
   }
 
   newest = try @newest
