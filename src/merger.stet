@@ -106,13 +106,30 @@ pub type Merger {
 
 pub fn Merger.new(station_count: Size, timeout: Duration) -> Merger {
   claim result.settled_count() == 0 and result.newest is none and result.timeout == timeout
-  claim result.pending.is_empty() and result.stations.size == station_count
+  claim result.gaps.is_empty()
+    and result.pending.is_empty()
+    and result.stations.size == station_count
   claim every station in result.stations { station.state is :live }
 
   Merger { timeout, stations: List.filled(station_count, Station {}) }
 }
 
-fn Merger.settled_count(self) -> Int { @next - @first }
+pub fn Merger.settled_count(self) -> Int { @next - @first }
+
+// The number of packets from the first to the newest.
+pub spec fn Merger.span(self) -> Int {
+  if @newest is some(newest) { newest - @first + 1 } else { 0 }
+}
+
+pub spec fn Merger.counter_of(self, sequence: Int) -> Int { (@first + sequence).floor_mod(16384) }
+
+pub spec fn Merger.has_ended(self, sender: Int) -> Bool {
+  @stations.get(sender) is some(station) and station.state is :ended
+}
+
+pub spec fn Merger.all_have_ended(self) -> Bool {
+  every sender in 0..@stations.size { @has_ended(sender) }
+}
 
 pub spec fn is_in_gap(gaps: [Gap], sequence: Int) -> Bool {
   any gap in gaps { gap.sequence <= sequence < gap.sequence + gap.packets }

@@ -40,6 +40,8 @@ table record_for(arrival: Arrival) -> (logging.Level, LogLine)? {
   :conflict                => (:warn, "conflicting frame")
 }
 
+data Line { packet: Packet, text: Text }
+
 // Receivers are known by their index, and times are measured from the start of the run.
 pub type Pass {
   receivers: List<Receiver>,
@@ -47,9 +49,55 @@ pub type Pass {
   output: Text = "",
   packets: Int = 0,
   pub readonly has_failed_receiver: Bool = false,
+  // Only proofs keep these: every line of the pass, and all that `take_output` has returned.
+  lines: ProofOnly<List<Line>> = proof_only([]),
+  taken: ProofOnly<List<u8>> = proof_only([]),
+}
+  // The output is each line once, and nothing else.
+  claim @taken + @output.bytes == @lines.flat_map(line => line.text.bytes)
+  claim every line in @lines { is_line_for(line.text, line.packet) }
+
+  // No packet has two lines, and the lines are in order.
+  claim every later, line in @lines {
+    every earlier in 0..later { @lines[earlier].packet.sequence < line.packet.sequence }
+  }
+
+  // Each settled packet has a line or is in a gap, and never both.
+  claim every line in @lines {
+    0 <= line.packet.sequence < @merger.settled_count()
+      and line.packet.counter == @merger.counter_of(line.packet.sequence)
+  }
+
+  claim every sequence in 0..@merger.settled_count() {
+    has_line(@lines, sequence) != merger.is_in_gap(@merger.gaps, sequence)
+  }
+
+  claim @packets == @lines.size
+  claim @packets + @merger.gaps.sum(gap => gap.packets) == @merger.settled_count()
+
+  // No line is taken back, and nothing that could be settled is left for later.
+  claim every method { (old @lines).is_prefix_of(@lines) }
+  claim every method {
+    if old @merger.has_to_wait() { @merger.has_to_wait() }
+  }
+
+spec fn has_line(lines: [Line], sequence: Int) -> Bool {
+  any line in lines { line.packet.sequence == sequence }
+}
+
+// Whether the text is one line of JSON, which reads back as the packet.
+spec fn is_line_for(text: [u8], packet: Packet) -> Bool {
+  text.last() == '\n' and any fields: PacketLine {
+    json.spells(text[..text.size - 1], fields)
+      and fields.sequence == packet.sequence
+      and fields.counter == packet.counter
+      and codec.hex_decoded(fields.payload) == packet.payload
+  }
 }
 
 pub fn Pass.new(commands: [Text], timeout: Duration) -> Pass {
+  claim result.merger.has_to_wait() and result.taken.is_empty()
+
   receivers = List.filled_by(commands.size, index => {
     Receiver { number: index + 1, report: StationReport { receiver: commands[index] } }
   })
@@ -69,6 +117,8 @@ pub fn Pass.relay_errors(self, index: Size, chunk: [u8]) {
 }
 
 pub fn Pass.end_receiver(edit self, index: Size, status: exec.ExitStatus, now: Duration) {
+  claim @merger.has_ended(index)
+
   @handle(index, @receivers[index].reader.finish(), now)
   exit = report.describe_exit(status)
   has_failed = status is not :exited(0) | :canceled  // It's canceled if we stopped it.
@@ -94,9 +144,22 @@ pub fn Pass.time_out(edit self, now: Duration) {
 }
 
 // Returns the lines of the packets that have been settled since the last call.
-pub fn Pass.take_output(edit self) -> Text { replace(edit @output, "") }
+pub fn Pass.take_output(edit self) -> Text {
+  claim @taken == old @taken + result.bytes and @output == ""
+
+  @taken = proof_only(@taken + @output.bytes)
+  replace(edit @output, "")
+}
 
 pub fn Pass.report(self, ending: Ending) -> Report {
+  claim result.ending == ending and result.gaps == @merger.gaps and result.packets == @lines.size
+  claim result.packets + result.lost_packets == @merger.settled_count()
+
+  // Once the receivers have ended, that's every packet from the first to the newest.
+  claim if @merger.has_to_wait() and @merger.all_have_ended() {
+    result.packets + result.lost_packets == @merger.span()
+  }
+
   Report {
     ending,
     packets: @packets,
@@ -134,10 +197,14 @@ fn Pass.handle_corrupt(edit self, index: Size, damage: Damage) {
 }
 
 fn Pass.settle(edit self) {
+  claim @merger.has_to_wait()
+
   while @merger.settle_next() is some(settled) {
     match settled {
       :packet(packet) => {
-        @output.add(line_for(packet))
+        text = line_for(packet)
+        @output.add(text)
+        @lines = proof_only(@lines + [Line { packet, text }])
         @packets += 1
       }
       :gap(gap) => log_gap(gap)
@@ -146,6 +213,8 @@ fn Pass.settle(edit self) {
 }
 
 fn line_for(packet: Packet) -> Text {
+  claim is_line_for(result, packet)
+
   Packet { sequence, counter, payload } = packet
   json.encode(PacketLine { sequence, counter, payload: codec.hex(payload) }) + "\n"
 }
