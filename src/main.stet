@@ -36,6 +36,8 @@ fn save(contents: Report, path: Path) -> Bool {
 }
 
 fn run(options: Options) -> u8 {
+  claim never uses Stdout except [Receivers.run]
+
   var pass = Pass.new(options.receivers, options.timeout)
   report_path = options.report.path()
 

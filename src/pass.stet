@@ -51,10 +51,10 @@ pub type Pass {
   pub readonly has_failed_receiver: Bool = false,
   // Only proofs keep these: every line of the pass, and all that `take_output` has returned.
   lines: ProofOnly<List<Line>> = proof_only([]),
-  taken: ProofOnly<List<u8>> = proof_only([]),
+  pub readonly taken: ProofOnly<List<u8>> = proof_only([]),
 }
   // The output is each line once, and nothing else.
-  claim @taken + @output.bytes == @lines.flat_map(line => line.text.bytes)
+  claim @taken + @output.bytes == text_of(@lines)
   claim every line in @lines { is_line_for(line.text, line.packet) }
 
   // No packet has two lines, and the lines are in order.
@@ -75,11 +75,18 @@ pub type Pass {
   claim @packets == @lines.size
   claim @packets + @merger.gaps.sum(gap => gap.packets) == @merger.settled_count()
 
+  claim every method except [take_output] { @taken == old @taken }
+
   // No line is taken back, and nothing that could be settled is left for later.
   claim every method { (old @lines).is_prefix_of(@lines) }
   claim every method {
     if old @merger.has_to_wait() { @merger.has_to_wait() }
   }
+
+spec fn text_of(lines: [Line]) -> [u8] { lines.flat_map(line => line.text.bytes) }
+
+// All of the pass's lines so far.
+pub spec fn Pass.text(self) -> [u8] { text_of(@lines) }
 
 spec fn has_line(lines: [Line], sequence: Int) -> Bool {
   any line in lines { line.packet.sequence == sequence }
@@ -96,7 +103,7 @@ spec fn is_line_for(text: [u8], packet: Packet) -> Bool {
 }
 
 pub fn Pass.new(commands: [Text], timeout: Duration) -> Pass {
-  claim result.merger.has_to_wait() and result.taken.is_empty()
+  claim result.merger.has_to_wait() and result.taken.is_empty() and result.text().is_empty()
 
   receivers = List.filled_by(commands.size, index => {
     Receiver { number: index + 1, report: StationReport { receiver: commands[index] } }
@@ -145,7 +152,7 @@ pub fn Pass.time_out(edit self, now: Duration) {
 
 // Returns the lines of the packets that have been settled since the last call.
 pub fn Pass.take_output(edit self) -> Text {
-  claim @taken == old @taken + result.bytes and @output == ""
+  claim @taken == old @taken + result.bytes and @taken == @text()
 
   @taken = proof_only(@taken + @output.bytes)
   replace(edit @output, "")

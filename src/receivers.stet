@@ -29,6 +29,9 @@ pub fn Receivers.start(commands: [Text]) -> Receivers {
 // Merges until every receiver has ended. If the task is canceled, it stops them, and merges what
 // they had still written, so that the packets behind an open hole come out.
 pub fn Receivers.run(edit self, edit pass: Pass) -> Ending {
+  // Unless the output is lost, it's exactly the pass's lines.
+  claim if old pass.text().is_empty() and result is not :output_lost { io.printed() == pass.text() }
+
   {
     @merge(edit pass)
     if @running.is_empty() { return :finished }
@@ -44,6 +47,11 @@ pub fn Receivers.run(edit self, edit pass: Pass) -> Ending {
 }
 
 fn Receivers.merge(edit self, edit pass: Pass) {
+  claim if succeeds and old (pass.taken == pass.text()) { pass.taken == pass.text() }
+  claim if succeeds {
+    io.printed() is some(printed) and pass.taken == old pass.taken + printed
+  }
+
   while not @running.is_empty() and not tasks.is_canceled() {
     @wait_for_round(edit pass)
     lines = pass.take_output()
