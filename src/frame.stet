@@ -24,14 +24,30 @@ pub type Damage =
 // `corrupt(:cut_short)` means that the bytes are right so far, and more of them may mend it.
 pub type Decoded = good(Frame, length: Size) | corrupt(Damage)
 
+// Whether `bytes` starts with a whole frame, by the table in README.md.
+spec fn starts_with_frame(bytes: [u8]) -> Bool {
+  bytes.be16(4) is some(length)
+    and 22 <= length <= bytes.size
+    and bytes[..4] == [0x1a, 0xcf, 0xfc, 0x1d]
+    and big_endian(bytes[8..10]) <= 16383
+    and big_endian(bytes[10..12]) < big_endian(bytes[12..14])
+    and bytes.be32(14) == crc.crc32(0, bytes[..14])
+    and bytes.be32(length - 4) == crc.crc32(0, bytes[..length - 4])
+}
+
 // Decodes the frame at the start of `bytes`, which may go on past its end.
 pub fn decode(bytes: [u8]) -> Decoded {
   claim never panics
+  claim (result is :good(_, _)) == starts_with_frame(bytes)
   claim if result is :good(frame, length) {
     bytes.be16(4) is some(stated)
       and length == stated
       and 22 <= length <= bytes.size
       and bytes.be32(length - 4) == crc.crc32(0, bytes[..length - 4])
+      and frame.station == big_endian(bytes[6..8])
+      and frame.counter == big_endian(bytes[8..10])
+      and frame.fragment.index == big_endian(bytes[10..12])
+      and frame.fragment.count == big_endian(bytes[12..14])
       and frame.fragment.payload == bytes[18..length - 4]
   }
 
