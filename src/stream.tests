@@ -57,3 +57,59 @@ test "no noise costs a good frame" (before: List<u8>, between: List<u8>, chunk_s
   found = read_all(before + sample(1) + between + sample(2), Int(chunk_size) + 1)
   expect found.words().filter(word => word.to_int() is not none).join(" ") == "1 2"
 }
+
+type Offset = Int where 0 <= it < 29  // A sample has 29 bytes.
+type ChunkSize = Int where 1 <= it <= 100
+
+type Piece =
+  | intact(u8)
+  | flipped(Offset)
+  | head(Offset)
+  | tail(Offset)
+  | long_head
+  | other_station
+  | noise(List<u8>)
+
+fn bytes_of(piece: Piece) -> List<u8> {
+  var bytes = sample(7)
+  match piece {
+    :intact(counter) => bytes = sample(counter)
+    :flipped(at) => bytes[at] ^= 0x10
+    :head(size) => bytes.truncate(size)
+    :tail(from) => bytes.remove_range(0, from)
+    :long_head => bytes = copy encode(1, 7, 0, 1, List.filled(100, u8(0)))[..20]
+    :other_station => bytes = encode(2, 7, 0, 1, "")
+    :noise(noise) => bytes = noise
+  }
+
+  bytes
+}
+
+// Reads a whole stream by the rules in NOTES.md, with no chunks and nothing to carry between them.
+fn read_plainly(bytes: [u8]) -> Text {
+  var words = List<Text>(), stations = List<u16>(), at = 0
+  while at < bytes.size {
+    match frame.decode(bytes[at..]) {
+      :good(found, length) => {
+        stations.push(found.station)
+        words.push(if found.station == stations[0] { "{found.counter}" } else { "other_station" })
+        at += length
+      }
+      :corrupt(damage) => {
+        words.push(damage.name)
+        at += 1
+        while at < bytes.size and not bytes[at..].starts_with(frame.marker) { at += 1 }
+      }
+    }
+  }
+
+  words.join(" ")
+}
+
+test "a damaged stream reads the same in chunks as it does whole" (
+  pieces: List<Piece>,
+  chunk_size: ChunkSize,
+) {
+  bytes = pieces.flat_map(bytes_of)
+  expect read_all(bytes, chunk_size) == read_plainly(bytes)
+}
