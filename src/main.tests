@@ -3,6 +3,7 @@ import codec
 import io
 import json
 import tasks
+import unix
 import server/scenarios {
   CommandResult, HostProcess, read_file, run_command, set_disk_fault, start_command,
 }
@@ -12,9 +13,10 @@ import ./samples { encode }
 
 // Stands in for the shell. A receiver's command is a list of steps:
 //
-//     5       sends all of packet 5        2s      sleeps
-//     5:0/2   sends its fragment 0 of 2    exit=3  exits with that code
-//     5!      sends it with a bit flipped    say=hi  writes that to standard error
+//     5       sends all of packet 5             2s      sleeps
+//     5:0/2   sends its fragment 0 of 2         exit=3  exits with that code
+//     5!      sends it with a bit flipped       say=hi  writes that to standard error
+//     cut     sends the start of a long frame
 //
 // A fragment's payload is its counter and index, as in "<5.0>". The first word is the station's id.
 fn play_receiver(_program: Str) -> u8 {
@@ -36,6 +38,10 @@ fn play_receiver(_program: Str) -> u8 {
 fn number(digits: Str) -> u16 { u16(digits.to_int() else panic("not a number: {digits}")) }
 
 fn frame_for(station: u16, word: Str) -> List<u8> {
+  if word == "cut" {
+    return copy encode(station, 0, 0, 1, List.filled(1000, u8(0)))[..20]
+  }
+
   (counter, part) = word.trim_suffix("!").cut(':')
   (index, count) = (part else "0/1").cut('/')
   payload = "<{counter}.{index}>"
@@ -91,6 +97,49 @@ test "packets come out during the pass, and a hung station delays them by the ti
   })
 }
 
+test "the timeout is 5s by default" with scenarios {
+  on_machine(() => {
+    process = start_command("--report report.json '1 1 600s' '2 600s'")
+    expect process.wait_for_exit(4900ms) is none and process.stdout() == ""
+    expect process.wait_for_exit(200ms) is none and payloads(process.stdout()) == ["<1.0>"]
+  })
+}
+
+test "each station times out at its own time" with scenarios {
+  on_machine(() => {
+    // Station 2 is awaited from the start, and station 3 from its frame 4s in.
+    process = start_command("--report report.json --timeout 10s '1 1 3' '2 600s' '3 4s 1 600s'")
+    expect process.wait_for_exit(9s) is none and process.stdout() == ""
+    expect process.wait_for_exit(2s) is none and payloads(process.stdout()) == ["<1.0>"]
+    expect process.wait_for_exit(2s) is none and payloads(process.stdout()) == ["<1.0>"]
+    expect process.wait_for_exit(2s) is none and payloads(process.stdout()) == ["<1.0>", "<3.0>"]
+  })
+}
+
+test "corrupt frames don't keep a station from timing out" with scenarios {
+  on_machine(() => {
+    process = start_command("--report report.json '1 1' '2 2s 1! 2s 1! 600s'")
+    expect process.wait_for_exit(6s) is none and payloads(process.stdout()) == ["<1.0>"]
+  })
+}
+
+test "a receiver's last frame is cut short, and the whole ones behind it still count"
+    with scenarios {
+  on_machine(() => {
+    result = reassemble("'1 1 cut 2 4 cut' '2 1 1s 5'")
+    expect payloads(result.stdout) == ["<1.0>", "<2.0>", "<4.0>", "<5.0>"]
+    expect saved_report().stations[0].frames.corrupt == 2
+
+    // They're merged before the station counts as ended, or packet 2 would be a gap.
+    expect payloads(reassemble("'1 1 cut 2 2s' '2 1 3'").stdout) == ["<1.0>", "<2.0>", "<3.0>"]
+
+    // Nor is it waited for after them.
+    process = start_command("--report report.json '1 1 cut 2' '2 1 4 600s'")
+    expect process.wait_for_exit(1s) is none
+    expect payloads(process.stdout()) == ["<1.0>", "<2.0>", "<4.0>"]
+  })
+}
+
 test "a wrong command line exits with 2" with scenarios {
   on_machine(() => {
     expect reassemble(each("", "--timeout 0s '1 1'")).exit_code == 2
@@ -143,6 +192,13 @@ test "a station that timed out and came back is reported" with scenarios {
   })
 }
 
+test "each time that a station times out is counted" with scenarios {
+  on_machine(() => {
+    expect reassemble("'1 1 9' '2 1 20s 2 20s 3 20s'").exit_code == 0
+    expect saved_report().stations.map(station => station.timeouts) == [0, 3]
+  })
+}
+
 test "a receiver that fails doesn't stop the others, and the exit code is 1" with scenarios {
   on_machine(() => {
     result = reassemble("'1 exit=127' '2 1 1s 2'")
@@ -189,9 +245,19 @@ test "each event is logged as a record, with its station" with scenarios {
   })
 }
 
-test "duplicates are logged only with --verbose" with scenarios {
+test "conflicts are always logged, and copies and fill-ins only with --verbose" with scenarios {
   on_machine(() => {
-    expect not reassemble("'1 1' '2 1'").stderr.contains("duplicate")
+    receivers = "'7 1 3 4:0/2' '9 1s 1 2 4:0/2 4:1/3'"
+    frame_records: List<Text> = [
+      `"level":"debug","msg":"duplicate frame","receiver":2,"station":9,"counter":1,"fragment":0}`,
+      `"level":"debug","msg":"fill-in","receiver":2,"station":9,"counter":2,"fragment":0}`,
+      `"level":"debug","msg":"duplicate frame","receiver":2,"station":9,"counter":4,"fragment":0}`,
+      `"level":"warn","msg":"conflicting frame","receiver":2,"station":9,"counter":4,"fragment":1}`,
+    ]
+    (flag, expected) = each(("--verbose", frame_records[..]), ("", frame_records[3..]))
+    logged = records(reassemble("{flag} {receivers}").stderr)
+    expect logged.filter(record => record.contains("fragment")) == expected
+    expect logged.any(record => record.contains("duplicate")) == (flag == "--verbose")
   })
 }
 
@@ -200,12 +266,23 @@ test "a signal ends the pass, with the held packets written and the report saved
     process = start_command("--report report.json --timeout 1h '1 1 1s 3 600s' '2 1 600s'")
     expect process.wait_for_exit(10s) is none and payloads(process.stdout()) == ["<1.0>"]
 
-    process.signal(each(:int, :term, :hup))
-    expect process.wait_for_exit(5s) is some(code) and code > 128
+    (signal, exit_code): (unix.SignalKind, Int) = each((:int, 130), (:term, 143), (:hup, 129))
+    process.signal(signal)
+    expect process.wait_for_exit(5s) == exit_code
     expect payloads(process.stdout()) == ["<1.0>", "<3.0>"]
     report = saved_report()
     expect report.ending == :interrupted and report.lost_packets == 1
     expect report.stations.all(station => station.exit == "stopped")
+  })
+}
+
+test "a report that's lost after a signal exits with 3, and not by the signal" with scenarios {
+  on_machine(() => {
+    process = start_command("--report report.json '1 1 600s'")
+    expect process.wait_for_exit(5s) is none
+    set_disk_fault(:full)
+    process.signal(:term)
+    expect process.wait_for_exit(1m) == 3
   })
 }
 

@@ -3,6 +3,7 @@
 import json
 import os
 import random
+import select
 import signal
 import struct
 import subprocess
@@ -50,14 +51,23 @@ def test_copies_and_a_missing_receiver():
         assert any(json.loads(line)["msg"] == "receiver said" for line in log)
 
 
+def test_a_killed_receiver_has_failed():
+    record("one", [frame(7, 5)])
+    packets, report = finish(start("cat one; kill -KILL $$"), exit_code=1)
+    assert packets == [(0, b"hi")]
+    assert report["stations"][0]["exit"] == "killed by signal 9"
+
+
 def test_a_signal_stops_the_receivers_and_writes_what_was_held():
     record("fast", [frame(1, 0), frame(1, 2)])
     record("slow", [frame(2, 0)])
     stubborn = "trap '' TERM; echo $$ > pid; cat slow; exec sleep 60"
     process = start("--timeout", "1h", "cat fast; sleep 60", stubborn)
     assert json.loads(process.stdout.readline())["sequence"] == 0
+    signaled = time.monotonic()
     process.send_signal(signal.SIGTERM)
     packets, report = finish(process, exit_code=-signal.SIGTERM)
+    assert time.monotonic() - signaled >= 2, "the stubborn receiver didn't get its 2 s"
     assert packets == [(2, b"hi")]
     assert report["ending"] == "interrupted" and report["lost_packets"] == 1
     with open("pid") as file:
@@ -86,6 +96,17 @@ def test_a_blocked_output_times_nobody_out():
     packets, report = finish(process)
     assert packets == [(0, largest), (1, largest), (2, b"hi")]
     assert report["stations"][1]["timeouts"] == 0
+
+
+def test_a_signal_waits_for_a_blocked_output():
+    largest = bytes(65513)
+    record("one", [frame(1, 0, largest)])
+    process = start("cat one; sleep 60")
+    select.select([process.stdout], [], [])  # The line has begun, and is too long for the pipe.
+    process.send_signal(signal.SIGTERM)
+    time.sleep(6)  # This outlasts the 5 s that a canceled task has for its cleanup.
+    packets, report = finish(process, exit_code=-signal.SIGTERM)
+    assert packets == [(0, largest)] and report["ending"] == "interrupted"
 
 
 def test_a_long_pass():
@@ -122,7 +143,9 @@ def test_a_long_pass():
 
 
 test_copies_and_a_missing_receiver()
+test_a_killed_receiver_has_failed()
 test_a_signal_stops_the_receivers_and_writes_what_was_held()
 test_frames_that_a_receiver_flushes_as_it_stops_are_merged()
 test_a_blocked_output_times_nobody_out()
+test_a_signal_waits_for_a_blocked_output()
 test_a_long_pass()
