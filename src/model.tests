@@ -1,105 +1,216 @@
-// Compares the merger with a slow model that keeps every frame, and whose numbers never wrap.
-import ./frame { Fragment, Frame }
-import ./merger { Merger }
+// Compares a Pass with a slow model that keeps every frame, and whose numbers never wrap.
+import codec
+import ./merger { Arrival, Gap, GapReason }
+import ./pass { Pass }
+import ./report { FrameCounts }
+import ./samples { encode }
 
-type Sender = Int where 0 <= it <= 2
-type Number = Int where 0 <= it <= 7
-type Part = only | first_half | second_half
-type Step = send(Sender, Number, Part) | end(Sender) | wait
-
-const first_counter = 16380  // The wrap comes between numbers 3 and 4.
+const senders = [0, 1, 2]
 const timeout = 2s
 
-data Sent { sender: Sender, number: Number, part: Part, at: Duration }
+type Sender = Int where 0 <= it <= 2
+data Part { index: u16, count: u16, payload: Text }
+data Sent { sender: Sender, number: Int, part: Part, at: Duration, arrival: Arrival }
+type Verdict = whole(Text) | lost(GapReason)
 
 data Model {
   sent: List<Sent> = [],
+  damaged: List<Sender> = [],
+  timed_out: List<Sender> = [],
   ended: List<Sender> = [],
   now: Duration = 0s,
-  next: Int? = none,
-  lines: List<Text> = [],
+  settled: (Int, Int)? = none,  // The first number of the pass, and the first that's unsettled.
+  written: List<Int> = [],
+  output: Text = "",
+  gaps: List<Gap> = [],
 }
 
-fn Model.reached(self, sender: Int) -> Int {
-  @sent.filter(each => each.sender == sender).map(each => each.number).max() else -1
+fn Model.numbers(self) -> List<Int> { @sent.map(each => each.number) }
+
+fn Model.reached(self, sender: Sender) -> Int {
+  @sent.filter(each => each.sender == sender).map(each => each.number).max() else Int.min_value()
 }
 
 // A station's time runs from its last frame, or from when it was overtaken if that's later.
-fn Model.is_live(self, sender: Sender) -> Bool {
-  if @ended.has(sender) { return false }
-  overtaking = @sent.first_where(each => each.number > @reached(sender)) else return true
+fn Model.deadline(self, sender: Sender) -> Duration? {
+  reached = @reached(sender)
+  overtaking = try @sent.first_where(each => each.number > reached)
   heard = @sent.last_where(each => each.sender == sender)?.at else 0s
-  @now < max(overtaking.at, heard) + timeout
+  max(overtaking.at, heard) + timeout
 }
 
-fn Model.all_are_past(self, number: Int) -> Bool {
-  [0, 1, 2].all(sender => not @is_live(sender) or @reached(sender) > number)
-}
-
-fn Model.verdict(self, number: Int) -> Str {
-  var parts = List<Part>()
-  for each in @sent.filter(each => each.number == number) {
-    if each.part is :only {
-      return if parts.is_empty() { "whole" } else { "disputed" }
-    }
-
-    parts.push_unique(each.part)
-    if parts.size == 2 { return "halves" }
+fn Model.live(self) -> List<Sender> {
+  var live = List<Sender>()
+  for sender in senders {
+    if not @ended.has(sender) and @now < (@deadline(sender) else forever) { live.push(sender) }
   }
 
-  if parts.is_empty() { "missing" } else { "incomplete" }
+  live
+}
+
+fn Model.parts(self, number: Int) -> List<Part> {
+  @sent.filter(each => each.number == number).map(each => each.part)
+}
+
+fn Model.verdict(self, number: Int) -> Verdict {
+  parts = @parts(number)
+  count = parts.first()?.count else return :lost(:missing)
+  agreeing = parts[..parts.find_where(part => part.count != count) else parts.size]
+  var payload = ""
+  for index in 0..Int(count) {
+    part = agreeing.first_where(each => each.index == index)
+      else return :lost(if agreeing.size < parts.size { :disputed } else { :incomplete })
+
+    payload.add(part.payload)
+  }
+
+  :whole(payload)
+}
+
+fn Model.arrival(self, number: Int, part: Part) -> Arrival {
+  is_late = @numbers().any(each => each > number)
+  repeat: Arrival = if is_late { :late_copy } else { :duplicate }
+  if @settled is some((_, next)) and number < next {
+    return if @written.has(number) { repeat } else { :too_late }
+  }
+
+  parts = @parts(number)
+  if parts.first() is some(first) and first.count != part.count { return :conflict }
+  match parts.first_where(each => each.count == part.count and each.index == part.index) {
+    some(earlier) => if earlier.payload == part.payload { repeat } else { :conflict }
+    none => if is_late { :fill_in } else { :first }
+  }
 }
 
 fn Model.settle(edit self) {
-  numbers = @sent.map(each => each.number)
+  numbers = @numbers()
   earliest = numbers.min() else return
-  if not @all_are_past(earliest - 1) and @next is none { return }
-  for number in (@next else earliest)..=(numbers.max() else earliest) {
-    verdict = @verdict(number)
-    if verdict != "whole" and verdict != "halves" and not @all_are_past(number) { return }
-    @lines.push("{(first_counter + number) % 16384} {verdict}")
-    @next = number + 1
+  slowest = @live().map(sender => @reached(sender)).min() else Int.max_value()
+  if @settled is none and slowest < earliest { return }
+
+  (first, unsettled) = @settled else (earliest, earliest)
+  var next = unsettled
+  while numbers.filter(number => number >= next).min() is some(heard_of) {
+    sequence = next - first
+    counter = next.floor_mod(16384)
+    match @verdict(next) {
+      :whole(payload) => {
+        hex = codec.hex(payload)
+        @output.add(`{"sequence":` + "{sequence},\"counter\":{counter},\"payload\":\"{hex}\"}\n")
+        @written.push(next)
+        next += 1
+      }
+      :lost(reason) => {
+        if slowest <= next { return }
+        packets = if reason is :missing { min(heard_of, slowest) - next } else { 1 }
+        @gaps.push(Gap { sequence, counter, packets, reason })
+        next += packets
+      }
+    }
+
+    @settled = (first, next)
   }
 }
 
-fn fragment_of(part: Part) -> Fragment {
-  match part {
-    :only => Fragment { index: 0, count: 1, payload: copy "whole".bytes }
-    :first_half => Fragment { index: 0, count: 2, payload: copy "hal".bytes }
-    :second_half => Fragment { index: 1, count: 2, payload: copy "ves".bytes }
+fn Model.frame_counts(self, sender: Sender) -> FrameCounts {
+  arrivals = @sent.filter(each => each.sender == sender).map(each => each.arrival)
+  corrupt = @damaged.count(each => each == sender)
+  FrameCounts {
+    total: arrivals.size + corrupt,
+    late: arrivals.count(each => each is :fill_in | :late_copy | :too_late),
+    corrupt,
+    first: arrivals.count(each => each is :first),
+    fill_in: arrivals.count(each => each is :fill_in),
+    duplicate: arrivals.count(each => each is :duplicate),
+    late_copy: arrivals.count(each => each is :late_copy),
+    too_late: arrivals.count(each => each is :too_late),
+    conflict: arrivals.count(each => each is :conflict),
   }
 }
 
-test "the merger agrees with a model after every step" (steps: List<Step>) {
-  var real = Merger.new(3, timeout), model = Model {}, lines = List<Text>()
-  for step in steps + [:end(0), :end(1), :end(2)] {
+// Takes each step in both a Pass and the model, and compares all that can be seen of them.
+data Trial { real: Pass = Pass.new(["a", "b", "c"], timeout), model: Model = Model {} }
+
+fn Trial.send(edit self, sender: Sender, number: Int, part: Part, is_damaged: Bool = false) {
+  if @model.ended.has(sender) { return }
+  counter = u16(number.floor_mod(16384))
+  var bytes = encode(u16(sender), counter, part.index, part.count, part.payload)
+  if is_damaged {
+    bytes[18] ^= 1
+    @model.damaged.push(sender)
+  } else {
+    arrival = @model.arrival(number, part)
+    @model.sent.push(Sent { sender, number, part, at: @model.now, arrival })
+  }
+
+  @real.receive(sender, bytes, @model.now)
+  @compare()
+}
+
+fn Trial.wait(edit self) {
+  were_live = @model.live()
+  @model.now += 1s
+  are_live = @model.live()
+  @model.timed_out.extend(were_live.filter(sender => not are_live.has(sender)))
+  @real.time_out(@model.now)
+  @compare()
+}
+
+fn Trial.end(edit self, sender: Sender) {
+  @model.ended.push(sender)
+  @real.end_receiver(sender, :exited(0), @model.now)
+  @compare()
+}
+
+fn Trial.compare(edit self) {
+  @model.settle()
+  expect @real.take_output() == replace(edit @model.output, "")
+  expect @real.next_deadline() == @model.live().filter_map(sender => @model.deadline(sender)).min()
+
+  seen = @real.report(:unfinished)
+  expect seen.gaps == @model.gaps and seen.packets == @model.written.size
+  for sender in senders {
+    expect seen.stations[sender].frames == @model.frame_counts(sender)
+    expect seen.stations[sender].timeouts == @model.timed_out.count(each => each == sender)
+  }
+}
+
+table Shape    | index: u16 | count: u16 {
+  only         | 0          | 1
+  first_half   | 0          | 2
+  second_half  | 1          | 2
+  first_third  | 0          | 3
+  second_third | 1          | 3
+  last_third   | 2          | 3
+}
+
+// A fragment can come with either of two payloads.
+data Content { shape: Shape, is_altered: Bool }
+
+fn Content.part(self, number: Int) -> Part {
+  payload = "<{number}.{@shape.index}{if @is_altered { "!" } else { "" }}>"
+  Part { index: @shape.index, count: @shape.count, payload }
+}
+
+type Offset = Int where 0 <= it <= 7
+type Step = send(Sender, Offset, Content) | send_damaged(Sender, Offset) | end(Sender) | wait
+
+// With few numbers, frames often meet in one packet. The wrap comes between offsets 3 and 4.
+test "a pass agrees with the model after every step" (steps: List<Step>) {
+  var trial = Trial {}
+  spread = each(8, 2)
+  for step in steps {
     match step {
-      :send(sender, number, part) => if not model.ended.has(sender) {
-        counter = (first_counter + number) % 16384
-        frame = Frame { station: u16(sender), counter, fragment: fragment_of(part) }
-        _ = real.accept(sender, frame, model.now)
-        model.sent.push(Sent { sender, number, part, at: model.now })
+      :send(sender, offset, content) => {
+        number = 16384 - spread / 2 + offset % spread
+        trial.send(sender, number, content.part(number))
       }
-      :end(sender) => {
-        real.end(sender)
-        model.ended.push(sender)
-      }
-      :wait => {
-        model.now += 1s
-        _ = real.time_out(model.now)
-      }
+      :send_damaged(sender, offset) =>
+        trial.send(sender, offset, Part { index: 0, count: 1, payload: "?" }, is_damaged: true)
+      :end(sender) => trial.end(sender)
+      :wait => trial.wait()
     }
-
-    model.settle()
-    while real.settle_next() is some(settled) {
-      match settled {
-        :packet(packet) => lines.push("{packet.counter} {packet.payload.utf8_lossy()}")
-        :gap(gap) => for offset in 0..gap.packets {
-          lines.push("{(gap.counter + offset) % 16384} {gap.reason.name}")
-        }
-      }
-    }
-
-    expect lines == model.lines
   }
+
+  for sender in senders { trial.end(sender) }
 }
