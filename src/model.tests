@@ -48,6 +48,27 @@ fn Model.live(self) -> List<Sender> {
   live
 }
 
+// Returns the first number from `low` on that has this counter.
+fn first_with(counter: Int, low: Int) -> Int { low + (counter - low).floor_mod(16384) }
+
+// Chooses a counter's lap, as NOTES.md says.
+fn Model.number_for(self, sender: Sender, counter: Int) -> Int {
+  numbers = @numbers()
+  newest = numbers.max() else return counter
+  var own = @settled?.0 else (numbers.min() else newest), back = 16, ahead = 16
+  if @sent.find_last_where(each => each.sender == sender) is some(last) {
+    own = @reached(sender)
+    if numbers[..last + 1].any(number => newest - number < 4096) {
+      back = 1024
+      ahead = 8191
+    }
+  }
+
+  by_newest = first_with(counter, newest - 8192)
+  by_own = first_with(counter, own - back)
+  if by_own <= own + ahead { min(by_own, by_newest) } else { by_newest }
+}
+
 fn Model.parts(self, number: Int) -> List<Part> {
   @sent.filter(each => each.number == number).map(each => each.part)
 }
@@ -131,14 +152,15 @@ fn Model.frame_counts(self, sender: Sender) -> FrameCounts {
 // Takes each step in both a Pass and the model, and compares all that can be seen of them.
 data Trial { real: Pass = Pass.new(["a", "b", "c"], timeout), model: Model = Model {} }
 
-fn Trial.send(edit self, sender: Sender, number: Int, part: Part, is_damaged: Bool = false) {
+fn Trial.send(edit self, sender: Sender, packet: Int, part: Part, is_damaged: Bool = false) {
   if @model.ended.has(sender) { return }
-  counter = u16(number.floor_mod(16384))
+  counter = u16(packet.floor_mod(16384))
   var bytes = encode(u16(sender), counter, part.index, part.count, part.payload)
   if is_damaged {
     bytes[18] ^= 1
     @model.damaged.push(sender)
   } else {
+    number = @model.number_for(sender, counter)
     arrival = @model.arrival(number, part)
     @model.sent.push(Sent { sender, number, part, at: @model.now, arrival })
   }
@@ -208,6 +230,57 @@ test "a pass agrees with the model after every step" (steps: List<Step>) {
       :send_damaged(sender, offset) =>
         trial.send(sender, offset, Part { index: 0, count: 1, payload: "?" }, is_damaged: true)
       :end(sender) => trial.end(sender)
+      :wait => trial.wait()
+    }
+  }
+
+  for sender in senders { trial.end(sender) }
+}
+
+// The rules for choosing a lap change at these distances.
+const edges = [0, 16, 1024, 4096, 7168, 8192]
+
+type Edge = Int where 0 <= it < 6
+type Nudge = Int where -1 <= it <= 1
+type Distance = ahead(Edge, Nudge) | behind(Edge, Nudge) | anywhere(u16)
+type Origin = own | newest | earlier_frame(u8)
+
+type FarStep =
+  | send(Sender, Origin, Distance, Shape)
+  | lead(Sender, Distance, Distance)  // Two frames, which each move the newest packet on.
+  | wait
+
+fn Distance.packets(self) -> Int {
+  match self {
+    :ahead(edge, nudge) => edges[edge] + nudge
+    :behind(edge, nudge) => nudge - edges[edge]
+    :anywhere(packets) => packets
+  }
+}
+
+fn Model.number_at(self, origin: Origin, sender: Sender) -> Int {
+  numbers = @numbers()
+  newest = numbers.max() else return 0
+  match origin {
+    :own => max(@reached(sender), numbers.min() else newest)
+    :newest => newest
+    :earlier_frame(index) => numbers[Int(index) % numbers.size]
+  }
+}
+
+// This sends any counter, including those that the rules put in the wrong lap.
+test "a pass agrees with the model when its stations are laps apart" (steps: List<FarStep>) {
+  var trial = Trial {}
+  for step in steps {
+    match step {
+      :send(sender, origin, distance, shape) => {
+        number = trial.model.number_at(origin, sender) + distance.packets()
+        trial.send(sender, number, Content { shape, is_altered: false }.part(number))
+      }
+      :lead(sender, one, other) => for distance in [one, other] {
+        number = trial.model.number_at(:newest, sender) + 8191 - distance.packets().abs() % 8191
+        trial.send(sender, number, Content { shape: :only, is_altered: false }.part(number))
+      }
       :wait => trial.wait()
     }
   }
