@@ -2,6 +2,7 @@
 import codec
 import io
 import json
+import sockets
 import tasks
 import unix
 import server/scenarios {
@@ -16,7 +17,7 @@ import ./samples { encode }
 //     5       sends all of packet 5             2s      sleeps
 //     5:0/2   sends its fragment 0 of 2         exit=3  exits with that code
 //     5!      sends it with a bit flipped       say=hi  writes that to standard error
-//     cut     sends the start of a long frame
+//     cut     sends the start of a long frame   deaf    sleeps, and ignores SIGTERM
 //
 // A fragment's payload is its counter and index, as in "<5.0>". The first word is the station's id.
 fn play_receiver(_program: Str) -> u8 {
@@ -25,6 +26,8 @@ fn play_receiver(_program: Str) -> u8 {
     if word.strip_prefix("exit=") is some(code) { return u8(number(code)) }
     if word.strip_prefix("say=") is some(text) {
       io.print_error(text)
+    } else if word == "deaf" {
+      _ = sockets.receive_signals([:term], _ => tasks.sleep(1h))
     } else if word.strip_suffix("s") is some(seconds) {
       if tasks.sleep(1s * number(seconds)) is not :woke { return 1 }
     } else {
@@ -140,6 +143,13 @@ test "a receiver's last frame is cut short, and the whole ones behind it still c
   })
 }
 
+test "frames that are found as a receiver ends start the others' time then" with scenarios {
+  on_machine(() => {
+    result = reassemble("'1 1 cut 3 20s' '2 1 22s 2'")
+    expect payloads(result.stdout) == ["<1.0>", "<2.0>", "<3.0>"]
+  })
+}
+
 test "a wrong command line exits with 2" with scenarios {
   on_machine(() => {
     expect reassemble(each("", "--timeout 0s '1 1'")).exit_code == 2
@@ -212,6 +222,7 @@ test "a report that can't be saved is found out before the pass" with scenarios 
   on_machine(() => {
     result = run_command("--report missing/report.json '1 1'")
     expect result.exit_code == 2 and result.stdout == ""
+    expect result.stderr.contains("can't save the report")
   })
 }
 
@@ -276,6 +287,15 @@ test "a signal ends the pass, with the held packets written and the report saved
   })
 }
 
+test "a receiver that ignores the signal gets 2s" with scenarios {
+  on_machine(() => {
+    process = start_command("--report report.json '1 1 deaf'")
+    expect process.wait_for_exit(5s) is none
+    process.signal(:term)
+    expect process.wait_for_exit(1900ms) is none and process.wait_for_exit(200ms) == 143
+  })
+}
+
 test "a report that's lost after a signal exits with 3, and not by the signal" with scenarios {
   on_machine(() => {
     process = start_command("--report report.json '1 1 600s'")
@@ -291,6 +311,7 @@ test "a reader that goes away ends the pass with 3, and the report says so" with
     process = start_command("--report report.json '1 5s 1 600s'")
     process.close_output()
     expect process.wait_for_exit(10s) == 3 and saved_report().ending == :output_lost
+    expect process.stderr().contains("packets were lost")
   })
 }
 
@@ -345,5 +366,13 @@ test "whatever fails, no packet is written twice, and the report counts those th
     if read_file("report.json") is not none and saved_report().ending is :finished | :interrupted {
       expect saved_report().packets == payloads(process.stdout()).size
     }
+  })
+}
+
+test "a signal that comes together with frames drops no packet" with scenarios {
+  on_machine(() => {
+    process = simulate(only: [], () => watch_pass(each(1s, 5s)))
+    report = saved_report()
+    expect report.ending == :interrupted and report.packets == payloads(process.stdout()).size
   })
 }

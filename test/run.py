@@ -3,7 +3,6 @@
 import json
 import os
 import random
-import select
 import signal
 import struct
 import subprocess
@@ -51,6 +50,12 @@ def test_copies_and_a_missing_receiver():
         assert any(json.loads(line)["msg"] == "receiver said" for line in log)
 
 
+def test_each_line_of_a_receivers_errors_is_logged():
+    finish(start("printf 'one\\ntwo\\n' >&2"))
+    with open("log") as log:
+        assert [each["text"] for each in map(json.loads, log) if "text" in each] == ["one", "two"]
+
+
 def test_a_killed_receiver_has_failed():
     record("one", [frame(7, 5)])
     packets, report = finish(start("cat one; kill -KILL $$"), exit_code=1)
@@ -85,6 +90,15 @@ def test_frames_that_a_receiver_flushes_as_it_stops_are_merged():
     assert packets == [(1, b"hi")]
 
 
+def test_a_closed_output_stops_all_of_a_receivers_processes_gently():
+    record("one", [frame(1, 0)])
+    helper = "(trap 'touch stopped; exit' TERM; cat one; for i in $(seq 100); do sleep 0.1; done)"
+    process = start(f"trap wait TERM; while [ ! -e closed ]; do sleep 0.1; done; {helper} & wait")
+    process.stdout.close()
+    record("closed", [])
+    assert process.wait() == 3 and os.path.exists("stopped")
+
+
 def test_a_blocked_output_times_nobody_out():
     # Packet 0 fills the output pipe, while the station that has packet 1 is being waited for.
     largest = bytes(65513)
@@ -98,15 +112,19 @@ def test_a_blocked_output_times_nobody_out():
     assert report["stations"][1]["timeouts"] == 0
 
 
-def test_a_signal_waits_for_a_blocked_output():
-    largest = bytes(65513)
-    record("one", [frame(1, 0, largest)])
-    process = start("cat one; sleep 60")
-    select.select([process.stdout], [], [])  # The line has begun, and is too long for the pipe.
+def test_a_signal_waits_for_a_blocked_output(size):
+    first = bytes(size)
+    record("first", [frame(1, 0, first)])
+    record("second", [frame(1, 1)])
+    process = start(f"cat first; sleep 0.2; cat second; touch sent-{size}; sleep 60")
+    while not os.path.exists(f"sent-{size}"):
+        assert process.poll() is None
+        time.sleep(0.1)
+    time.sleep(0.3)
     process.send_signal(signal.SIGTERM)
-    time.sleep(6)  # This outlasts the 5 s that a canceled task has for its cleanup.
+    time.sleep(6)  # This outlasts the 5 s that the runtime would allow by default.
     packets, report = finish(process, exit_code=-signal.SIGTERM)
-    assert packets == [(0, largest)] and report["ending"] == "interrupted"
+    assert packets == [(0, first), (1, b"hi")] and report["ending"] == "interrupted"
 
 
 def test_a_long_pass():
@@ -143,9 +161,12 @@ def test_a_long_pass():
 
 
 test_copies_and_a_missing_receiver()
+test_each_line_of_a_receivers_errors_is_logged()
 test_a_killed_receiver_has_failed()
 test_a_signal_stops_the_receivers_and_writes_what_was_held()
 test_frames_that_a_receiver_flushes_as_it_stops_are_merged()
+test_a_closed_output_stops_all_of_a_receivers_processes_gently()
 test_a_blocked_output_times_nobody_out()
-test_a_signal_waits_for_a_blocked_output()
+test_a_signal_waits_for_a_blocked_output(65513)  # The pipe fills in the middle of the first line.
+test_a_signal_waits_for_a_blocked_output(32748)  # The first line fills its 64 KiB exactly.
 test_a_long_pass()
