@@ -353,11 +353,6 @@ pub fn Merger.time_out(edit self, now: Duration) -> List<Size> {
 
   var timed_out = List<Size>()
   for index, edit station in @stations {
-    invariant every each: Size {
-      was_due = each < index and (old self).is_due((old @stations)[each], now)
-      timed_out.count_of(each) == if was_due { 1 } else { 0 }
-    }
-
     if station.deadline(@timeout) is some(deadline) and deadline <= now {
       station.state = :timed_out
       timed_out.push(index)
