@@ -61,22 +61,51 @@ disagreed on the count. Each station has its receiver's `exit`, its `timeouts`, 
 | `late` | are `fill_in`, `late_copy` or `too_late` |
 
 ## What's proved
-- A packet within half the counter's range of the newest is compared rightly, across any number of
-  wraps, if its station is at most 7168 packets behind. For a station that's further behind, it's
-  only proved that NOTES.md's rule for choosing a lap is followed, and that rule can choose wrongly.
-  A counter in the window behind the newest never moves the newest on.
-- The merger settles each sequence number once and in order, as a packet or in a gap. It loses no
-  fragment that it has taken, and holds nothing back once every station has ended.
+**Frames.** A frame is accepted exactly when it fits the table above and both check values match,
+and its fields are read as the table says. Decoding never panics, and nothing past the stated length
+affects the result. Finding the frames in a stream, and checking their station id, is only tested.
+
+**Laps of the counter.** A packet within half the counter's range of the newest is compared rightly,
+across any number of wraps, if its station is at most 7168 packets behind. A station that has sent
+nothing counts as being at the first packet. For one that's further behind, it's only proved that
+NOTES.md's rule for choosing a lap is followed. **That rule can choose wrongly,** and then a packet
+can be lost, written twice, or written under another's number. NOTES.md lists the cases, and tests
+record them. A counter in the window behind the newest never moves the newest on.
+
+The rest is about packets by their `sequence`, so it takes that choice of lap as given.
+
+**Merging.**
+- A new fragment of a packet that's still open is always taken, unless its count differs. Nothing is
+  held that wasn't sent, and nothing that's held is lost before its packet is written or is a gap.
 - A packet is all of its fragments in order, and they agree on the count.
 - A gap has no whole packet in it, and is declared only when every station has gone past it, timed
-  out or ended. No station times out before its full time since its last good frame.
-- Decoding a frame never panics, and nothing past its stated length affects the result. A frame is
-  accepted only if its last check value matches.
+  out or ended. It's declared as soon as that's so, with the right reason. A whole packet waits only
+  for those before it, and at the start for each live station's first frame.
+- Each good frame is judged `first`, `fill_in` and so on as the table above says. Adding those up in
+  the report is only tested.
+- A station's time runs exactly while it's behind, and only its own good frames restart it. It times
+  out at the first check after its full time, and the next check is due at the earliest deadline.
+  Reading the clock and waking then is only tested.
 
-The rest is only tested: accepting good frames, finding them in a damaged stream, running the
-receivers, timers and signals, printing, the log and the report's counts. The tests include a slow
-model of the merger, simulated passes with faults that check at every step that no packet is printed
-twice, and a real pass of 200,000 packets.
+**The output and the report.**
+- Each line reads back as its packet. The lines are in order, and no sequence number has two.
+- Unless the output is lost, what a pass prints is exactly those lines.
+- Each sequence number so far has a line or is in one of the report's gaps, never both, and
+  `packets` and `lost_packets` count them. Once every receiver has ended, that covers the first
+  packet to the newest. Noticing that they have ended, and saving the report, is only tested.
 
-A 14-bit counter can't always say which lap a frame is from, if its station is over 8192 packets
-behind or has missed that many. NOTES.md says what's done then.
+Apart from decoding, the proofs are about calls that return. Indexes and 64-bit sums that the
+compiler can't prove safe are checked at run time, and would stop the program.
+
+## What's only tested
+Besides the jobs named above: handing each frame to the merger, running and stopping the receivers,
+signals, options, exit codes, the log, and each station's part of the report.
+
+- src/model.tests compares a pass's lines, gaps, deadlines and counts with a slow model's after each
+  drawn step, both within a few packets and with stations laps apart.
+- src/laps.tests compares drawn passes of many laps with what the satellite really sent.
+- src/stream.tests compares the reader with a plain one, on damaged streams in drawn chunks.
+- src/main.tests runs the command on a simulated machine. Its passes with faults check at every step
+  that no packet is printed twice.
+- test/run.py uses real processes, pipes and signals, and a pass of 200,000 packets. Of the 60 s
+  that the program has after a signal, it tries only the first 6.
