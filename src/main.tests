@@ -194,6 +194,15 @@ test "the report has the gaps, and what became of each station's frames" with sc
   })
 }
 
+test "a frame that differs from a written packet is a conflict, and not a copy" with scenarios {
+  on_machine(() => {
+    result = reassemble("'1 1 2' '2 1 1s 2:0/2'")
+    expect payloads(result.stdout) == ["<1.0>", "<2.0>"]
+    expect saved_report().stations[1].frames.conflict == 1
+    expect result.stderr.contains("conflicting frame")
+  })
+}
+
 test "a station that timed out and came back is reported" with scenarios {
   on_machine(() => {
     expect payloads(reassemble("'1 1 3' '2 1 20s 2 4'").stdout) == ["<1.0>", "<3.0>", "<4.0>"]
