@@ -91,9 +91,7 @@ fn Model.verdict(self, number: Int) -> Verdict {
 fn Model.arrival(self, number: Int, part: Part) -> Arrival {
   is_late = @numbers().any(each => each > number)
   repeat: Arrival = if is_late { :late_copy } else { :duplicate }
-  if @settled is some((_, next)) and number < next {
-    return if @written.has(number) { repeat } else { :too_late }
-  }
+  if @settled is some((_, next)) and number < next and not @written.has(number) { return :too_late }
 
   parts = @parts(number)
   if parts.first() is some(first) and first.count != part.count { return :conflict }
