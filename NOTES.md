@@ -41,8 +41,9 @@
   a pause once it has caught up. A good frame restarts it, and makes a timed-out station live again.
 - A timed-out receiver is left running, and one that exits isn't restarted.
 - A gap is final, and is declared as soon as it may be, so a station should send in counter order.
-- Of two payloads for one fragment, the first is kept. A packet that's whole stays whole. Frames of
-  a packet that's already written count as copies, without being compared.
+- Of two payloads for one fragment, the first is kept. A packet that's whole stays whole.
+- Frames of a packet that's already written are compared with it by a 64-bit checksum. One is kept
+  for each fragment until the pass ends, which takes about 40 MB for a million fragments.
 - A receiver's station id is the one in its first good frame. A frame with another id is corrupt.
 - Everything from a corrupt frame to the next marker counts as one corrupt frame.
 - The report is saved as `unfinished` before the receivers start, replacing any earlier file. After

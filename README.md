@@ -81,8 +81,9 @@ The rest is about packets by their `sequence`, so it takes that choice of lap as
 - A gap has no whole packet in it, and is declared only when every station has gone past it, timed
   out or ended. It's declared as soon as that's so, with the right reason. A whole packet waits only
   for those before it, and at the start for each live station's first frame.
-- Each good frame is judged `first`, `fill_in` and so on as the table above says. Adding those up in
-  the report is only tested.
+- Each good frame is judged `first`, `fill_in` and so on as the table above says, though once its
+  packet is written, a checksum tells a copy from a conflict. That the checksum notices a
+  difference, and adding up the report's counts, is only tested.
 - A station's time runs exactly while it's behind, and only its own good frames restart it. It times
   out at the first check after its full time, and the next check is due at the earliest deadline.
   Reading the clock and waking then is only tested.

@@ -1,8 +1,9 @@
 // Merges the stations' frames, and settles each packet in turn as whole or as a gap. It uses no
 // ports, so its rules can be proved. Packets are kept by their place (see counter.stet).
+import xxh
 import ./assembly { Assembly }
 import ./counter { Counter }
-import ./frame { Frame }
+import ./frame { Fragment, Frame }
 
 // A `sequence` numbers the pass's packets from 0, gaps included, and doesn't wrap.
 pub data Packet { sequence: Int, counter: Counter, payload: List<u8> }
@@ -65,6 +66,10 @@ fn Station.is_done_with(self, place: Int) -> Bool {
   @state is not :live or (@reached is some(reached) and reached > place)
 }
 
+// Covers the count and the payload. It isn't a CRC, since a payload may end with its own, and all
+// such payloads of one length would then look alike.
+fn checksum(fragment: Fragment) -> u64 { xxh.xxh64(fragment.payload, seed: fragment.count) }
+
 pub type Merger {
   timeout: Duration,
   stations: List<Station>,
@@ -74,6 +79,8 @@ pub type Merger {
   next: Int = 0,
   newest: Int? = none,
   pending: Map<Int, Assembly> = Map(),
+  // Of every fragment that was taken, by its place and index. These outlast their packets.
+  checksums: Map<(Int, u16), u64> = Map(),
   pub readonly gaps: List<Gap> = [],
 }
   claim @first <= @next
@@ -190,10 +197,22 @@ pub fn Merger.accept(edit self, sender: Size, take frame: Frame, now: Duration) 
     @pending.get(target) is some(held) and held.fragments.get(sent.index) == sent
   }
 
-  // Any other frame is a conflict, too late or a copy, for the reasons that README.md gives.
-  claim (result is :conflict) == (has_other_count or (earlier is not none and earlier != sent))
+  // Its checksum is kept, and no other is touched.
+  claim every key: (Int, u16) {
+    is_new = result is :first | :fill_in and key == (target, sent.index)
+    @checksums.get(key) == if is_new { some(checksum(sent)) } else { (old @checksums).get(key) }
+  }
+
+  // Any other frame is too late, a conflict or a copy, for the reasons that README.md gives.
   claim (result is :too_late)
     == (is_settled and (target < @first or is_in_gap(@gaps, target - @first)))
+  claim (result is :conflict)
+    == if is_settled {
+      result is not :too_late and @checksums.get((target, sent.index)) != checksum(sent)
+    } else {
+      has_other_count or (earlier is not none and earlier != sent)
+    }
+
   claim if result is not :too_late | :conflict {
     (result is :fill_in | :late_copy) == (@newest != target)
   }
@@ -250,13 +269,17 @@ pub fn Merger.accept(edit self, sender: Size, take frame: Frame, now: Duration) 
     }
   }
 
+  key = (place, frame.fragment.index)
+  sum = checksum(frame.fragment)
   fit: assembly.Fit = if place >= @next {
     @pending.get_or_insert(place, Assembly.new(frame.fragment.count)).add(frame.fragment)
   } else if @was_written(place) {
-    :duplicate
+    if @checksums.get(key) == sum { :duplicate } else { :conflict }
   } else {
     return :too_late
   }
+
+  if fit is :added { @checksums[key] = sum }
 
   match fit {
     :added => if is_late { :fill_in } else { :first }
@@ -393,7 +416,7 @@ pub spec fn Merger.has_to_wait(self) -> Bool {
 // until then, after each change.
 pub fn Merger.settle_next(edit self) -> Settled? {
   claim @first == old @first and @newest == old @newest and @stations == old @stations
-  claim @timeout == old @timeout
+  claim @timeout == old @timeout and identical(@checksums, old @checksums)
   claim (result is none) == old @has_to_wait()
   claim if result is none { identical(self, old self) }
 

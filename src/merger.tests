@@ -1,5 +1,3 @@
-import ./frame { Fragment }
-
 // Returns all that can be settled now, as in "5 missing:6+2 8".
 fn Merger.drain(edit self) -> Text {
   var words = List<Text>()
