@@ -52,3 +52,24 @@ test "however far apart the stations are, each packet that was heard is written 
   expect report.lost_packets == (next.max() else 0) - heard.size
   expect report.stations.all(station => station.frames.too_late + station.frames.conflict == 0)
 }
+
+fn Pass.send(edit self, sender: Sender, numbers: [Int]) {
+  for number in numbers {
+    @receive(sender, encode(u16(sender), u16(number % 16384), 0, 1, "{number}"), 0s)
+  }
+}
+
+fn numbers_in(from: Int, to: Int) -> List<Int> { List.filled_by(to - from, index => from + index) }
+
+test "a station whose buffered frames come after a long outage is back in the newest lap" {
+  var pass = Pass.new(["steady", "faded"], 5s)
+  pass.send(1, numbers_in(0, 8))
+  pass.send(0, numbers_in(0, 20_000))
+  pass.time_out(5s)
+  pass.send(1, [8, 9] + numbers_in(20_000, 20_003))
+  pass.send(0, [20_000, 20_002])
+  for sender in 0..2 { pass.end_receiver(sender, :exited(0), 5s) }
+
+  output = pass.take_output()
+  expect output.lines().map(number_in).last_items(3) == [20_000, 20_001, 20_002]
+}
