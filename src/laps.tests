@@ -73,3 +73,48 @@ test "a station whose buffered frames come after a long outage is back in the ne
   output = pass.take_output()
   expect output.lines().map(number_in).last_items(3) == [20_000, 20_001, 20_002]
 }
+
+type Laps = Int where 1 <= it <= 3
+type Small = Int where -18 <= it <= 18
+type Offset = Int where -8192 <= it < 8192
+type Remainder = small(Small) | any(Offset)
+
+test "after an outage of any length, a station's packets are written once, as themselves" (
+  laps: Laps,
+  remainder: Remainder,
+  has_buffered_frame: Bool,
+  is_ahead: Bool,
+) {
+  offset: Int = match remainder {
+    :small(packets) => packets
+    :any(packets) => packets
+  }
+
+  // The station fades after packet 2000, and is back for four packets. To keep this quick, the
+  // other one hears only a few, which include those with the same counters in each earlier lap.
+  back = 2000 + laps * 16384 + offset
+  runs = numbers_in(1, back / 4096 + 1)
+    .flat_map(run => { numbers_in(back - run * 4096, back - run * 4096 + 4) })
+
+  meanwhile = Set.of([0, 1999, 2000, back - 1] + runs).keys().sorted()
+
+  // A station that seems not to have paused is allowed one conflict, which costs it that packet.
+  seems_unbroken = has_buffered_frame and offset.abs() <= 16
+  afterward: List<Int> = if seems_unbroken { [back, back + 2] } else { [back + 2] }
+
+  var pass = Pass.new(["steady", "faded"], 5s)
+  pass.send(0, meanwhile[..1])
+  pass.send(1, if has_buffered_frame { [1998, 1999] } else { [1998, 2000] })
+  pass.send(0, meanwhile[1..])
+  if is_ahead { pass.time_out(5s) }  // Otherwise its packets would rightly come too late.
+  if has_buffered_frame { pass.send(1, [2000]) }
+  if not is_ahead { pass.send(0, afterward) }
+  pass.send(1, numbers_in(back, back + 4))
+  if is_ahead { pass.send(0, afterward) }
+  for sender in 0..2 { pass.end_receiver(sender, :exited(0), 5s) }
+
+  output = pass.take_output()
+  heard = Set.of([1998] + meanwhile + numbers_in(back, back + 4))
+  expect output.lines().map(number_in) == heard.keys().sorted()
+  expect output.lines().all(line => line.starts_with("\{\"sequence\":{number_in(line)},"))
+}
