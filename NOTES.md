@@ -5,21 +5,21 @@
   defines one. It has a second check value, over the header, so that a damaged length can't hold up
   the frames behind it. If the real receivers differ, src/frame.stet has the layout.
 - **What if a station is more than 8192 packets behind?** By the counter comparison alone, its old
-  packets look new, and would be written again. "Emitted once" is taken to matter more: a frame that
-  carries on from its own station's furthest one stays in that station's lap of the counter.
-  "Carries on" means from 1024 packets back to 8191 ahead. After a silence of 4096 packets, it means
-  within 16 packets, and for a station's first frame, within 16 of the pass's first packet. Three
-  cases still go wrong. The counters can't tell them from sound ones, so it would take a longer
-  counter or a timestamp in the frame to rule them out:
-  - A station that misses a whole number of laps, to within 16 packets, is taken to be that far
-    behind. Its new packets are dropped as late, it holds up gaps, and it may fill them from the
-    wrong lap, so that a payload is written under another packet's number.
-  - The same goes for a station that's far behind and still sending, if it skips ahead by a whole
-    number of laps, less up to 1024 packets or plus up to 8191, as by dropping its backlog.
-  - A station that's over 8192 behind, and whose frame doesn't carry on, is taken to be in the
-    newest lap, so its old packets can be written as new ones.
+  packets look new, and would be written again. "Emitted once" is taken to matter more, so the rule
+  under "Choosing a lap" keeps it in its own lap of the counter. Two cases still go wrong, and it
+  would take a longer counter or a timestamp in the frame to rule them out:
+  - **Its packets are written twice if its frame doesn't carry on,** as when a station that's this
+    late began over 16 packets into the pass, or its stalled link lost over 16. That follows
+    SPEC.md's comparison, and nothing warns of it. The alternative is to keep it back whenever its
+    frame equals one from an earlier lap, which would drop new packets if payloads ever repeat a lap
+    apart, as idle packets may. Can they?
+  - A station that misses about a lap or more can seem to carry on. It's taken to be that far behind
+    until its payloads differ from that lap's, which they can't where nothing was heard or payloads
+    repeat. Until then its new packets are dropped, it holds up gaps, and it may fill an open one
+    from the wrong lap, so that a payload is written under another packet's number.
 - **What if every station misses 8192 packets or more in a row?** SPEC.md's comparison is followed,
-  so what comes next may be dropped as late copies, and the gap is reported short by whole laps.
+  so up to 8193 packets that come next are taken for old ones. They're dropped, as conflicts if they
+  differ, or fill holes that are still open. The report and `sequence` are short by whole laps.
 - **What if fragments disagree on the count?** Nothing says which is right, so a packet that isn't
   yet whole is withheld and reported as a gap, even if a full set that agrees arrives later.
 
@@ -31,6 +31,14 @@
 4. No gap is declared while a live station could still fill it.
 5. Every packet from the first to the newest is either written or reported as a gap.
 6. Decoding a frame never reads beyond its stated length, and a damaged frame is never used.
+
+## Choosing a lap
+- A frame that carries on from its own station's furthest one stays in that station's lap. "Carries
+  on" means from 1024 packets back to 8191 ahead. After a silence of 4096 packets, it means within
+  16 packets, and for a station's first frame, within 16 of the pass's first packet.
+- If it differs from the fragment that was taken there, SPEC.md's comparison is followed after all.
+- One odd packet is only a conflict, though, if it's within 16 of its station's furthest, after no
+  such silence, and the station's last conflict wasn't in another packet within 16 of it.
 
 ## Other rules
 - A counter exactly 8192 ahead of the newest is behind it.

@@ -104,7 +104,8 @@ signals, options, exit codes, the log, and each station's part of the report.
 
 - src/model.tests compares a pass's lines, gaps, deadlines and counts with a slow model's after each
   drawn step, both within a few packets and with stations laps apart.
-- src/laps.tests compares drawn passes of many laps with what the satellite really sent.
+- src/laps.tests compares drawn passes of many laps, and drawn outages of a station, with what the
+  satellite really sent.
 - src/stream.tests compares the reader with a plain one, on damaged streams in drawn chunks.
 - src/main.tests runs the command on a simulated machine. Its passes with faults check at every step
   that no packet is printed twice.

@@ -21,10 +21,10 @@ pub table Arrival | is_late: Bool {
   conflict        | false  // its count or its payload differs from an earlier frame's
 }
 
-// These are numbers of packets, for `Station.carries_on`.
+// These are numbers of packets, for choosing a station's lap.
 const long_silence = 4096
 const max_step_back = 1024
-const max_step_after_silence = 16
+const small_step = 16
 
 type State = live | timed_out | ended
 
@@ -33,6 +33,7 @@ data Station {
   state: State = :live,
   reached: Int? = none,            // The furthest place that it has sent a good frame of.
   newest_when_heard: Int? = none,  // The newest place, as of its last good frame.
+  last_conflict: Int? = none,      // The place of its latest frame that was a conflict.
   // Since when it has been both silent and behind the newest packet. Silence alone doesn't count,
   // or a pause in the downlink would time out the slower stations just before they're needed.
   awaited_since: Duration? = none,
@@ -40,21 +41,35 @@ data Station {
 
 fn Station.is_behind(self, newest: Int) -> Bool { not (@reached is some(at) and at >= newest) }
 
+fn Station.was_heard_lately(self, newest: Int) -> Bool {
+  @newest_when_heard is some(heard) and newest - heard < long_silence
+}
+
 // Whether a step of this many packets continues the station's stream. After a long silence it may
 // have missed a lap, so it has to resume about where it stopped, as it does when a stalled link
 // delivers its backlog.
 fn Station.carries_on(self, step: Int, newest: Int) -> Bool {
-  if @newest_when_heard is some(heard) and newest - heard < long_silence {
-    step >= -max_step_back
-  } else {
-    step.abs() <= max_step_after_silence
-  }
+  if @was_heard_lately(newest) { step >= -max_step_back } else { step.abs() <= small_step }
 }
 
-// The same rule for claims, in the numbers that NOTES.md gives.
+// Whether a conflict at this place would be one odd packet in an unbroken stream. Any other shows
+// that the station isn't in this lap.
+fn Station.is_lone_conflict(self, place: Int, step: Int, newest: Int) -> Bool {
+  follows_another = @last_conflict is some(other) and 0 < (place - other).abs() <= small_step
+  @was_heard_lately(newest) and step.abs() <= small_step and not follows_another
+}
+
+// The same two rules for claims, in the numbers that NOTES.md gives.
 spec fn Station.may_step(self, step: Int, newest: Int) -> Bool {
   was_heard_lately = @newest_when_heard is some(heard) and newest - heard < 4096
   -16 <= step <= 16 or (was_heard_lately and -1024 <= step < 8192)
+}
+
+spec fn Station.may_conflict(self, place: Int, step: Int, newest: Int) -> Bool {
+  @newest_when_heard is some(heard)
+    and newest - heard < 4096
+    and -16 <= step <= 16
+    and not (@last_conflict is some(other) and other != place and -16 <= place - other <= 16)
 }
 
 fn Station.deadline(self, timeout: Duration) -> Duration? {
@@ -147,10 +162,12 @@ pub fn Merger.accept(edit self, sender: Size, take frame: Frame, now: Duration) 
   require sender < @stations.size
 
   // The frame goes where `place_of` says. That may move its station and the newest packet on.
-  spec target = old @place_of(@stations[sender], frame.counter)
+  spec target = old @place_of(@stations[sender], frame)
   claim @newest == max((old @newest) else target, target)
   claim @stations[sender].reached == max((old @stations)[sender].reached else target, target)
   claim @stations[sender].newest_when_heard == @newest
+  claim @stations[sender].last_conflict
+    == if result is :conflict { some(target) } else { (old @stations)[sender].last_conflict }
 
   // What's settled stays settled.
   claim @settled_count() == old @settled_count() and @gaps == old @gaps
@@ -170,12 +187,14 @@ pub fn Merger.accept(edit self, sender: Size, take frame: Frame, now: Duration) 
       or (is_far_behind and @newest == before)
   }
 
-  // However far behind a station is, its next packets aren't taken for those of a later lap.
+  // However far behind a station is, its next packets aren't taken for those of a later lap, unless
+  // they differ from what was heard in its own.
   claim if (old @stations)[sender].reached is some(before) and old @newest is some(newest) {
     forward = (old frame.counter - before).floor_mod(16384)
     was_heard_lately =
       (old @stations)[sender].newest_when_heard is some(heard) and newest - heard < 4096
-    if (forward <= 16 or (was_heard_lately and forward < 8192)) and before + forward <= newest {
+    fits = before + forward <= newest and not old @differs(before + forward, frame.fragment)
+    if (forward <= 16 or (was_heard_lately and forward < 8192)) and fits {
       @stations[sender].reached == before + forward and @newest == newest
     }
   }
@@ -252,7 +271,7 @@ pub fn Merger.accept(edit self, sender: Size, take frame: Frame, now: Duration) 
       or (before.awaited_since is none and station == Station { ..before, awaited_since: now })
   }
 
-  place = @place_of(@stations[sender], frame.counter)
+  place = @place_of(@stations[sender], frame)
   is_late = @newest is some(newest) and place < newest
   if @first == @next and (@newest is none or place < @first) {
     @first = place
@@ -262,7 +281,8 @@ pub fn Merger.accept(edit self, sender: Size, take frame: Frame, now: Duration) 
   newest_place = max(@newest else place, place)
   @newest = newest_place
   reached = max(@stations[sender].reached else place, place)
-  @stations[sender] = Station { reached, newest_when_heard: newest_place }
+  last_conflict = @stations[sender].last_conflict
+  @stations[sender] = Station { reached, newest_when_heard: newest_place, last_conflict }
   for edit station in @stations {
     if station.awaited_since is none and station.is_behind(newest_place) {
       station.awaited_since = now
@@ -280,6 +300,7 @@ pub fn Merger.accept(edit self, sender: Size, take frame: Frame, now: Duration) 
   }
 
   if fit is :added { @checksums[key] = sum }
+  if fit is :conflict { @stations[sender].last_conflict = place }
 
   match fit {
     :added => if is_late { :fill_in } else { :first }
@@ -288,43 +309,62 @@ pub fn Merger.accept(edit self, sender: Size, take frame: Frame, now: Duration) 
   }
 }
 
+// Whether something else was taken as this fragment of the packet at `place`.
+fn Merger.differs(self, place: Int, fragment: Fragment) -> Bool {
+  claim result
+    == (@checksums.has((place, fragment.index))
+      and @checksums.get((place, fragment.index)) != checksum(fragment))
+
+  @checksums.get((place, fragment.index)) is some(taken) and taken != checksum(fragment)
+}
+
 // A counter is compared with the newest one. But the packets of a station that has fallen out of
 // the window would then look new, and be written again, so it's compared with its own last one.
-fn Merger.place_of(self, station: Station, packet_counter: Counter) -> Int {
-  claim result.floor_mod(16384) == packet_counter
+// The counters of a station that has missed a lap look the same, and only its payloads tell.
+fn Merger.place_of(self, station: Station, frame: Frame) -> Int {
+  claim result.floor_mod(16384) == frame.counter
 
   // Unless its station is far behind, a packet within half the range of the newest is put where it
   // belongs, however often the counter has wrapped.
   spec previous = station.reached else @first
   claim if @newest is some(newest) and previous >= newest - 7168 {
     every packet in newest - 8192..newest + 8192 {
-      if packet.floor_mod(16384) == packet_counter { result == packet }
+      if packet.floor_mod(16384) == frame.counter { result == packet }
     }
   }
 
-  // The comparison with the newest is overruled when an earlier lap carries on from the station's
-  // own stream, and only then. The packet may really be a new one: see NOTES.md.
+  // The comparison with the newest is overruled only when an earlier lap carries on from the
+  // station's own stream. The packet may really be a new one: see NOTES.md.
   claim if @newest is some(newest) {
     newest - 8192 <= result < newest + 8192
       or (result < newest - 8192 and station.may_step(result - previous, newest))
   }
 
+  // Then it always is, unless the frame differs from what was heard in that lap.
   claim if @newest is some(newest) {
     every packet: Int {
-      if packet < newest - 8192 and station.may_step(packet - previous, newest) {
-        packet.floor_mod(16384) != packet_counter or result == packet
+      is_candidate = packet < newest - 8192
+        and packet.floor_mod(16384) == frame.counter
+        and station.may_step(packet - previous, newest)
+
+      if is_candidate {
+        (result == packet)
+          == (not @differs(packet, frame.fragment)
+            or station.may_conflict(packet, packet - previous, newest))
       }
     }
   }
 
-  newest = @newest else return packet_counter
+  newest = @newest else return frame.counter
   last = station.reached else @first
-  own_place = counter.place_near(last, packet_counter)
-  if own_place < newest - counter.window and station.carries_on(own_place - last, newest) {
-    own_place
-  } else {
-    counter.place_near(newest, packet_counter)
-  }
+  own_place = counter.place_near(last, frame.counter)
+  step = own_place - last
+  stays_behind = own_place < newest - counter.window
+    and station.carries_on(step, newest)
+    and (not @differs(own_place, frame.fragment)
+      or station.is_lone_conflict(own_place, step, newest))
+
+  if stays_behind { own_place } else { counter.place_near(newest, frame.counter) }
 }
 
 fn Merger.was_written(self, place: Int) -> Bool {

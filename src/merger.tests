@@ -18,8 +18,9 @@ fn Merger.offer(
   index: u16 = 0,
   count: u16 = 1,
   at: Duration = 0s,
+  payload: [u8] = [],
 ) -> Arrival {
-  fragment = Fragment { index, count, payload: [] }
+  fragment = Fragment { index, count, payload }
   @accept(sender, Frame { station: u16(sender), counter: number, fragment }, at)
 }
 
@@ -208,7 +209,9 @@ test "a live station can follow another over a long gap" {
 // how many laps its next frame, of `packet`, is misplaced.
 fn laps_off(reached: Int, heard: Int, newest: Int, packet: Int) -> Int {
   merger = Merger { timeout: 5s, stations: [], newest }
-  place = merger.place_of(Station { reached, newest_when_heard: heard }, counter.at(packet))
+  fragment = Fragment { index: 0, count: 1, payload: [] }
+  frame = Frame { station: 0, counter: counter.at(packet), fragment }
+  place = merger.place_of(Station { reached, newest_when_heard: heard }, frame)
   (place - packet) / 16384
 }
 
@@ -235,8 +238,29 @@ test "a station that's far behind can repeat its packets" {
   expect merger.offer(1, each(1999, 976)) == :late_copy and merger.drain() == ""
 }
 
-// The next three tests record the limits that NOTES.md lists as open. In each, a station that had
-// kept to its own lap, or left it, could have sent the same counters.
+// The second station has got to packet 2, and is still sending. The first has got to 11,999.
+fn far_apart() -> Merger {
+  var merger = under_way()
+  expect merger.send_run(0, 1, 12_000) == 11_999 and merger.send_run(1, 1, 3) == 0
+  merger
+}
+
+test "one odd packet doesn't move a station that's far behind to the newest lap" {
+  var merger = far_apart()
+  expect merger.offer(1, 18, payload: "odd") == :conflict
+  expect merger.offer(1, 18, 0, 2) == :conflict and merger.offer(1, 19) == :late_copy
+  expect merger.offer(1, 35, payload: "odd") == :conflict and merger.newest == 11_999
+}
+
+test "a second odd packet within 16 does, and so does one after a longer step" {
+  var merger = far_apart()
+  follows_another = each(true, false)
+  if follows_another { expect merger.offer(1, 3, payload: "odd") == :conflict }
+  expect merger.offer(1, 19, payload: "odd") == :first and merger.newest == 16384 + 19
+}
+
+// The next three tests record the limits that NOTES.md lists as open. In each, the payloads are all
+// alike, so a station that had kept to its own lap, or left it, could have sent the same frames.
 test "known limit: a station that misses a lap to within 16 packets is taken to be a lap behind" {
   var merger = under_way()
   expect merger.send_run(1, 1, 11) == 10

@@ -52,7 +52,7 @@ fn Model.live(self) -> List<Sender> {
 fn first_with(counter: Int, low: Int) -> Int { low + (counter - low).floor_mod(16384) }
 
 // Chooses a counter's lap, as NOTES.md says.
-fn Model.number_for(self, sender: Sender, counter: Int) -> Int {
+fn Model.number_for(self, sender: Sender, counter: Int, part: Part) -> Int {
   numbers = @numbers()
   newest = numbers.max() else return counter
   var own = @settled?.0 else (numbers.min() else newest), back = 16, ahead = 16
@@ -66,7 +66,15 @@ fn Model.number_for(self, sender: Sender, counter: Int) -> Int {
 
   by_newest = first_with(counter, newest - 8192)
   by_own = first_with(counter, own - back)
-  if by_own <= own + ahead { min(by_own, by_newest) } else { by_newest }
+  if by_own > own + ahead { return by_newest }
+
+  taken = @sent.filter(each => each.number == by_own and each.arrival is :first | :fill_in)
+  differs = taken.any(each => each.part.index == part.index and each.part != part)
+  conflict = @sent.last_where(each => each.sender == sender and each.arrival is :conflict)
+  follows_a_conflict = conflict is some(other) and (other.number - by_own).abs() is 1..=16
+  is_unbroken = back == 1024 and (by_own - own).abs() <= 16
+  if differs and (follows_a_conflict or not is_unbroken) { return by_newest }
+  min(by_own, by_newest)
 }
 
 fn Model.parts(self, number: Int) -> List<Part> {
@@ -158,7 +166,7 @@ fn Trial.send(edit self, sender: Sender, packet: Int, part: Part, is_damaged: Bo
     bytes[18] ^= 1
     @model.damaged.push(sender)
   } else {
-    number = @model.number_for(sender, counter)
+    number = @model.number_for(sender, counter, part)
     arrival = @model.arrival(number, part)
     @model.sent.push(Sent { sender, number, part, at: @model.now, arrival })
   }
@@ -244,7 +252,7 @@ type Distance = ahead(Edge, Nudge) | behind(Edge, Nudge) | anywhere(u16)
 type Origin = own | newest | earlier_frame(u8)
 
 type FarStep =
-  | send(Sender, Origin, Distance, Shape)
+  | send(Sender, Origin, Distance, Content)
   | lead(Sender, Distance, Distance)  // Two frames, which each move the newest packet on.
   | wait
 
@@ -271,9 +279,9 @@ test "a pass agrees with the model when its stations are laps apart" (steps: Lis
   var trial = Trial {}
   for step in steps {
     match step {
-      :send(sender, origin, distance, shape) => {
+      :send(sender, origin, distance, content) => {
         number = trial.model.number_at(origin, sender) + distance.packets()
-        trial.send(sender, number, Content { shape, is_altered: false }.part(number))
+        trial.send(sender, number, content.part(number))
       }
       :lead(sender, one, other) => for distance in [one, other] {
         number = trial.model.number_at(:newest, sender) + 8191 - distance.packets().abs() % 8191
