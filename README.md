@@ -109,5 +109,6 @@ signals, options, exit codes, the log, and each station's part of the report.
 - src/stream.tests compares the reader with a plain one, on damaged streams in drawn chunks.
 - src/main.tests runs the command on a simulated machine. Its passes with faults check at every step
   that no packet is printed twice.
-- test/run.py uses real processes, pipes and signals, and a pass of 200,000 packets. Of the 60 s
-  that the program has after a signal, it tries only the first 6.
+- test/run.py uses real processes, pipes and signals, and a pass of 200,000 packets.
+- test/blocked.py leaves the output unread. Of the 60 s that the program has after a signal, it
+  tries only the first 6.

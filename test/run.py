@@ -1,43 +1,12 @@
-#!/usr/bin/env python3
-"""Runs the built program, $PROGRAM, with real receivers, pipes and signals, and on a long pass."""
+#!/usr/bin/env -S python3 -B
+"""Runs the built program with real receivers, pipes and signals, and on a long pass."""
 import json
 import os
 import random
 import signal
-import struct
-import subprocess
 import time
-import zlib
 
-COMMAND = [os.environ["PROGRAM"], "--report", "report.json"]
-
-
-def with_check(data):
-    return data + struct.pack(">I", zlib.crc32(data))
-
-
-def frame(station, number, payload=b"hi", index=0, count=1):
-    fields = struct.pack(">5H", 22 + len(payload), station, number % 16384, index, count)
-    return with_check(with_check(b"\x1a\xcf\xfc\x1d" + fields) + payload)
-
-
-def record(name, frames):
-    with open(name, "wb") as file:
-        file.writelines(frames)
-
-
-def start(*arguments):
-    with open("log", "wb") as log:
-        return subprocess.Popen(COMMAND + list(arguments), stdout=subprocess.PIPE, stderr=log)
-
-
-def finish(process, exit_code=0):
-    """Returns the rest of the packets as (sequence, payload), and the report."""
-    lines = map(json.loads, process.stdout)
-    packets = [(line["sequence"], bytes.fromhex(line["payload"])) for line in lines]
-    assert process.wait() == exit_code, process.returncode
-    with open("report.json") as file:
-        return packets, json.load(file)
+from helpers import finish, frame, record, start
 
 
 def test_copies_and_a_missing_receiver():
@@ -99,34 +68,6 @@ def test_a_closed_output_stops_all_of_a_receivers_processes_gently():
     assert process.wait() == 3 and os.path.exists("stopped")
 
 
-def test_a_blocked_output_times_nobody_out():
-    # Packet 0 fills the output pipe, while the station that has packet 1 is being waited for.
-    largest = bytes(65513)
-    record("fast", [frame(1, 0, largest), frame(1, 2)])
-    record("slow", [frame(2, 0, largest)])
-    record("rest", [frame(2, 1, largest), frame(2, 2)])
-    process = start("--timeout", "2s", "cat fast", "sleep 0.2; cat slow; sleep 0.2; cat rest")
-    time.sleep(3)
-    packets, report = finish(process)
-    assert packets == [(0, largest), (1, largest), (2, b"hi")]
-    assert report["stations"][1]["timeouts"] == 0
-
-
-def test_a_signal_waits_for_a_blocked_output(size):
-    first = bytes(size)
-    record("first", [frame(1, 0, first)])
-    record("second", [frame(1, 1)])
-    process = start(f"cat first; sleep 0.2; cat second; touch sent-{size}; sleep 60")
-    while not os.path.exists(f"sent-{size}"):
-        assert process.poll() is None
-        time.sleep(0.1)
-    time.sleep(0.3)
-    process.send_signal(signal.SIGTERM)
-    time.sleep(6)  # This outlasts the 5 s that the runtime would allow by default.
-    packets, report = finish(process, exit_code=-signal.SIGTERM)
-    assert packets == [(0, first), (1, b"hi")] and report["ending"] == "interrupted"
-
-
 def test_a_long_pass():
     # Each station loses or damages a fifth of its frames, over twelve laps of the counter. One
     # starts so late that the others have finished.
@@ -166,7 +107,4 @@ test_a_killed_receiver_has_failed()
 test_a_signal_stops_the_receivers_and_writes_what_was_held()
 test_frames_that_a_receiver_flushes_as_it_stops_are_merged()
 test_a_closed_output_stops_all_of_a_receivers_processes_gently()
-test_a_blocked_output_times_nobody_out()
-test_a_signal_waits_for_a_blocked_output(65513)  # The pipe fills in the middle of the first line.
-test_a_signal_waits_for_a_blocked_output(32748)  # The first line fills its 64 KiB exactly.
 test_a_long_pass()
