@@ -6,13 +6,14 @@ import time
 from helpers import finish, frame, record, start_blocked, wait_for_file
 
 LARGEST = bytes(65513)
+FADE = (frame(2, 1, bytes(1000))[:-1] + b"?") * 200  # More corrupt frames than a pipe holds.
 
 
 def test_a_blocked_output_times_nobody_out():
     # Packet 0 can't be written, while the station that has packet 1 is being waited for.
     record("fast", [frame(1, 0), frame(1, 2)])
     record("slow", [frame(2, 0)])
-    record("rest", [frame(2, 1, LARGEST), frame(2, 2)])
+    record("rest", [FADE, frame(2, 1, LARGEST), frame(2, 2)])
     process = start_blocked("--timeout", "2s", "cat fast", "cat slow; sleep 0.4; cat rest")
     time.sleep(3)
     packets, report = finish(process)
