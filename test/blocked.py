@@ -1,24 +1,40 @@
 #!/usr/bin/env -S python3 -B
-"""Runs the built program while nobody is reading what it writes."""
+"""Runs the built program while nobody is reading what it writes, or it can't keep up."""
+import os
+import select
 import signal
+import threading
 import time
 
-from helpers import finish, frame, record, start_blocked, wait_for_file
+from helpers import finish, frame, record, start, start_blocked, wait_for_file
 
 LARGEST = bytes(65513)
 FADE = (frame(2, 1, bytes(1000))[:-1] + b"?") * 200  # More corrupt frames than a pipe holds.
 
 
-def test_a_blocked_output_times_nobody_out():
-    # Packet 0 can't be written, while the station that has packet 1 is being waited for.
+def test_a_slow_reader_times_nobody_out(stream, backlog):
+    # Packet 0 or the log can't be written, while the station that has packet 1 is waited for.
     record("fast", [frame(1, 0), frame(1, 2)])
     record("slow", [frame(2, 0)])
-    record("rest", [FADE, frame(2, 1, LARGEST), frame(2, 2)])
-    process = start_blocked("--timeout", "2s", "cat fast", "cat slow; sleep 0.4; cat rest")
+    record("fade", [FADE])
+    record("rest", [frame(2, 1, LARGEST), frame(2, 2)])
+    receivers = ["cat fast; sleep 0.2; seq 5000 >&2", f"cat slow; sleep 0.4; {backlog}"]
+    process = start_blocked("--timeout", "2s", *receivers, stream=stream)
     time.sleep(3)
+    if stream == "stderr":
+        threading.Thread(target=process.stderr.read).start()
     packets, report = finish(process)
-    assert packets == [(0, b"hi"), (1, LARGEST), (2, b"hi")]
+    assert packets == [(0, b"hi"), (1, LARGEST), (2, b"hi")], (stream, backlog)
     assert report["stations"][1]["timeouts"] == 0
+
+
+def test_a_receiver_that_floods_its_pipes_still_times_out(flood):
+    record("fast", [frame(1, 0)])
+    process = start("--timeout", "1s", "cat fast", flood, log_path=os.devnull)
+    assert select.select([process.stdout], [], [], 5)[0], flood
+    process.send_signal(signal.SIGTERM)
+    packets, report = finish(process, exit_code=-signal.SIGTERM)
+    assert packets == [(0, b"hi")] and report["stations"][1]["timeouts"] == 1
 
 
 def test_a_signal_waits_for_a_blocked_output(room):
@@ -34,6 +50,11 @@ def test_a_signal_waits_for_a_blocked_output(room):
     assert packets == [(0, LARGEST), (1, b"hi")] and report["ending"] == "interrupted"
 
 
-test_a_blocked_output_times_nobody_out()
+for stream in ["stdout", "stderr"]:
+    test_a_slow_reader_times_nobody_out(stream, "cat fade rest")
+    test_a_slow_reader_times_nobody_out(stream, "dd if=rest bs=1400")
+    test_a_slow_reader_times_nobody_out(stream, "seq 50000 >&2; cat rest")
+test_a_receiver_that_floods_its_pipes_still_times_out("cat /dev/zero")
+test_a_receiver_that_floods_its_pipes_still_times_out("yes >&2")
 test_a_signal_waits_for_a_blocked_output(room=65536)  # The pipe fills in the middle of a line.
 test_a_signal_waits_for_a_blocked_output(room=0)

@@ -24,8 +24,8 @@ def record(name, frames):
         file.writelines(frames)
 
 
-def start(*arguments):
-    with open("log", "wb") as log:
+def start(*arguments, log_path="log"):
+    with open(log_path, "wb") as log:
         return subprocess.Popen(COMMAND + list(arguments), stdout=subprocess.PIPE, stderr=log)
 
 
