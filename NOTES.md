@@ -56,6 +56,6 @@
 - Everything from a corrupt frame to the next marker counts as one corrupt frame.
 - The report is saved as `unfinished` before the receivers start, replacing any earlier file. After
   `output_lost`, its `packets` includes some that didn't get out.
-- Receivers aren't read while the output is blocked. Frames that wait in their pipes meanwhile are
-  read before anyone is timed out.
+- Receivers aren't read while the output or the log is blocked. However long that lasts, it counts
+  as at most 100 ms of a station's timeout.
 - At SIGINT, SIGTERM or SIGHUP, receivers get 2 s to exit, and the program 60 s to write the rest.

@@ -10,7 +10,16 @@ import ./report { Ending }
 // How long a receiver has to finish, between SIGTERM and SIGKILL.
 const grace = 2s
 
-pub type Receivers { running: Children<Size>, count: Size, started: MonotonicTime }
+// The most that the stations' time moves on between two rounds of reading. Any longer, and the
+// program was held up, as by a slow reader, and the receivers may have been waiting for it.
+const max_time_away = 100ms
+
+pub type Receivers {
+  running: Children<Size>,
+  count: Size,
+  last_read: MonotonicTime,
+  elapsed: Duration = 0s,  // The stations' time, as of `last_read`.
+}
 
 // Each command is a shell line from the operator.
 pub fn Receivers.start(commands: [Text]) -> Receivers {
@@ -23,7 +32,7 @@ pub fn Receivers.start(commands: [Text]) -> Receivers {
     }
   }
 
-  Receivers { running, count: commands.size, started: Clock.monotonic() }
+  Receivers { running, count: commands.size, last_read: Clock.monotonic() }
 }
 
 // Merges until every receiver has ended. If the task is canceled, it stops them, and merges what
@@ -62,10 +71,14 @@ fn Receivers.merge(edit self, edit pass: Pass) {
 }
 
 fn Receivers.wait_for_round(edit self, edit pass: Pass) {
-  limit = pass.next_deadline().map(deadline => max(deadline - @elapsed(), 0s)) else forever
+  began = Clock.monotonic()
+  @elapsed += min(began - @last_read, max_time_away)
+  limit = pass.next_deadline().map(deadline => max(deadline - @elapsed, 0s)) else forever
   tasks.limit_waits(limit, () => @running.wait())
+  @last_read = Clock.monotonic()
+  @elapsed += @last_read - began
 
-  now = @elapsed()
+  now = @elapsed
   while @running.next() is some(event) {
     match event {
       :output(index, chunk) => pass.receive(index, chunk, now)
@@ -75,9 +88,6 @@ fn Receivers.wait_for_round(edit self, edit pass: Pass) {
     }
   }
 
-  // This comes after the reading, so that a station isn't blamed for frames that sat in its pipe
-  // while the output was blocked.
+  // This comes after the reading, so that a station isn't blamed for frames that sat in its pipe.
   pass.time_out(now)
 }
-
-fn Receivers.elapsed(self) -> Duration { Clock.monotonic() - @started }
