@@ -50,6 +50,16 @@ def test_a_signal_waits_for_a_blocked_output(room):
     assert packets == [(0, LARGEST), (1, b"hi")] and report["ending"] == "interrupted"
 
 
+def test_a_slow_reader_costs_a_stopping_receiver_no_frames():
+    record("last", [frame(1, number, bytes(1000)) for number in range(1000)])
+    process = start_blocked("trap 'cat last; exit' TERM; touch ready; while :; do sleep 0.1; done")
+    wait_for_file(process, "ready")
+    process.send_signal(signal.SIGTERM)
+    time.sleep(3)
+    packets, _ = finish(process, exit_code=-signal.SIGTERM)
+    assert len(packets) == 1000, len(packets)
+
+
 for stream in ["stdout", "stderr"]:
     test_a_slow_reader_times_nobody_out(stream, "cat fade rest")
     test_a_slow_reader_times_nobody_out(stream, "dd if=rest bs=1400")
@@ -58,3 +68,4 @@ test_a_receiver_that_floods_its_pipes_still_times_out("cat /dev/zero")
 test_a_receiver_that_floods_its_pipes_still_times_out("yes >&2")
 test_a_signal_waits_for_a_blocked_output(room=65536)  # The pipe fills in the middle of a line.
 test_a_signal_waits_for_a_blocked_output(room=0)
+test_a_slow_reader_costs_a_stopping_receiver_no_frames()
