@@ -50,14 +50,25 @@ def test_a_signal_waits_for_a_blocked_output(room):
     assert packets == [(0, LARGEST), (1, b"hi")] and report["ending"] == "interrupted"
 
 
-def test_a_slow_reader_costs_a_stopping_receiver_no_frames():
-    record("last", [frame(1, number, bytes(1000)) for number in range(1000)])
-    process = start_blocked("trap 'cat last; exit' TERM; touch ready; while :; do sleep 0.1; done")
+def slowly(lines, stall, pause):
+    time.sleep(stall)
+    for line in lines:
+        time.sleep(pause)
+        yield line
+
+
+def test_a_slow_reader_costs_a_stopping_receiver_no_frames(early, stall=0, pause=0):
+    frames = [frame(1, number, bytes(1000)) for number in range(2000)]
+    record("early", frames[:early])
+    record("last", frames[early:])
+    idle = "while :; do sleep 0.1; done"
+    process = start_blocked(f"trap 'cat last; exit' TERM; cat early; touch ready; {idle}")
     wait_for_file(process, "ready")
+    time.sleep(0.2)
     process.send_signal(signal.SIGTERM)
-    time.sleep(3)
+    process.stdout = slowly(process.stdout, stall, pause)
     packets, _ = finish(process, exit_code=-signal.SIGTERM)
-    assert len(packets) == 1000, len(packets)
+    assert packets == [(number, bytes(1000)) for number in range(2000)], len(packets)
 
 
 for stream in ["stdout", "stderr"]:
@@ -68,4 +79,6 @@ test_a_receiver_that_floods_its_pipes_still_times_out("cat /dev/zero")
 test_a_receiver_that_floods_its_pipes_still_times_out("yes >&2")
 test_a_signal_waits_for_a_blocked_output(room=65536)  # The pipe fills in the middle of a line.
 test_a_signal_waits_for_a_blocked_output(room=0)
-test_a_slow_reader_costs_a_stopping_receiver_no_frames()
+test_a_slow_reader_costs_a_stopping_receiver_no_frames(early=0, stall=3)
+test_a_slow_reader_costs_a_stopping_receiver_no_frames(early=0, pause=0.002)
+test_a_slow_reader_costs_a_stopping_receiver_no_frames(early=1, pause=0.002)  # It's mid-write.
