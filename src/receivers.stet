@@ -45,8 +45,10 @@ pub fn Receivers.run(edit self, edit pass: Pass) -> Ending {
     @merge(edit pass)
     if @running.is_empty() { return :finished }
 
+    // Nothing is printed until they're gone, or a slow reader would use up their grace period.
     for index in 0..@count { @running.stop(index) }
-    tasks.uncanceled(forever, () => @merge(edit pass))
+    tasks.uncanceled(forever, () => while not @running.is_empty() { @wait_for_round(edit pass) })
+    print(pass.take_output())
     :interrupted
   } catch e {
     logging.error("packets were lost", [("cause", "{e}")])
@@ -63,11 +65,13 @@ fn Receivers.merge(edit self, edit pass: Pass) {
 
   while not @running.is_empty() and not tasks.is_canceled() {
     @wait_for_round(edit pass)
-    lines = pass.take_output()
-
-    // A signal mustn't cut a line short, or drop packets that count as written.
-    if not lines.is_empty() { tasks.uncanceled(forever, () => io.write_stdout(lines)) }
+    print(pass.take_output())
   }
+}
+
+// A signal mustn't cut a line short, or drop packets that count as written.
+fn print(lines: Str) {
+  if not lines.is_empty() { tasks.uncanceled(forever, () => io.write_stdout(lines)) }
 }
 
 fn Receivers.wait_for_round(edit self, edit pass: Pass) {
