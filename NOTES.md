@@ -58,4 +58,6 @@
   `output_lost`, its `packets` includes some that didn't get out.
 - Receivers aren't read while the output or the log is blocked. However long that lasts, it counts
   as at most 100 ms of a station's timeout.
-- At SIGINT, SIGTERM or SIGHUP, receivers get 2 s to exit, and the program 60 s to write the rest.
+- At SIGINT, SIGTERM or SIGHUP, a write that has begun gets 60 s, then receivers get 2 s to exit,
+  and then the rest of the packets get 60 s. If a write runs out, the ending is `output_lost`. A
+  second Ctrl-C, or a log that's still blocked after 3 minutes, leaves the report `unfinished`.

@@ -110,5 +110,5 @@ signals, options, exit codes, the log, and each station's part of the report.
 - src/main.tests runs the command on a simulated machine. Its passes with faults check at every step
   that no packet is printed twice.
 - test/run.py uses real processes, pipes and signals, and a pass of 200,000 packets.
-- test/blocked.py leaves the output or the log unread. Of the 60 s that the program has after a
-  signal, it tries only the first 6.
+- test/blocked.py leaves the output or the log unread. slow/stuck_output.py does so for the full
+  minute after a signal, and is run by hand.

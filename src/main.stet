@@ -23,8 +23,9 @@ Options is cli.Cli {
 type Commands = List<Text> where it.size > 0
 type Timeout = Duration where it > 0s, "must be more than 0s"
 
-// After a signal, how long the receivers and the reader of the output have to finish.
-const shutdown_time = 60s
+// After a signal, how long until the program is killed. This has to outlast the grace periods in
+// receivers.stet: for a write that had begun, then for the receivers, and then for the last write.
+const shutdown_time = 3m
 
 fn save(contents: Report, path: Path) -> Bool {
   tasks.uncanceled(forever, () => contents.save(path)) catch e {

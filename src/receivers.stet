@@ -10,6 +10,9 @@ import ./report { Ending }
 // How long a receiver has to finish, between SIGTERM and SIGKILL.
 const grace = 2s
 
+// After a signal, how long the reader of the output has to take each write.
+const reader_grace = 60s
+
 // The most that the stations' time moves on between two rounds of reading. Any longer, and the
 // program was held up, as by a slow reader, and the receivers may have been waiting for it.
 const max_time_away = 100ms
@@ -69,9 +72,26 @@ fn Receivers.merge(edit self, edit pass: Pass) {
   }
 }
 
-// A signal mustn't cut a line short, or drop packets that count as written.
+// A signal mustn't cut a line short, or drop packets that count as written. But a reader that's
+// stuck mustn't cost the report.
 fn print(lines: Str) {
-  if not lines.is_empty() { tasks.uncanceled(forever, () => io.write_stdout(lines)) }
+  if not lines.is_empty() { delay_cancel(reader_grace, () => io.write_stdout(lines)) }
+}
+
+// Runs `work`, which is canceled only once it has run for `delay` in a canceled task.
+fn delay_cancel<E>(delay: Duration, work: fn() fails E) fails E {
+  if tasks.is_canceled() { return tasks.uncanceled(delay, work) }
+
+  canceled = tasks.Notify.new()
+  tasks.cancel_when(
+    () => tasks.uncanceled(forever, () => tasks.cancel_when(work, () => {
+      if canceled.wait() is :woke { _ = tasks.sleep(delay) }
+    })),
+    () => {
+      _ = tasks.sleep(forever)
+      canceled.wake_all()
+    },
+  )
 }
 
 fn Receivers.wait_for_round(edit self, edit pass: Pass) {
