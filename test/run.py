@@ -19,10 +19,19 @@ def test_copies_and_a_missing_receiver():
         assert any(json.loads(line)["msg"] == "receiver said" for line in log)
 
 
+def logged_texts():
+    with open("log") as log:
+        return [each["text"] for each in map(json.loads, log) if "text" in each]
+
+
 def test_each_line_of_a_receivers_errors_is_logged():
     finish(start("printf 'one\\ntwo\\n' >&2"))
-    with open("log") as log:
-        assert [each["text"] for each in map(json.loads, log) if "text" in each] == ["one", "two"]
+    assert logged_texts() == ["one", "two"]
+
+
+def test_an_error_line_that_comes_in_pieces_is_logged_whole():
+    finish(start("exec >&2; printf 'tilt 12\\302'; sleep 0.2; printf '\\260 ok\\nno newline'"))
+    assert logged_texts() == ["tilt 12\u00b0 ok", "no newline"]
 
 
 def test_a_killed_receiver_has_failed():
@@ -103,6 +112,7 @@ def test_a_long_pass():
 
 test_copies_and_a_missing_receiver()
 test_each_line_of_a_receivers_errors_is_logged()
+test_an_error_line_that_comes_in_pieces_is_logged_whole()
 test_a_killed_receiver_has_failed()
 test_a_signal_stops_the_receivers_and_writes_what_was_held()
 test_frames_that_a_receiver_flushes_as_it_stops_are_merged()
