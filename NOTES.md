@@ -48,6 +48,8 @@
 - A station's timeout runs only while it's behind the newest packet, so not before the pass, nor in
   a pause once it has caught up. A good frame restarts it, and makes a timed-out station live again.
 - A timed-out receiver is left running, and one that exits isn't restarted.
+- A line that a receiver prints as an error is logged once it's complete. Only its first 1000 bytes
+  are shown, and none of it if it's over 1 MiB.
 - A gap is final, and is declared as soon as it may be, so a station should send in counter order.
 - Of two payloads for one fragment, the first is kept. A packet that's whole stays whole.
 - Frames of a packet that's already written are compared with it by a 64-bit checksum. One is kept

@@ -116,11 +116,9 @@ pub fn Pass.receive(edit self, index: Size, chunk: [u8], now: Duration) {
   @handle(index, @receivers[index].reader.add(chunk), now)
 }
 
-// Logs what a receiver wrote to its standard error.
-pub fn Pass.relay_errors(self, index: Size, chunk: [u8]) {
-  for line in chunk.utf8_lossy().lines() {
-    @receivers[index].log(:info, "receiver said", [("text", "{line}")])
-  }
+// Logs a line that a receiver wrote to its standard error.
+pub fn Pass.relay_error(self, index: Size, line: Str) {
+  @receivers[index].log(:info, "receiver said", [("text", "{line}")])
 }
 
 pub fn Pass.end_receiver(edit self, index: Size, status: exec.ExitStatus, now: Duration) {

@@ -3,6 +3,7 @@ import children { Children }
 import exec
 import io
 import logging
+import streams { LineReader }
 import tasks
 import ./pass { Pass }
 import ./report { Ending }
@@ -17,9 +18,13 @@ const reader_grace = 60s
 // program was held up, as by a slow reader, and the receivers may have been waiting for it.
 const max_time_away = 100ms
 
+// A receiver that never ends its line of errors mustn't fill the memory.
+const max_error_line_bytes = 1 << 20
+
 pub type Receivers {
   running: Children<Size>,
   count: Size,
+  errors: List<LineReader>,
   last_read: MonotonicTime,
   elapsed: Duration = 0s,  // The stations' time, as of `last_read`.
 }
@@ -35,7 +40,8 @@ pub fn Receivers.start(commands: [Text]) -> Receivers {
     }
   }
 
-  Receivers { running, count: commands.size, last_read: Clock.monotonic() }
+  errors = List.filled_by(commands.size, _ => LineReader.new(max_error_line_bytes))
+  Receivers { running, count: commands.size, errors, last_read: Clock.monotonic() }
 }
 
 // Merges until every receiver has ended. If the task is canceled, it stops them, and merges what
@@ -106,12 +112,34 @@ fn Receivers.wait_for_round(edit self, edit pass: Pass) {
   while @running.next() is some(event) {
     match event {
       :output(index, chunk) => pass.receive(index, chunk, now)
-      :exited(index, result) => pass.end_receiver(index, result.status, now)
-      :error(index, chunk) => pass.relay_errors(index, chunk)
+      :exited(index, result) => {
+        @relay_errors(pass, index, [], has_ended: true)
+        pass.end_receiver(index, result.status, now)
+      }
+      :error(index, chunk) => @relay_errors(pass, index, chunk, has_ended: false)
       :writable(_) => {}
     }
   }
 
   // This comes after the reading, so that a station isn't blamed for frames that sat in its pipe.
   pass.time_out(now)
+}
+
+fn Receivers.relay_errors(
+  edit self,
+  pass: Pass,
+  index: Size,
+  take chunk: List<u8>,
+  has_ended: Bool,
+) {
+  edit lines = @errors[index]
+  loop {
+    has_line = lines.next_from_buffer(edit chunk, has_ended) catch _ {
+      pass.relay_error(index, "(a line that's too long to log)")
+      continue
+    }
+
+    if not has_line { return }
+    pass.relay_error(index, lines.line().utf8_lossy())
+  }
 }

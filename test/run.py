@@ -34,6 +34,12 @@ def test_an_error_line_that_comes_in_pieces_is_logged_whole():
     assert logged_texts() == ["tilt 12\u00b0 ok", "no newline"]
 
 
+def test_an_endless_error_line_is_skipped():
+    finish(start("exec >&2; head -c 3000000 /dev/zero; echo; echo next; head -c 3000000 /dev/zero"))
+    skipped = "(a line that's too long to log)"
+    assert logged_texts() == [skipped, "next", skipped], logged_texts()
+
+
 def test_a_killed_receiver_has_failed():
     record("one", [frame(7, 5)])
     packets, report = finish(start("cat one; kill -KILL $$"), exit_code=1)
@@ -113,6 +119,7 @@ def test_a_long_pass():
 test_copies_and_a_missing_receiver()
 test_each_line_of_a_receivers_errors_is_logged()
 test_an_error_line_that_comes_in_pieces_is_logged_whole()
+test_an_endless_error_line_is_skipped()
 test_a_killed_receiver_has_failed()
 test_a_signal_stops_the_receivers_and_writes_what_was_held()
 test_frames_that_a_receiver_flushes_as_it_stops_are_merged()
