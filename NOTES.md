@@ -47,7 +47,8 @@
   Packets lost before it, or after the newest, can't be seen and aren't reported.
 - A station's timeout runs only while it's behind the newest packet, so not before the pass, nor in
   a pause once it has caught up. A good frame restarts it, and makes a timed-out station live again.
-- A timed-out receiver is left running, and one that exits isn't restarted.
+- A timed-out receiver is left running, and one that exits isn't restarted. When its shell exits,
+  anything that it left running in the background is killed.
 - A line that a receiver prints as an error is logged once it's complete. Only its first 1000 bytes
   are shown, and none of it if it's over 1 MiB.
 - A gap is final, and is declared as soon as it may be, so a station should send in counter order.
@@ -57,7 +58,8 @@
 - A receiver's station id is the one in its first good frame. A frame with another id is corrupt.
 - Everything from a corrupt frame to the next marker counts as one corrupt frame.
 - The report is saved as `unfinished` before the receivers start, replacing any earlier file. After
-  `output_lost`, its `packets` includes some that didn't get out.
+  `output_lost`, its `packets` includes some that didn't get out, and those that were still held
+  are neither counted nor reported as gaps.
 - Receivers aren't read while the output or the log is blocked. However long that lasts, it counts
   as at most 100 ms of a station's timeout.
 - At SIGINT, SIGTERM or SIGHUP, a write that has begun gets 60 s, then receivers get 2 s to exit,

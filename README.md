@@ -99,8 +99,9 @@ Apart from decoding, the proofs are about calls that return. Indexes and 64-bit 
 compiler can't prove safe are checked at run time, and would stop the program.
 
 ## What's only tested
-Besides the jobs named above: handing each frame to the merger, running and stopping the receivers,
-signals, options, exit codes, the log, and each station's part of the report.
+Besides the jobs named above: handing each frame to the merger and each payload from it to its line,
+running and stopping the receivers, signals, options, exit codes, the log, and each station's part
+of the report.
 
 - src/model.tests compares a pass's lines, gaps, deadlines and counts with a slow model's after each
   drawn step, both within a few packets and with stations laps apart.
