@@ -18,8 +18,10 @@ import ./samples { encode }
 //     5:0/2   sends its fragment 0 of 2         exit=3  exits with that code
 //     5!      sends it with a bit flipped       say=hi  writes that to standard error
 //     cut     sends the start of a long frame   deaf    sleeps, and ignores SIGTERM
+//     5=a     sends packet 5, holding "a"       5=a*6/2 sends "aaaaaa", in 2 fragments
 //
-// A fragment's payload is its counter and index, as in "<5.0>". The first word is the station's id.
+// Otherwise a fragment's payload is its counter and index, as in "<5.0>". The first word is the
+// station's id.
 fn play_receiver(_program: Str) -> u8 {
   words = "{Env.args()[1]}".words().map(word => copy word)
   for word in words[1..] {
@@ -45,11 +47,28 @@ fn frame_for(station: u16, word: Str) -> List<u8> {
     return copy encode(station, 0, 0, 1, List.filled(1000, u8(0)))[..20]
   }
 
+  if word.cut('=') is (packet, some(contents)) {
+    return frames_holding(station, number(packet) % 16384, contents)
+  }
+
   (counter, part) = word.trim_suffix("!").cut(':')
   (index, count) = (part else "0/1").cut('/')
   payload = "<{counter}.{index}>"
   var bytes = encode(station, number(counter), number(index), number(count else "1"), payload)
   if word.ends_with("!") { bytes[20] ^= 1 }
+  bytes
+}
+
+fn frames_holding(station: u16, counter: u16, contents: Str) -> List<u8> {
+  (repeated, fragments) = contents.cut('/')
+  (text, times) = repeated.cut('*')
+  count = number(fragments else "1")
+  payload = text.repeat(number(times else "1") / count)
+  var bytes = List<u8>()
+  for index in 0..Int(count) {
+    bytes.append(encode(station, counter, u16(index), count, payload))
+  }
+
   bytes
 }
 
@@ -87,6 +106,49 @@ test "a slow station mends what a fast one lost, across the wrap" with scenarios
   on_machine(() => {
     result = reassemble("'1 16382 16383! 0:1/2 1' '2 2s 16382 16383 0:0/2 1'")
     expect payloads(result.stdout) == ["<16382.0>", "<16383.0>", "<0.0><0.1>", "<1.0>"]
+  })
+}
+
+// Runs a pass that has to exit with 0, and returns its packets as in "0=a 100=b", by sequence.
+fn packets_from(receivers: Str) -> Text {
+  result = reassemble("--timeout 1h {receivers}")
+  expect result.exit_code == 0
+
+  var words = List<Text>()
+  for line in result.stdout.lines() {
+    sequence = json.parse(line).at("sequence").int() catch e { panic("bad line: {e}") }
+    words.push("{sequence}={payloads("{line}\n")[0]}")
+  }
+
+  words.join(" ")
+}
+
+test "a very slow station's copy isn't written again, and its next packet fills in" with scenarios {
+  on_machine(() => {
+    expect packets_from("'1 0=a 100=b 6000=c 12000=d' '2 2s 100=b 101=e'")
+      == "0=a 100=b 101=e 6000=c 12000=d"
+    expect saved_report().stations[1].frames
+      == FrameCounts { total: 2, late: 2, late_copy: 1, fill_in: 1 }
+  })
+}
+
+test "a copy from a lap before is old if it would move the newest on by 17, and new if by 16"
+    with scenarios {
+  on_machine(() => {
+    expect packets_from("'1 2s 0=a 100=b 8000=c 16000=d 16467=e' '2 0=a 4s 100=b 101=f'")
+      == "0=a 100=b 101=f 8000=c 16000=d 16467=e"
+    expect packets_from("'1 0=a 100=b 8000=c 16000=d 16468=e' '2 2s 16484=b'")
+      == "0=a 100=b 8000=c 16000=d 16468=e 16484=b"
+  })
+}
+
+test "a jump ahead is new if its payload differs, or its station is past the lap before"
+    with scenarios {
+  on_machine(() => {
+    expect packets_from("'1 0=a 100=b 6000=c 12000=d' '2 2s 16484=x 16485=e'")
+      == "0=a 100=b 6000=c 12000=d 16484=x 16485=e"
+    expect packets_from("'1 0=a 6000=a 12000=a 16384=a 22384=a'")
+      == "0=a 6000=a 12000=a 16384=a 22384=a"
   })
 }
 

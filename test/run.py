@@ -83,6 +83,19 @@ def test_a_closed_output_stops_all_of_a_receivers_processes_gently():
     assert process.wait() == 3 and os.path.exists("stopped")
 
 
+def test_a_very_slow_station_that_rose_late_repeats_nothing():
+    def frames(station, first, end):
+        return (frame(station, number, b"%d" % number) for number in range(first, end))
+
+    record("early", frames(1, 0, 12_100))
+    record("rest", frames(1, 12_100, 40_000))
+    record("slow", frames(2, 100, 40_000))
+    fast = "cat early; sleep 0.5; touch ahead; until [ -e done ]; do sleep 0.1; done; cat rest"
+    slow = "until [ -e ahead ]; do sleep 0.1; done; cat slow; touch done"
+    packets, _ = finish(start("--timeout", "1h", fast, slow))
+    assert packets == [(number, b"%d" % number) for number in range(40_000)], len(packets)
+
+
 def test_a_long_pass():
     # Each station loses or damages a fifth of its frames, over twelve laps of the counter. One
     # starts so late that the others have finished.
@@ -124,4 +137,5 @@ test_a_killed_receiver_has_failed()
 test_a_signal_stops_the_receivers_and_writes_what_was_held()
 test_frames_that_a_receiver_flushes_as_it_stops_are_merged()
 test_a_closed_output_stops_all_of_a_receivers_processes_gently()
+test_a_very_slow_station_that_rose_late_repeats_nothing()
 test_a_long_pass()
