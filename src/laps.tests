@@ -118,3 +118,68 @@ test "after an outage of any length, a station's packets are written once, as th
   expect output.lines().map(number_in) == heard.keys().sorted()
   expect output.lines().all(line => line.starts_with("\{\"sequence\":{number_in(line)},"))
 }
+
+type Lag = Int where 0 <= it < 16368
+type Missed = Int where 0 <= it <= 40_000
+
+// Both ends of a range of packets, and just enough between them to follow the counter.
+fn few_of(from: Int, to: Int) -> List<Int> {
+  numbers_in(0, (to - from).ceil_div(8000)).map(step => from + step * 8000) + [to]
+}
+
+test "a slow station that rises late or skips has its packets written once, as themselves" (
+  missed: Missed,
+  lag: Lag,
+  heard_the_first: Bool,
+  is_written: Bool,
+) {
+  // It comes in with a packet that the other has sent, and then brings two that the other lacks.
+  // Within 16 of a whole number of laps it seems to carry on, which the test above is about.
+  back = 20 + missed
+  if back % 16384 <= 16 or back % 16384 >= 16368 { return }
+  behind = each(lag, 16367 - lag)
+  fast = few_of(0, back) + if behind > 0 { few_of(back, back + behind)[1..] } else { [] }
+  slow = [back, back + 1, back + 2] + few_of(back + 2, back + 40_000)[1..]
+
+  var pass = Pass.new(["fast", "slow"], 5s)
+  if heard_the_first { pass.send(1, [0]) }
+  pass.send(0, fast)
+  if is_written { pass.time_out(5s) }
+  pass.send(1, slow)
+  for sender in 0..2 { pass.end_receiver(sender, :exited(0), 5s) }
+
+  // After a timeout, what the other had gone past comes too late.
+  in_time = slow.filter(number => not is_written or number > back + behind)
+  heard = Set.of(fast + in_time)
+  output = pass.take_output()
+  expect output.lines().map(number_in) == heard.keys().sorted()
+  expect output.lines().all(line => line.starts_with("\{\"sequence\":{number_in(line)},"))
+}
+
+type Stride = Int where 1 <= it <= 7168
+
+// The stations take turns to be ahead, and often land on a counter that was used a lap before.
+test "a station that keeps up loses no packet, though every payload is the same" (
+  strides: List<Stride>,
+  senders: List<Sender>,
+) {
+  var pass = Pass.new(["a", "b", "c"], 1h), numbers: List<Int> = [0]
+  for stride in strides + [4096, 4096, 4096] {
+    number = numbers[numbers.size - 1] + stride
+    if number < 16384 { numbers.push(number) }
+  }
+
+  numbers = [0, 1, 2].flat_map(lap => numbers.map(number => lap * 16384 + number))
+  for at, number in numbers {
+    leader = senders.get(at) else 0
+    for turn in 0..3 {
+      sender = (leader + turn) % 3
+      pass.receive(sender, encode(u16(sender), u16(number % 16384), 0, 1, "idle"), 0s)
+    }
+  }
+
+  for sender in 0..3 { pass.end_receiver(sender, :exited(0), 0s) }
+
+  output = pass.take_output()
+  expect output.lines().map(line => json.parse(line).at("sequence").int()) == numbers
+}

@@ -199,6 +199,13 @@ pub fn Merger.accept(edit self, sender: Size, take frame: Frame, now: Duration) 
     }
   }
 
+  // A copy of a fragment never moves the newest packet on by more than 16, to the next lap's,
+  // unless its station has been past it.
+  claim if old @newest is some(before) and @newest is some(after) and after > before + 16 {
+    (old @checksums).get((after - 16384, old frame.fragment.index)) != old checksum(frame.fragment)
+      or ((old @stations)[sender].reached is some(furthest) and furthest > after - 16384)
+  }
+
   // A fragment never joins another packet.
   claim target.floor_mod(16384) == old frame.counter
   claim every place: Int {

@@ -53,6 +53,18 @@ fn first_with(counter: Int, low: Int) -> Int { low + (counter - low).floor_mod(1
 
 // Chooses a counter's lap, as NOTES.md says.
 fn Model.number_for(self, sender: Sender, counter: Int, part: Part) -> Int {
+  usual = @usual_number(sender, counter, part)
+  earlier = usual - 16384
+  jumps = @numbers().all(number => usual - number > 16)
+  was_taken = @sent.any(each => {
+    each.number == earlier and each.part == part and each.arrival is :first | :fill_in
+  })
+
+  has_been_past = @sent.any(each => each.sender == sender and each.number > earlier)
+  if jumps and was_taken and not has_been_past { earlier } else { usual }
+}
+
+fn Model.usual_number(self, sender: Sender, counter: Int, part: Part) -> Int {
   numbers = @numbers()
   newest = numbers.max() else return counter
   var own = @settled?.0 else (numbers.min() else newest), back = 16, ahead = 16
@@ -291,5 +303,44 @@ test "a pass agrees with the model when its stations are laps apart" (steps: Lis
     }
   }
 
+  for sender in senders { trial.end(sender) }
+}
+
+fn Trial.send_whole(edit self, sender: Sender, numbers: [Int]) {
+  for number in numbers {
+    @send(sender, number, Content { shape: :only, is_altered: false }.part(number))
+  }
+}
+
+// The first station sends the same fragments at counter 100 in each lap, and stops short of it in
+// the next. Then the second, which has sent nothing or got to about packet 100, sends that counter.
+test "a pass agrees with the model when a frame may be from the lap before" {
+  var trial = Trial {}
+  trial.send_whole(0, [0])
+  reached: Int? = each(none, 100, 101)
+  if reached is some(number) {
+    trial.send(1, number, Part { index: 0, count: 2, payload: "<100.0>" })
+  }
+
+  laps = each(1, 2)
+  taken: List<Shape> = each([:only], [:first_half], [:first_half, :second_half])
+  for lap in 0..laps {
+    for shape in taken {
+      trial.send(0, 100, Content { shape, is_altered: false }.part(100))
+    }
+
+    trial.send_whole(0, [lap * 16384 + 4000, lap * 16384 + 8293])
+  }
+
+  trial.send_whole(0, [laps * 16384 + 100 - each(16, 17, 8191)])
+
+  // Once the others have timed out, the earlier packet is written or is a gap.
+  if each(false, true) {
+    for _ in 0..2 { trial.wait() }
+  }
+
+  content = Content { shape: each(:only, :first_half, :second_half), is_altered: each(false, true) }
+  trial.send(1, 100, content.part(100))
+  trial.send_whole(1, [101])
   for sender in senders { trial.end(sender) }
 }
