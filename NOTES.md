@@ -31,6 +31,9 @@
 4. No gap is declared while a live station could still fill it.
 5. Every packet from the first to the newest is either written or reported as a gap.
 6. Decoding a frame never reads beyond its stated length, and a damaged frame is never used.
+7. A copy from the lap before, as defined below, never moves the newest packet on, and is never
+   written again.
+8. A station that keeps up with the pass loses no packet because its payloads repeat.
 
 ## Choosing a lap
 - A frame that carries on from its own station's furthest one stays in that station's lap. "Carries
@@ -39,6 +42,13 @@
 - If it differs from the fragment that was taken there, SPEC.md's comparison is followed after all.
 - One odd packet is only a conflict, though, if it's within 16 of its station's furthest, after no
   such silence, and the station's last conflict wasn't in another packet within 16 of it.
+- A frame is a *copy from the lap before*, and belongs one lap before where all that would put it,
+  when these three hold. It's then a `late_copy`, or `too_late` if that packet is a gap, and its
+  station goes on from there in that lap.
+  - It would move the newest packet on by more than 16.
+  - Its count and payload, by their checksum, are those of the fragment with its index that was
+    taken one lap before, whether or not that packet has been written.
+  - Its station has sent nothing past that earlier packet.
 
 ## Other rules
 - A counter exactly 8192 ahead of the newest is behind it.

@@ -102,6 +102,13 @@ pub type Merger {
   claim if @newest is some(newest) { @next <= newest + 1 } else { @first == @next }
   claim every place, _ in @pending { @newest is some(newest) and @next <= place <= newest }
 
+  // A fragment that was taken is held until its packet is settled.
+  claim every key, _ in @checksums {
+    (place, index) = key
+    @first <= place
+      and (place < @next or (@pending.get(place) is some(held) and held.fragments.has(index)))
+  }
+
   // The gaps are in order, don't overlap, and are among what's settled.
   claim every gap in @gaps {
     0 <= gap.sequence < gap.sequence + gap.packets <= @next - @first
@@ -204,6 +211,11 @@ pub fn Merger.accept(edit self, sender: Size, take frame: Frame, now: Duration) 
   claim if old @newest is some(before) and @newest is some(after) and after > before + 16 {
     (old @checksums).get((after - 16384, old frame.fragment.index)) != old checksum(frame.fragment)
       or ((old @stations)[sender].reached is some(furthest) and furthest > after - 16384)
+  }
+
+  // A frame that goes where its fragment was already taken adds nothing, so it isn't written again.
+  claim if (old @checksums).has((target, old frame.fragment.index)) {
+    @newest == old @newest and result is not :first | :fill_in
   }
 
   // A fragment never joins another packet.
@@ -325,23 +337,45 @@ fn Merger.differs(self, place: Int, fragment: Fragment) -> Bool {
   @checksums.get((place, fragment.index)) is some(taken) and taken != checksum(fragment)
 }
 
-// A counter is compared with the newest one. But the packets of a station that has fallen out of
-// the window would then look new, and be written again, so it's compared with its own last one.
-// The counters of a station that has missed a lap look the same, and only its payloads tell.
+// A frame goes to its usual place, unless that's a jump ahead and it's a copy from the lap before,
+// which its station hasn't got past. The packet may really be a new one: see README.md.
 fn Merger.place_of(self, station: Station, frame: Frame) -> Int {
   claim result.floor_mod(16384) == frame.counter
 
-  // Unless its station is far behind, a packet within half the range of the newest is put where it
-  // belongs, however often the counter has wrapped.
-  spec previous = station.reached else @first
-  claim if @newest is some(newest) and previous >= newest - 7168 {
-    every packet in newest - 8192..newest + 8192 {
+  // Whatever its payload, a packet within half the range of the newest is put where it belongs,
+  // however often the counter has wrapped, if it's less than 15,360 past its station's furthest.
+  // That's always so for a station that's at most 7168 behind.
+  claim if @newest is some(newest) {
+    every packet in newest - 8192..min(newest + 8192, (station.reached else @first) + 15_360) {
       if packet.floor_mod(16384) == frame.counter { result == packet }
     }
   }
 
+  spec usual = @usual_place(station, frame)
+  spec is_from_lap_before = @newest is some(newest)
+    and usual > newest + 16
+    and @checksums.get((usual - 16384, frame.fragment.index)) == checksum(frame.fragment)
+    and not (station.reached is some(reached) and reached > usual - 16384)
+  claim result == if is_from_lap_before { usual - 16384 } else { usual }
+
+  place = @usual_place(station, frame)
+  lap_before = place - counter.range
+  is_old_copy = place - (@newest else place) > small_step
+    and (station.reached else lap_before) <= lap_before
+    and @checksums.get((lap_before, frame.fragment.index)) == checksum(frame.fragment)
+
+  if is_old_copy { lap_before } else { place }
+}
+
+// A counter is compared with the newest one. But the packets of a station that has fallen out of
+// the window would then look new, and be written again, so it's compared with its own last one.
+// The counters of a station that has missed a lap look the same, and only its payloads tell.
+fn Merger.usual_place(self, station: Station, frame: Frame) -> Int {
+  claim result.floor_mod(16384) == frame.counter
+
   // The comparison with the newest is overruled only when an earlier lap carries on from the
-  // station's own stream. The packet may really be a new one: see NOTES.md.
+  // station's own stream. The packet may really be a new one: see README.md.
+  spec previous = station.reached else @first
   claim if @newest is some(newest) {
     newest - 8192 <= result < newest + 8192
       or (result < newest - 8192 and station.may_step(result - previous, newest))

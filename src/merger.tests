@@ -259,8 +259,24 @@ test "a second odd packet within 16 does, and so does one after a longer step" {
   expect merger.offer(1, 19, payload: "odd") == :first and merger.newest == 16384 + 19
 }
 
-// The next three tests record the limits that NOTES.md lists as open. In each, the payloads are all
-// alike, so a station that had kept to its own lap, or left it, could have sent the same frames.
+test "a backlog that skips over 16 packets goes on from its first copy" {
+  var merger = under_way()
+  expect merger.send_run(0, 1, 12_000) == 11_999
+  expect merger.offer(1, 17) == :late_copy and merger.newest == 11_999
+  expect merger.send_run(1, 18, 12_001) == 1 and merger.gaps.is_empty()
+}
+
+test "a copy from the lap before is too late if its packet is a gap" {
+  var merger = under_way()
+  _ = merger.offer(0, 100, 0, 2)
+  _ = merger.send(0, [6000, 12_000])
+  expect merger.time_out(5s) == [1] and merger.drain().contains("incomplete:100+1")
+  expect merger.offer(1, 100, 0, 2) == :too_late and merger.offer(1, 100, 1, 2) == :too_late
+  expect merger.newest == 12_000 and merger.drain() == ""
+}
+
+// The remaining tests record the limits that README.md gives. In each, the payloads are all alike,
+// so a station that had kept to its own lap, or left it, could have sent the same frames.
 test "known limit: a station that misses a lap to within 16 packets is taken to be a lap behind" {
   var merger = under_way()
   expect merger.send_run(1, 1, 11) == 10
@@ -275,8 +291,20 @@ test "known limit: a station that's laps behind and drops its backlog is still t
   expect merger.offer(1, counter.at(20_000)) == :late_copy and merger.drain() == ""
 }
 
-test "known limit: a backlog that skips over 16 packets is taken for new packets" {
+test "known limit: a backlog that skips to a packet that nobody else heard is taken for new ones" {
   var merger = under_way()
-  expect merger.send_run(0, 1, 12_000) == 11_999
+  expect merger.send_run(0, 1, 17) == 16 and merger.send_run(0, 18, 12_000) == 0
   expect merger.offer(1, 17) == :first and merger.newest == 16384 + 17
+}
+
+test "known limit: a station that comes in 16,368 behind is taken to be ahead" {
+  var merger = under_way()
+  expect merger.send_run(0, 1, 100 + 16_368 + 1) == 100 + 16_368
+  expect merger.offer(1, 100) == :first and merger.newest == 16384 + 100
+}
+
+test "known limit: a station that comes in over 16 ahead, on a repeated payload, is a lap behind" {
+  var merger = under_way()
+  expect merger.send_run(0, 1, 20_000) == 19_999
+  expect merger.offer(1, counter.at(20_016)) == :late_copy and merger.newest == 19_999
 }
