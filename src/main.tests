@@ -265,6 +265,26 @@ test "a frame that differs from a written packet is a conflict, and not a copy" 
   })
 }
 
+// Reads the report's `suspect` from its text, as the team's tools would.
+fn says_suspect() -> Bool {
+  text = read_file("report.json") else panic("there's no report")
+  json.parse(text).at("suspect").bool() catch e { panic("bad report: {e}") }
+}
+
+// Nobody is in view for over half a lap, so the last packet's fragments are dropped as conflicts.
+fn muddled(conflicts: Int) -> Text {
+  "1 0=a*{conflicts}/{conflicts} 8000=b 16384=c*{conflicts}/{conflicts}"
+}
+
+test "a pass with 100 conflicts is suspect and exits with 4, and one with 99 isn't" with scenarios {
+  on_machine(() => {
+    (conflicts, exit_code, is_suspect) = each((100, 4, true), (99, 0, false))
+    result = reassemble("--timeout 1h '{muddled(conflicts)}'")
+    expect result.exit_code == exit_code and payloads(result.stdout) == ["a".repeat(conflicts), "b"]
+    expect result.stderr.contains("pass is suspect") == is_suspect and says_suspect() == is_suspect
+  })
+}
+
 test "a station that timed out and came back is reported" with scenarios {
   on_machine(() => {
     expect payloads(reassemble("'1 1 3' '2 1 20s 2 4'").stdout) == ["<1.0>", "<3.0>", "<4.0>"]
