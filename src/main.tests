@@ -363,6 +363,65 @@ test "conflicts are always logged, and copies and fill-ins only with --verbose" 
   })
 }
 
+type Share = Int where 1 <= it <= 49
+type Close = well | receiver_fails | signal | output_lost | report_lost
+
+table exit_code_for(close: Close, is_suspect: Bool) -> Int {
+  :output_lost or :report_lost | _     => 3
+  :signal                      | _     => 143
+  _                            | true  => 4
+  :receiver_fails              | false => 1
+  :well                        | false => 0
+}
+
+test "a pass is suspect from its 100th conflict, whoever sends them and however it ends" (
+  one: Share,
+  two: Share,
+  is_against_held_packet: Bool,
+) with scenarios {
+  total = each(99, 100, 101, 200)
+  close = each(Close.all)
+
+  // Packet 1 is written and packet 3 is held. Frames that are copies, too late or corrupt don't
+  // count. The output is closed, or the signal sent, between the conflicts and packet 4.
+  target = if is_against_held_packet { 3 } else { 1 }
+  others = "1=a*100/100 1s 0=z*100/100 2!"
+  last_step = if close is :receiver_fails { "exit=9" } else { "" }
+  receivers = [
+    "'1 {others} 3=c 1s {target}=x*{one}/{one} 10s 4=d {last_step}'",
+    "'2 {others} 1s {target}=x*{two}/{two} 10s'",
+    "'3 {others} 1s {target}=x*{total - one - two}/{total - one - two} 10s'",
+  ]
+
+  on_machine(() => {
+    process = start_command("--report report.json --timeout 1h {receivers.join(" ")}")
+    expect process.wait_for_exit(5s) is none and not says_suspect()
+
+    // It's logged once, right after the 100th conflict.
+    conflict = `"level":"warn","msg":"conflicting frame"`
+    suspect = `"level":"error","msg":"pass is suspect"}`
+    logged = records(process.stderr()).filter(line => line.starts_with(conflict) or line == suspect)
+    expect logged.find(suspect) == if total >= 100 { some(100) } else { none }
+
+    match close {
+      :well | :receiver_fails => {}
+      :signal => process.signal(:term)
+      :output_lost => process.close_output()
+      :report_lost => set_disk_fault(:full)
+    }
+
+    expect process.wait_for_exit(1m) == exit_code_for(close, total >= 100)
+    expect process.stderr().count("pass is suspect") == if total >= 100 { 1 } else { 0 }
+    if close is :report_lost { return }
+
+    expect saved_report().stations.sum(station => station.frames.conflict) == total
+    expect says_suspect() == (total >= 100)
+    if close is :well | :receiver_fails {
+      expect payloads(process.stdout()) == ["a".repeat(100), "c", "d"]
+    }
+  })
+}
+
 test "a signal ends the pass, with the held packets written and the report saved" with scenarios {
   on_machine(() => {
     process = start_command("--report report.json --timeout 1h '1 1 1s 3 600s' '2 1 600s'")
