@@ -34,6 +34,7 @@
 7. A copy from the lap before, as defined below, never moves the newest packet on, and is never
    written again.
 8. A station that keeps up with the pass loses no packet because its payloads repeat.
+9. The report says `suspect` exactly when its conflicts add up to 100 or more.
 
 ## Choosing a lap
 - A frame that carries on from its own station's furthest one stays in that station's lap. "Carries

@@ -18,8 +18,12 @@ saves the report.
 | `--verbose` | Also log each duplicate and fill-in. |
 
 The exit code is 0 after a pass, even one with gaps, 1 if a receiver failed, 2 if the pass couldn't
-start, and 3 if packets or the report couldn't be written. Otherwise, after a signal, the program
-ends by that signal.
+start, and 3 if packets or the report couldn't be written. A suspect pass exits with 4 in place of 0
+or 1. After a signal, the program ends by that signal, unless the code is 3.
+
+A pass is **suspect** once the stations' `conflict` counts add up to 100. It goes on and writes the
+same packets, but some may be lost or misnumbered though the gaps don't show it, so don't archive it
+unchecked.
 
 ## Frames
 Numbers are big-endian, and the check values are CRC-32, as in zlib.
@@ -43,12 +47,14 @@ pass's packets from 0, gaps included, and doesn't wrap.
     {"sequence":11,"counter":1,"payload":"7061636b6574203136333835"}
 
 **The log** goes to standard error as JSON lines: gaps, timeouts, frames that were corrupt,
-conflicting or too late, and what the receivers print as errors.
+conflicting or too late, and what the receivers print as errors. The error `pass is suspect` is
+logged once, at the 100th conflict.
 
 **The report** is JSON. Its `ending` is `finished`, `interrupted`, `output_lost`, or `unfinished`
-if the program is still running or was killed. Each gap has its first `sequence` and `counter`, its
-number of `packets`, and a `reason`: `missing`, `incomplete`, or `disputed` if its fragments
-disagreed on the count. Each station has its receiver's `exit`, its `timeouts`, and these `frames`:
+if the program is still running or was killed. `suspect` is true or false. Each gap has its first
+`sequence` and `counter`, its number of `packets`, and a `reason`: `missing`, `incomplete`, or
+`disputed` if its fragments disagreed on the count. Each station has its receiver's `exit`, its
+`timeouts`, and these `frames`:
 
 | Count | Frames that |
 |-|-|
@@ -94,6 +100,7 @@ The rest is about packets by their `sequence`, so it takes that choice of lap as
 - Each sequence number so far has a line or is in one of the report's gaps, never both, and
   `packets` and `lost_packets` count them. Once every receiver has ended, that covers the first
   packet to the newest. Noticing that they have ended, and saving the report, is only tested.
+- The report says `suspect` exactly when the `conflict` counts in it add up to 100 or more.
 
 Apart from decoding, the proofs are about calls that return. Indexes and 64-bit sums that the
 compiler can't prove safe are checked at run time, and would stop the program.

@@ -48,6 +48,7 @@ fn run(options: Options) -> u8 {
   var receivers = Receivers.start(options.receivers)
   ending = receivers.run(edit pass)
   if not save(pass.report(ending), report_path) or ending is :output_lost { return 3 }
+  if pass.is_suspect() { return 4 }
   if pass.has_failed_receiver { 1 } else { 0 }
 }
 

@@ -209,6 +209,7 @@ fn Trial.compare(edit self) {
 
   seen = @real.report(:unfinished)
   expect seen.gaps == @model.gaps and seen.packets == @model.written.size
+  expect seen.suspect == (@model.sent.count(each => each.arrival is :conflict) >= 100)
   for sender in senders {
     expect seen.stations[sender].frames == @model.frame_counts(sender)
     expect seen.stations[sender].timeouts == @model.timed_out.count(each => each == sender)

@@ -9,6 +9,9 @@ import ./merger { Arrival, Gap, Merger, Packet }
 import ./report { Ending, Report, StationReport }
 import ./stream
 
+// With this many conflicts among its stations, a pass mustn't be archived unchecked.
+const suspect_conflicts = 100
+
 data PacketLine is Json { sequence: Int, counter: Int, payload: Text }
 
 type Receiver {
@@ -156,7 +159,12 @@ pub fn Pass.take_output(edit self) -> Text {
   replace(edit @output, "")
 }
 
+fn Pass.conflicts(self) -> Int { @receivers.sum(each => each.report.frames.conflict) }
+
+pub fn Pass.is_suspect(self) -> Bool { @conflicts() >= suspect_conflicts }
+
 pub fn Pass.report(self, ending: Ending) -> Report {
+  claim result.suspect == (result.stations.sum(station => station.frames.conflict) >= 100)
   claim result.ending == ending and result.gaps == @merger.gaps and result.packets == @lines.size
   claim result.packets + result.lost_packets == @merger.settled_count()
 
@@ -167,6 +175,7 @@ pub fn Pass.report(self, ending: Ending) -> Report {
 
   Report {
     ending,
+    suspect: @is_suspect(),
     packets: @packets,
     lost_packets: @merger.gaps.sum(gap => gap.packets),
     gaps: @merger.gaps,
@@ -191,6 +200,8 @@ fn Pass.handle_good(edit self, index: Size, take found: Frame, now: Duration) {
   if record_for(arrival) is some((level, message)) {
     @receivers[index].log(level, message, numbers: [("counter", counter), ("fragment", fragment)])
   }
+
+  if arrival is :conflict and @conflicts() == suspect_conflicts { logging.error("pass is suspect") }
 
   // Settling after every frame keeps the result from depending on where the chunks end.
   @settle()

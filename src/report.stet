@@ -6,6 +6,7 @@ import ./merger { Arrival, Gap }
 
 pub data Report is Json {
   ending: Ending,
+  suspect: Bool,
   packets: Int,
   lost_packets: Int,
   gaps: List<Gap>,
