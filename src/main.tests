@@ -102,6 +102,14 @@ test "a packet is one line of JSON" with scenarios {
   })
 }
 
+test "a packet of 65,536 bytes is written whole" with scenarios {
+  on_machine(() => {
+    hex = "6162".repeat(32_768)
+    expect reassemble("'1 0=ab*32768/2'").stdout
+      == `{"sequence":0,"counter":0,"payload":"` + hex + "\"}\n"
+  })
+}
+
 test "a slow station mends what a fast one lost, across the wrap" with scenarios {
   on_machine(() => {
     result = reassemble("'1 16382 16383! 0:1/2 1' '2 2s 16382 16383 0:0/2 1'")
