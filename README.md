@@ -95,7 +95,8 @@ The rest is about packets by their `sequence`, so it takes that choice of lap as
   Reading the clock and waking then is only tested.
 
 **The output and the report.**
-- Each line reads back as its packet. The lines are in order, and no sequence number has two.
+- Each line reads back as the packet that was merged, with its whole payload unchanged. The lines
+  are in order, and no sequence number has two.
 - Unless the output is lost, what a pass prints is exactly those lines.
 - Each sequence number so far has a line or is in one of the report's gaps, never both, and
   `packets` and `lost_packets` count them. Once every receiver has ended, that covers the first
@@ -106,9 +107,8 @@ Apart from decoding, the proofs are about calls that return. Indexes and 64-bit 
 compiler can't prove safe are checked at run time, and would stop the program.
 
 ## What's only tested
-Besides the jobs named above: handing each frame to the merger and each payload from it to its line,
-running and stopping the receivers, signals, options, exit codes, the log, and each station's part
-of the report.
+Besides the jobs named above: handing each frame to the merger, running and stopping the receivers,
+signals, options, exit codes, the log, and each station's part of the report.
 
 - src/model.tests compares a pass's lines, gaps, deadlines and counts with a slow model's after each
   drawn step, both within a few packets and with stations laps apart.

@@ -97,6 +97,8 @@ pub type Merger {
   // Of every fragment that was taken, by its place and index. These outlast their packets.
   checksums: Map<(Int, u16), u64> = Map(),
   pub readonly gaps: List<Gap> = [],
+  // Only proofs keep this: every packet that `settle_next` has returned.
+  pub readonly packets: ProofOnly<List<Packet>> = proof_only([]),
 }
   claim @first <= @next
   claim if @newest is some(newest) { @next <= newest + 1 } else { @first == @next }
@@ -136,6 +138,7 @@ pub type Merger {
 pub fn Merger.new(station_count: Size, timeout: Duration) -> Merger {
   claim result.settled_count() == 0 and result.newest is none and result.timeout == timeout
   claim result.gaps.is_empty()
+    and result.packets.is_empty()
     and result.pending.is_empty()
     and result.stations.size == station_count
   claim every station in result.stations { station.state is :live }
@@ -178,6 +181,7 @@ pub fn Merger.accept(edit self, sender: Size, take frame: Frame, now: Duration) 
 
   // What's settled stays settled.
   claim @settled_count() == old @settled_count() and @gaps == old @gaps
+  claim @packets == old @packets
   claim if old @settled_count() > 0 { @next == old @next }
 
   // Until then, the pass begins at the earliest packet of any station.
@@ -517,6 +521,9 @@ pub fn Merger.settle_next(edit self) -> Settled? {
       and @gaps == old @gaps + [gap]
   }
 
+  claim @packets
+    == if result is some(:packet(packet)) { old @packets + [packet] } else { old @packets }
+
   // A packet is all of its fragments, in order.
   claim if result is some(:packet(packet)) {
     (old @pending).get(old @next) is some(held)
@@ -571,6 +578,7 @@ pub fn Merger.settle_next(edit self) -> Settled? {
     packet = Packet { sequence, counter: counter.at(place), payload: held.payload() }
     @pending.swap_remove(place)
     @next += 1
+    @packets = proof_only(@packets + [packet])
     return :packet(packet)
   }
 

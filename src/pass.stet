@@ -60,6 +60,9 @@ pub type Pass {
   claim @taken + @output.bytes == text_of(@lines)
   claim every line in @lines { is_line_for(line.text, line.packet) }
 
+  // The lines are of the merger's own packets, with nothing changed on the way.
+  claim @lines.map(line => line.packet) == @merger.packets
+
   // No packet has two lines, and the lines are in order.
   claim every later, line in @lines {
     every earlier in 0..later { @lines[earlier].packet.sequence < line.packet.sequence }
