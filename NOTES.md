@@ -1,28 +1,5 @@
 # Notes
 
-## Open questions
-- **What do the receivers write?** SPEC.md lists a frame's fields but no layout, so README.md
-  defines one. It has a second check value, over the header, so that a damaged length can't hold up
-  the frames behind it. If the real receivers differ, src/frame.stet has the layout.
-- **What if a station is more than 8192 packets behind?** By the counter comparison alone, its old
-  packets look new, and would be written again. "Emitted once" is taken to matter more, so the rule
-  under "Choosing a lap" keeps it in its own lap of the counter. Two cases still go wrong, and it
-  would take a longer counter or a timestamp in the frame to rule them out:
-  - **Its packets are written twice if its frame doesn't carry on,** as when a station that's this
-    late began over 16 packets into the pass, or its stalled link lost over 16. That follows
-    SPEC.md's comparison, and nothing warns of it. The alternative is to keep it back whenever its
-    frame equals one from an earlier lap, which would drop new packets if payloads ever repeat a lap
-    apart, as idle packets may. Can they?
-  - A station that misses about a lap or more can seem to carry on. It's taken to be that far behind
-    until its payloads differ from that lap's, which they can't where nothing was heard or payloads
-    repeat. Until then its new packets are dropped, it holds up gaps, and it may fill an open one
-    from the wrong lap, so that a payload is written under another packet's number.
-- **What if every station misses 8192 packets or more in a row?** SPEC.md's comparison is followed,
-  so up to 8193 packets that come next are taken for old ones. They're dropped, as conflicts if they
-  differ, or fill holes that are still open. The report and `sequence` are short by whole laps.
-- **What if fragments disagree on the count?** Nothing says which is right, so a packet that isn't
-  yet whole is withheld and reported as a gap, even if a full set that agrees arrives later.
-
 ## Rules that always hold
 1. No packet is written twice, and packets are written in counter order.
 2. A packet is written only when all of its fragments are present and agree on the count.
@@ -37,6 +14,9 @@
 9. The report says `suspect` exactly when its conflicts add up to 100 or more.
 
 ## Choosing a lap
+These are the only guesses about laps, and no other is to be added. Payloads can repeat a lap apart,
+as idle packets do, and the owner accepts that this can mislead the last of them. The rules above
+take the choice of lap as given, and README.md's "Limits" says when it can be wrong.
 - A frame that carries on from its own station's furthest one stays in that station's lap. "Carries
   on" means from 1024 packets back to 8191 ahead. After a silence of 4096 packets, it means within
   16 packets, and for a station's first frame, within 16 of the pass's first packet.
@@ -52,6 +32,9 @@
   - Its station has sent nothing past that earlier packet.
 
 ## Other rules
+- The frame layout is README.md's, with no longer counter and no timestamp.
+- If its fragments disagree on the count before a packet is whole, it's withheld and reported as a
+  gap, even if a full set that agrees arrives later.
 - A counter exactly 8192 ahead of the newest is behind it.
 - The pass begins at the earliest packet of any station, so nothing is written until each has sent a
   good frame, timed out or ended. Holes after that packet are gaps, whichever station was faster.

@@ -66,17 +66,47 @@ if the program is still running or was killed. `suspect` is true or false. Each 
 | `total` | are any of those |
 | `late` | are `fill_in`, `late_copy` or `too_late` |
 
+## Limits
+The counter starts again every 16,384 packets, which is a *lap*, and nothing in a frame says which
+lap it's from. While every station keeps within these limits, each packet gets its right number,
+even if payloads repeat.
+
+| | At most |
+|-|-|
+| How far a station's frames are behind the newest packet | 8192 packets |
+| An outage of one station, or its late rise, while others cover for it | 15,358 packets |
+| An outage of all stations, or any other jump past the newest packet | 8190 packets skipped |
+
+Beyond them the program has to guess the lap, by the rules in NOTES.md, and it can guess wrongly.
+- **A station that's further behind** is followed in its own lap while it keeps sending. When it
+  rises, or resumes after a stall, it has to begin within 16 packets of the pass's first or of where
+  it stopped. Or else it has to be less than 16,368 behind, and begin with a fragment that another
+  station has brought. If it doesn't, or its payloads keep conflicting, **its packets can be written
+  twice,** the second time a lap later, and the real packets with those numbers are lost.
+- **A station that was out for longer** usually rejoins rightly. But it can be taken to be a lap or
+  more behind if it missed about a whole number of laps, if it first delivers frames that it had
+  buffered, or if it comes in over 16 packets ahead with a payload that was also sent a lap before.
+  Until its payloads differ from that lap's, **its packets are dropped, or are written under the
+  numbers of old holes,** and it holds up gaps.
+- **After a longer outage of all stations,** up to 8193 of the next packets are taken for old ones,
+  and **are dropped, or are written under the numbers of old holes.** `sequence` and the report's
+  gaps are then short by whole laps.
+
+**Not every such pass is marked suspect.** Only conflicts count toward that. A packet that's written
+twice isn't one, and nor is one that's dropped where the old lap has a gap or the same payload.
+
 ## What's proved
 **Frames.** A frame is accepted exactly when it fits the table above and both check values match,
 and its fields are read as the table says. Decoding never panics, and nothing past the stated length
 affects the result. Finding the frames in a stream, and checking their station id, is only tested.
 
 **Laps of the counter.** A packet within half the counter's range of the newest is compared rightly,
-across any number of wraps, if its station is at most 7168 packets behind. A station that has sent
-nothing counts as being at the first packet. For one that's further behind, it's only proved that
-NOTES.md's rule for choosing a lap is followed. **That rule can choose wrongly,** and then a packet
-can be lost, written twice, or written under another's number. NOTES.md lists the cases, and tests
-record them. A counter in the window behind the newest never moves the newest on.
+across any number of wraps and whatever its payload, if it's less than 15,360 past its station's
+furthest. A station that has sent nothing counts as being at the first packet. For any other frame,
+it's only proved that NOTES.md's rules for choosing a lap are followed, and **they can choose
+wrongly,** as "Limits" says. A counter in the window behind the newest never moves the newest on.
+Nor does what NOTES.md calls a copy from the lap before, and it's never taken as a new fragment.
+Such a copy is known by its checksum.
 
 The rest is about packets by their `sequence`, so it takes that choice of lap as given.
 
@@ -112,8 +142,8 @@ signals, options, exit codes, the log, and each station's part of the report.
 
 - src/model.tests compares a pass's lines, gaps, deadlines and counts with a slow model's after each
   drawn step, both within a few packets and with stations laps apart.
-- src/laps.tests compares drawn passes of many laps, and drawn outages of a station, with what the
-  satellite really sent.
+- src/laps.tests compares drawn passes of many laps, outages, slow stations and idle packets with
+  what the satellite really sent. src/merger.tests records wrong guesses that "Limits" describes.
 - src/stream.tests compares the reader with a plain one, on damaged streams in drawn chunks.
 - src/main.tests runs the command on a simulated machine. Its passes with faults check at every step
   that no packet is printed twice.
