@@ -1,17 +1,21 @@
 # Notes
 
 ## Rules that always hold
-1. No packet is written twice, and packets are written in counter order.
+1. No packet is written twice, and standard output is in counter order.
 2. A packet is written only when all of its fragments are present and agree on the count.
 3. 16383 followed by 0 is the next packet, and a counter in the window behind the newest is never
    taken for a jump ahead.
 4. No gap is declared while a live station could still fill it.
-5. Every packet from the first to the newest is either written or reported as a gap.
+5. Each packet from the first to the newest ends in exactly one place: standard output, the
+   `--recovered` file, or the report's gaps.
 6. Decoding a frame never reads beyond its stated length, and a damaged frame is never used.
 7. A copy from the lap before, as defined below, never moves the newest packet on, and is never
    written again.
 8. A station that keeps up with the pass loses no packet because its payloads repeat.
 9. The report says `suspect` exactly when its conflicts add up to 100 or more.
+10. With `--recovered`, until the pass is suspect or a write fails, no packet is lost whose fragments
+    have all come and agree on the count. No other is ever recovered.
+11. Standard output is the same with `--recovered` as without it.
 
 ## Choosing a lap
 These are the only guesses about laps, and no other is to be added. Payloads can repeat a lap apart,
@@ -31,6 +35,20 @@ take the choice of lap as given, and README.md's "Limits" says when it can be wr
     taken one lap before, whether or not that packet has been written.
   - Its station has sent nothing past that earlier packet.
 
+## Recovering
+- What had come of a gap's packet is kept until the pass ends, and `too_late` frames add to it. So
+  they do for a packet from before the first, which is never a gap, even if it stays incomplete or
+  its write fails.
+- A late fragment doesn't count as "taken" when a lap is chosen, even once its packet is recovered.
+- Once the pass is suspect or a write has failed, late frames are thrown away, and change no gap's
+  reason.
+- A packet counts as recovered only when its whole line is written. After a failed write, the file
+  is cut back to its last whole line, if it can be.
+- The file is synced once, before the last report is saved. A failure then is logged and exits as a
+  failed write does, but the lines that were written still count as recovered.
+- The file is emptied only once the `unfinished` report is saved. Any other name for the report,
+  such as a link to it, is refused as its own path is.
+
 ## Other rules
 - The frame layout is README.md's, with no longer counter and no timestamp.
 - If its fragments disagree on the count before a packet is whole, it's withheld and reported as a
@@ -45,17 +63,19 @@ take the choice of lap as given, and README.md's "Limits" says when it can be wr
   anything that it left running in the background is killed.
 - A line that a receiver prints as an error is logged once it's complete. Only its first 1000 bytes
   are shown, and none of it if it's over 1 MiB.
-- A gap is final, and is declared as soon as it may be, so a station should send in counter order.
-- Of two payloads for one fragment, the first is kept. A packet that's whole stays whole.
-- Frames of a packet that's already written are compared with it by a 64-bit checksum. One is kept
+- A gap is final for standard output and the log, and is declared as soon as it may be, so a station
+  should send in counter order.
+- Of two payloads for one fragment, the first is kept, whether it came in time or late. A packet
+  that's whole stays whole.
+- Frames of a packet that's already printed are compared with it by a 64-bit checksum. One is kept
   for each fragment until the pass ends, which takes about 40 MB for a million fragments.
 - A receiver's station id is the one in its first good frame. A frame with another id is corrupt.
 - Everything from a corrupt frame to the next marker counts as one corrupt frame.
 - The report is saved as `unfinished` before the receivers start, replacing any earlier file. After
   `output_lost`, its `packets` includes some that didn't get out, and those that were still held
   are neither counted nor reported as gaps.
-- Receivers aren't read while the output or the log is blocked. However long that lasts, it counts
-  as at most 100 ms of a station's timeout.
+- Receivers aren't read while the output, the log or the `--recovered` file is blocked. However long
+  that lasts, it counts as at most 100 ms of a station's timeout.
 - At SIGINT, SIGTERM or SIGHUP, a write that has begun gets 60 s, then receivers get 2 s to exit,
   and then the rest of the packets get 60 s. If a write runs out, the ending is `output_lost`. A
   second Ctrl-C, or a log that's still blocked after 3 minutes, leaves the report `unfinished`.
