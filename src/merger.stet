@@ -9,7 +9,9 @@ import ./frame { Fragment, Frame }
 pub data Packet { sequence: Int, counter: Counter, payload: List<u8> }
 pub data Gap { sequence: Int, counter: Counter, packets: Int, reason: GapReason }
 pub type GapReason = missing | incomplete | disputed
-pub type Settled = packet(Packet) | gap(Gap)
+
+// A gap comes with whatever had come of its packet.
+pub type Settled = packet(Packet) | gap(Gap, held: Assembly?)
 
 // What became of a good frame. It's late if its packet is behind the newest.
 pub table Arrival | is_late: Bool {
@@ -20,6 +22,10 @@ pub table Arrival | is_late: Bool {
   too_late        | true   // its packet was declared a gap, or is from before the first
   conflict        | false  // its count or its payload differs from an earlier frame's
 }
+
+// A frame that's too late is handed back. Its sequence is negative if it's from before the first.
+pub data Receipt { arrival: Arrival, late: LateFragment? = none }
+pub data LateFragment { sequence: Int, counter: Counter, fragment: Fragment }
 
 // These are numbers of packets, for choosing a station's lap.
 const long_silence = 4096
@@ -168,7 +174,7 @@ pub spec fn is_in_gap(gaps: [Gap], sequence: Int) -> Bool {
 }
 
 // Takes a frame from the station with this index.
-pub fn Merger.accept(edit self, sender: Size, take frame: Frame, now: Duration) -> Arrival {
+pub fn Merger.accept(edit self, sender: Size, take frame: Frame, now: Duration) -> Receipt {
   require sender < @stations.size
 
   // The frame goes where `place_of` says. That may move its station and the newest packet on.
@@ -177,7 +183,11 @@ pub fn Merger.accept(edit self, sender: Size, take frame: Frame, now: Duration) 
   claim @stations[sender].reached == max((old @stations)[sender].reached else target, target)
   claim @stations[sender].newest_when_heard == @newest
   claim @stations[sender].last_conflict
-    == if result is :conflict { some(target) } else { (old @stations)[sender].last_conflict }
+    == if result.arrival is :conflict {
+      some(target)
+    } else {
+      (old @stations)[sender].last_conflict
+    }
 
   // What's settled stays settled.
   claim @settled_count() == old @settled_count() and @gaps == old @gaps
@@ -219,7 +229,7 @@ pub fn Merger.accept(edit self, sender: Size, take frame: Frame, now: Duration) 
 
   // A frame that goes where its fragment was already taken adds nothing, so it isn't written again.
   claim if (old @checksums).has((target, old frame.fragment.index)) {
-    @newest == old @newest and result is not :first | :fill_in
+    @newest == old @newest and result.arrival is not :first | :fill_in
   }
 
   // A fragment never joins another packet.
@@ -234,29 +244,36 @@ pub fn Merger.accept(edit self, sender: Size, take frame: Frame, now: Duration) 
   spec is_settled = old (@settled_count() > 0 and target < @next)
   spec has_other_count = had is some(held) and held.count != sent.count
   spec earlier = if had is some(held) { held.fragments.get(sent.index) } else { none }
-  claim (result is :first | :fill_in) == not (is_settled or has_other_count or earlier is not none)
-  claim if result is :first | :fill_in {
+  claim (result.arrival is :first | :fill_in)
+    == not (is_settled or has_other_count or earlier is not none)
+  claim if result.arrival is :first | :fill_in {
     @pending.get(target) is some(held) and held.fragments.get(sent.index) == sent
   }
 
   // Its checksum is kept, and no other is touched.
   claim every key: (Int, u16) {
-    is_new = result is :first | :fill_in and key == (target, sent.index)
+    is_new = result.arrival is :first | :fill_in and key == (target, sent.index)
     @checksums.get(key) == if is_new { some(checksum(sent)) } else { (old @checksums).get(key) }
   }
 
   // Any other frame is too late, a conflict or a copy, for the reasons that README.md gives.
-  claim (result is :too_late)
+  claim (result.arrival is :too_late)
     == (is_settled and (target < @first or is_in_gap(@gaps, target - @first)))
-  claim (result is :conflict)
+  claim (result.arrival is :conflict)
     == if is_settled {
-      result is not :too_late and @checksums.get((target, sent.index)) != checksum(sent)
+      result.arrival is not :too_late and @checksums.get((target, sent.index)) != checksum(sent)
     } else {
       has_other_count or (earlier is not none and earlier != sent)
     }
 
-  claim if result is not :too_late | :conflict {
-    (result is :fill_in | :late_copy) == (@newest != target)
+  claim if result.arrival is not :too_late | :conflict {
+    (result.arrival is :fill_in | :late_copy) == (@newest != target)
+  }
+
+  // Exactly the frames that are too late are handed back, unchanged.
+  claim (result.late is not none) == (result.arrival is :too_late)
+  claim if result.late is some(late) {
+    late.sequence == target - @first and late.counter == old frame.counter and late.fragment == sent
   }
 
   // Only another count puts a packet in dispute, and only before the packet is whole.
@@ -319,17 +336,25 @@ pub fn Merger.accept(edit self, sender: Size, take frame: Frame, now: Duration) 
   } else if @was_written(place) {
     if @checksums.get(key) == sum { :duplicate } else { :conflict }
   } else {
-    return :too_late
+    late = LateFragment {
+      sequence: place - @first,
+      counter: frame.counter,
+      fragment: frame.fragment,
+    }
+
+    return Receipt { arrival: :too_late, late }
   }
 
   if fit is :added { @checksums[key] = sum }
   if fit is :conflict { @stations[sender].last_conflict = place }
 
-  match fit {
+  arrival: Arrival = match fit {
     :added => if is_late { :fill_in } else { :first }
     :duplicate => if is_late { :late_copy } else { :duplicate }
     :conflict => :conflict
   }
+
+  Receipt { arrival }
 }
 
 // Whether something else was taken as this fragment of the packet at `place`.
@@ -513,7 +538,7 @@ pub fn Merger.settle_next(edit self) -> Settled? {
       and @gaps == old @gaps
   }
 
-  claim if result is some(:gap(gap)) {
+  claim if result is some(:gap(gap, _)) {
     gap.sequence == old @settled_count()
       and @settled_count() == gap.sequence + gap.packets
       and gap.counter == (old @next).floor_mod(16384)
@@ -532,11 +557,11 @@ pub fn Merger.settle_next(edit self) -> Settled? {
   }
 
   // A gap has no whole packet in it, and every live station has gone past all of it.
-  claim if result is some(:gap(_)) {
+  claim if result is some(:gap(_, _)) {
     every place in old @next..@next { not (old self).has_whole(place) }
   }
 
-  claim if result is some(:gap(_)) {
+  claim if result is some(:gap(_, _)) {
     every station in @stations {
       station.state is not :live or (station.reached is some(reached) and reached >= @next)
     }
@@ -544,7 +569,7 @@ pub fn Merger.settle_next(edit self) -> Settled? {
 
   // A gap gives its reason. It's one packet of which something came, or as long a run of missing
   // ones as can be declared.
-  claim if result is some(:gap(gap)) {
+  claim if result is some(:gap(gap, _)) {
     match (old @pending).get(old @next) {
       some(held) => gap.packets == 1
         and gap.reason == if held.is_disputed { :disputed } else { :incomplete }
@@ -553,6 +578,8 @@ pub fn Merger.settle_next(edit self) -> Settled? {
         and every place in old @next..@next { not (old @pending).has(place) }
     }
   }
+
+  claim if result is some(:gap(_, held)) { identical(held, (old @pending).get(old @next)) }
 
   // Once the pass has begun, a whole packet waits only for those before it.
   claim if old (@settled_count() > 0 and @has_whole(@next)) { result is some(:packet(_)) }
@@ -594,8 +621,7 @@ pub fn Merger.settle_next(edit self) -> Settled? {
   }
 
   gap = Gap { sequence, counter: counter.at(place), packets: end - place, reason }
-  @pending.swap_remove(place)
   @next = end
   @gaps.push(gap)
-  :gap(gap)
+  :gap(gap, @pending.swap_remove(place))
 }

@@ -4,7 +4,7 @@ fn Merger.drain(edit self) -> Text {
   while @settle_next() is some(settled) {
     words.push(match settled {
       :packet(packet) => "{packet.counter}"
-      :gap(gap) => "{gap.reason.name}:{gap.counter}+{gap.packets}"
+      :gap(gap, _) => "{gap.reason.name}:{gap.counter}+{gap.packets}"
     })
   }
 
@@ -21,7 +21,7 @@ fn Merger.offer(
   payload: [u8] = [],
 ) -> Arrival {
   fragment = Fragment { index, count, payload }
-  @accept(sender, Frame { station: u16(sender), counter: number, fragment }, at)
+  @accept(sender, Frame { station: u16(sender), counter: number, fragment }, at).arrival
 }
 
 // Sends whole packets, and returns what they settle.
@@ -80,6 +80,23 @@ test "a frame for a declared gap is too late, and isn't a second gap" {
   expect merger.send(0, [3]) == "" and merger.send(1, [3]) == "missing:1+2 3"
   expect merger.offer(1, each(1, 2)) == :too_late and merger.offer(1, 0) == :late_copy
   expect merger.drain() == "" and merger.gaps.size == 1
+}
+
+test "a frame that's too late is handed back, with its packet's sequence" {
+  var merger = Merger.new(1, 5s)
+  expect merger.send(0, [16383, 1]) == "16383 missing:0+1 1"
+  fragment = Fragment { index: 1, count: 2, payload: [7] }
+  (number, sequence): (Counter, Int?) = each((0, 1), (16382, -1), (16383, none), (2, none))
+  expect merger.accept(0, Frame { station: 0, counter: number, fragment }, 0s).late
+    == sequence.map(late => LateFragment { sequence: late, counter: number, fragment })
+}
+
+test "a gap comes with what had come of its packet" {
+  var merger = under_way()
+  _ = merger.offer(0, 2, 1, 3)
+  for sender in [0, 1] { merger.end(sender) }
+  expect merger.settle_next() is some(:gap(_, none))
+  expect merger.settle_next() is some(:gap(_, some(held))) and held.fragments.keys() == [1]
 }
 
 test "stations can each bring a part of a packet" {

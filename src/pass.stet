@@ -198,7 +198,7 @@ fn Pass.handle(edit self, index: Size, take items: List<stream.Item>, now: Durat
 fn Pass.handle_good(edit self, index: Size, take found: Frame, now: Duration) {
   counter = found.counter
   fragment = found.fragment.index
-  arrival = @merger.accept(index, found, now)
+  arrival = @merger.accept(index, found, now).arrival
   @receivers[index].report.frames.add_good(arrival)
   if record_for(arrival) is some((level, message)) {
     @receivers[index].log(level, message, numbers: [("counter", counter), ("fragment", fragment)])
@@ -226,7 +226,7 @@ fn Pass.settle(edit self) {
         @lines = proof_only(@lines + [Line { packet, text }])
         @packets += 1
       }
-      :gap(gap) => log_gap(gap)
+      :gap(gap, _) => log_gap(gap)
     }
   }
 }
