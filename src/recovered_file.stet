@@ -1,0 +1,42 @@
+// The file that `--recovered` names. A signal cancels none of these calls, since packets are still
+// recovered while the receivers are being stopped.
+import file_changes
+import io
+import logging
+import tasks
+
+pub type RecoveredFile {
+  file: io.File,
+  size: Int = 0,  // Of the whole lines.
+  pub readonly has_failed: Bool = false,
+}
+
+pub fn RecoveredFile.create(path: Path) -> RecoveredFile {
+  RecoveredFile { file: tasks.uncanceled(forever, () => file_changes.create(path)) }
+}
+
+// Returns whether the whole line was written.
+pub fn RecoveredFile.add(edit self, line: Str) -> Bool {
+  tasks.uncanceled(forever, () => @file.write_at(@size, line)) catch e {
+    @note_failure(e)
+
+    // A part of a line would spoil the archive. A pipe or a device can't be cut, though.
+    tasks.uncanceled(forever, () => @file.resize(@size)) catch _ {}
+    return false
+  }
+
+  @size += line.size
+  true
+}
+
+pub fn RecoveredFile.sync(edit self) {
+  tasks.uncanceled(forever, () => @file.sync()) catch e { @note_failure(e) }
+}
+
+fn RecoveredFile.note_failure(edit self, cause: io.Error) {
+  if not @has_failed {
+    logging.error("can't write recovered packets", [("cause", "{cause}")])
+  }
+
+  @has_failed = true
+}
