@@ -1,10 +1,12 @@
 // The command line and the exit code.
 import cli
+import io
 import logging
 import sockets
 import tasks
 import ./pass { Pass }
 import ./receivers { Receivers }
+import ./recovered_file { RecoveredFile }
 import ./report { Report }
 
 // Runs each RECEIVER, a shell command that writes one station's frames, and prints the whole
@@ -12,12 +14,16 @@ import ./report { Report }
 data Options {
   receivers: Commands,
   report: cli.File,       // where to save the report of gaps and stations
+  recovered: cli.File?,   // where to write packets that become whole too late
   timeout: Timeout = 5s,  // how long to wait for a station that's behind and silent
   verbose: Bool,          // also log each duplicate and fill-in
 }
 
 Options is cli.Cli {
-  receivers as "RECEIVER", report as "--report FILE", timeout as "--timeout DURATION"
+  receivers as "RECEIVER",
+  report as "--report FILE",
+  recovered as "--recovered FILE",
+  timeout as "--timeout DURATION"
 }
 
 type Commands = List<Text> where it.size > 0
@@ -36,6 +42,20 @@ fn save(contents: Report, path: Path) -> Bool {
   true
 }
 
+// The report has to exist by now, so that it's known by any of its names.
+fn create_recovered(path: Path, report_path: Path) -> RecoveredFile? {
+  cause: LogLine = {
+    is_report = tasks.uncanceled(forever, () => io.is_same_file(path, report_path))
+    if not is_report { return RecoveredFile.create(path) }
+    "it's the report"
+  } catch e {
+    "{e}"
+  }
+
+  logging.error("can't create the file for recovered packets", [("cause", cause)])
+  none
+}
+
 fn run(options: Options) -> u8 {
   claim never uses Stdout except [Receivers.run]
 
@@ -44,10 +64,15 @@ fn run(options: Options) -> u8 {
 
   // A pass can't be repeated, so find out now if its report can't be saved.
   if not save(pass.report(:unfinished), report_path) { return 2 }
+  if options.recovered is some(file) {
+    pass.recover_into(create_recovered(file.path(), report_path) else return 2)
+  }
 
   var receivers = Receivers.start(options.receivers)
   ending = receivers.run(edit pass)
-  if not save(pass.report(ending), report_path) or ending is :output_lost { return 3 }
+  pass.sync_recovered()
+  if not save(pass.report(ending), report_path) { return 3 }
+  if ending is :output_lost or pass.has_failed_to_recover() { return 3 }
   if pass.is_suspect() { return 4 }
   if pass.has_failed_receiver { 1 } else { 0 }
 }

@@ -6,7 +6,7 @@ import sockets
 import tasks
 import unix
 import server/scenarios {
-  CommandResult, HostProcess, read_file, run_command, set_disk_fault, start_command,
+  CommandResult, HostProcess, read_file, run_command, set_disk_fault, start_command, write_file,
 }
 import ./merger { Gap }
 import ./report { FrameCounts, Report, StationReport }
@@ -19,6 +19,7 @@ import ./samples { encode }
 //     5!      sends it with a bit flipped       say=hi  writes that to standard error
 //     cut     sends the start of a long frame   deaf    sleeps, and ignores SIGTERM
 //     5=a     sends packet 5, holding "a"       5=a*6/2 sends "aaaaaa", in 2 fragments
+//     5:0/2=a sends that fragment, holding "a"
 //
 // Otherwise a fragment's payload is its counter and index, as in "<5.0>". The first word is the
 // station's id.
@@ -47,13 +48,14 @@ fn frame_for(station: u16, word: Str) -> List<u8> {
     return copy encode(station, 0, 0, 1, List.filled(1000, u8(0)))[..20]
   }
 
-  if word.cut('=') is (packet, some(contents)) {
-    return frames_holding(station, number(packet) % 16384, contents)
+  (name, contents) = word.trim_suffix("!").cut('=')
+  (counter, part) = name.cut(':')
+  if part is none and contents is some(text) {
+    return frames_holding(station, number(counter) % 16384, text)
   }
 
-  (counter, part) = word.trim_suffix("!").cut(':')
   (index, count) = (part else "0/1").cut('/')
-  payload = "<{counter}.{index}>"
+  payload = contents else "<{counter}.{index}>"
   var bytes = encode(station, number(counter), number(index), number(count else "1"), payload)
   if word.ends_with("!") { bytes[20] ^= 1 }
   bytes
@@ -532,5 +534,121 @@ test "a signal that comes together with frames drops no packet" with scenarios {
     process = simulate(only: [], () => watch_pass(each(1s, 5s)))
     report = saved_report()
     expect report.ending == :interrupted and report.packets == payloads(process.stdout()).size
+  })
+}
+
+fn recovered() -> Text { read_file("late.jsonl") else panic("there's no late.jsonl") }
+
+fn start_recovering(arguments: Str) -> HostProcess {
+  start_command("--report report.json --recovered late.jsonl {arguments}")
+}
+
+// Runs a pass whose last receiver lingers. Returns its output, and the recovered packets as they
+// were while it was still running.
+fn recover_from(receivers: [Str], exit_code: Int = 0) -> (Text, Text) {
+  process = start_recovering("--timeout 300ms '{receivers.join("' '")} 60s'")
+  expect process.wait_for_exit(30s) is none
+  so_far = recovered()
+  expect process.wait_for_exit(1m) == exit_code and recovered() == so_far
+  (process.stdout(), so_far)
+}
+
+fn lines_of(packets: [(Int, Int, Str)]) -> Text {
+  packets
+    .map(((sequence, counter, payload)) => {
+      "\{\"sequence\":{sequence},\"counter\":{counter},\"payload\":\"{codec.hex(payload)}\"}\n"
+    })
+    .join("")
+}
+
+test "a station that has timed out completes gaps, in a file that was emptied" with scenarios {
+  on_machine(() => {
+    write_file("late.jsonl", "left from an earlier pass\n")
+    (output, late) = recover_from(["1 16382=a 16383:0/2=b 1=d 2=e", "2 2s 16383:1/2=c 0=x 1=d"])
+    expect output == lines_of([(0, 16382, "a"), (3, 1, "d"), (4, 2, "e")])
+    expect late == lines_of([(1, 16383, "bc"), (2, 0, "x")])
+    expect saved_report().stations.map(station => station.recovered_fragments) == [0, 2]
+  })
+}
+
+const out_of_order = "1 10=a 19=j 14=e 13=d 14=z 13=d 17:0/2=h 18:0/2=p 18:0/2=q 18:1/2=r"
+
+test "packets are recovered once each, as they come, and leave their gaps" with scenarios {
+  on_machine(() => {
+    (output, late) = recover_from([out_of_order])
+    expect output == lines_of([(0, 10, "a"), (9, 19, "j")])
+    expect late == lines_of([(4, 14, "e"), (3, 13, "d"), (8, 18, "pr")])
+
+    report = saved_report()
+    expect (report.packets, report.recovered_packets, report.lost_packets) == (2, 3, 5)
+    expect report.gaps == [
+      Gap { sequence: 1, counter: 11, packets: 2, reason: :missing },
+      Gap { sequence: 5, counter: 15, packets: 2, reason: :missing },
+      Gap { sequence: 7, counter: 17, packets: 1, reason: :incomplete },
+    ]
+    expect report.stations[0].recovered_fragments == 4
+    expect report.stations[0].frames == FrameCounts { total: 10, first: 2, late: 8, too_late: 8 }
+  })
+}
+
+test "without --recovered, late frames change no gap" with scenarios {
+  on_machine(() => {
+    expect reassemble("'{out_of_order}'").stdout == lines_of([(0, 10, "a"), (9, 19, "j")])
+    report = saved_report()
+    expect report.gaps == [Gap { sequence: 1, counter: 11, packets: 8, reason: :missing }]
+    expect report.recovered_packets == 0 and report.stations[0].recovered_fragments == 0
+  })
+}
+
+test "each recovered packet is logged, and the other records stay as they were" with scenarios {
+  on_machine(() => {
+    logged = records(reassemble("--verbose --recovered late.jsonl '{out_of_order}'").stderr)
+    expect logged.filter(record => record.contains("recovered")) == [
+      `"level":"info","msg":"packet recovered","sequence":4,"counter":14}`,
+      `"level":"info","msg":"packet recovered","sequence":3,"counter":13}`,
+      `"level":"info","msg":"packet recovered","sequence":8,"counter":18}`,
+    ]
+    expect logged.filter(record => not record.contains("recovered"))
+      == records(reassemble("--verbose '{out_of_order}'").stderr)
+  })
+}
+
+test "counts that disagree, in time or late, keep a packet from being recovered" with scenarios {
+  on_machine(() => {
+    in_time = "0=a 1:0/2=b 1:0/3=x 2:0/2=c 3:1/2=d 4=e"
+    too_late = "1:1/2=b 2:1/3=x 2:1/2=c 3:1/2=y 3:0/2=f 3:0/3=z"
+    (output, late) = recover_from(["1 {in_time} {too_late}"])
+    expect output == lines_of([(0, 0, "a"), (4, 4, "e")]) and late == lines_of([(3, 3, "fd")])
+    expect saved_report().gaps.map(gap => (gap.sequence, gap.reason.name))
+      == [(1, "disputed"), (2, "disputed")]
+  })
+}
+
+test "packets from before the first are recovered, and their holes aren't gaps" with scenarios {
+  on_machine(() => {
+    (output, late) = recover_from(["1 1=c 2=d 0:1/2=b 16382=x 16383:0/2=y 0:0/2=a"])
+    expect output == lines_of([(0, 1, "c"), (1, 2, "d")])
+    expect late == lines_of([(-3, 16382, "x"), (-1, 0, "ab")])
+    expect saved_report().gaps == [] and saved_report().recovered_packets == 2
+  })
+}
+
+test "a suspect pass recovers no more" with scenarios {
+  on_machine(() => {
+    (output, late) = recover_from(["1 0=a 3=d 0=x*99/99 1=b 0=x 2=c 4=e"], exit_code: 4)
+    expect output == lines_of([(0, 0, "a"), (3, 3, "d"), (4, 4, "e")])
+    expect late == lines_of([(1, 1, "b")])
+    expect saved_report().gaps == [Gap { sequence: 2, counter: 2, packets: 1, reason: :missing }]
+  })
+}
+
+test "no receiver starts if the file for recovered packets can't be made, or is the report"
+    with scenarios {
+  on_machine(() => {
+    path = each("no/such/folder/late.jsonl", ".", "report.json", "./report.json")
+    result = reassemble("--recovered {path} '1 say=started 0=a'")
+    expect result.exit_code == 2 and result.stdout == "" and records(result.stderr).size == 1
+    expect result.stderr.contains("can't create the file for recovered packets")
+    expect saved_report().ending == :unfinished
   })
 }

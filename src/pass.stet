@@ -5,7 +5,9 @@ import exec
 import json { Json }
 import logging
 import ./frame { Damage, Frame }
-import ./merger { Arrival, Gap, Merger, Packet }
+import ./merger { Arrival, Gap, LateFragment, Merger, Packet }
+import ./recovered_file { RecoveredFile }
+import ./recovery { Recovery }
 import ./report { Ending, Report, StationReport }
 import ./stream
 
@@ -51,6 +53,9 @@ pub type Pass {
   merger: Merger,
   output: Text = "",
   packets: Int = 0,
+  recovery: Recovery = Recovery.new(),
+  recovered_file: RecoveredFile? = none,
+  recovered_packets: Int = 0,
   pub readonly has_failed_receiver: Bool = false,
   // Only proofs keep these: every line of the pass, and all that `take_output` has returned.
   lines: ProofOnly<List<Line>> = proof_only([]),
@@ -118,6 +123,22 @@ pub fn Pass.new(commands: [Text], timeout: Duration) -> Pass {
   Pass { receivers, merger: Merger.new(commands.size, timeout) }
 }
 
+// Turns recovery on. Call it before the first frame.
+pub fn Pass.recover_into(edit self, take file: RecoveredFile) { @recovered_file = file }
+
+pub fn Pass.sync_recovered(edit self) {
+  if edit @recovered_file is some(file) { file.sync() }
+}
+
+pub fn Pass.has_failed_to_recover(self) -> Bool {
+  @recovered_file is some(file) and file.has_failed
+}
+
+// The late frames of a suspect pass may be from another lap.
+fn Pass.is_recovering(self) -> Bool {
+  @recovered_file is some(file) and not file.has_failed and not @is_suspect()
+}
+
 pub fn Pass.receive(edit self, index: Size, chunk: [u8], now: Duration) {
   @handle(index, @receivers[index].reader.add(chunk), now)
 }
@@ -176,12 +197,14 @@ pub fn Pass.report(self, ending: Ending) -> Report {
     result.packets + result.lost_packets == @merger.span()
   }
 
+  gaps = @recovery.still_lost(@merger.gaps)
   Report {
     ending,
     suspect: @is_suspect(),
     packets: @packets,
-    lost_packets: @merger.gaps.sum(gap => gap.packets),
-    gaps: @merger.gaps,
+    recovered_packets: @recovered_packets,
+    lost_packets: gaps.sum(gap => gap.packets),
+    gaps,
     stations: @receivers.map(each => StationReport { ..each.report, station: each.reader.station }),
   }
 }
@@ -198,16 +221,34 @@ fn Pass.handle(edit self, index: Size, take items: List<stream.Item>, now: Durat
 fn Pass.handle_good(edit self, index: Size, take found: Frame, now: Duration) {
   counter = found.counter
   fragment = found.fragment.index
-  arrival = @merger.accept(index, found, now).arrival
+  merger.Receipt { arrival, late } = @merger.accept(index, found, now)
   @receivers[index].report.frames.add_good(arrival)
   if record_for(arrival) is some((level, message)) {
     @receivers[index].log(level, message, numbers: [("counter", counter), ("fragment", fragment)])
   }
 
   if arrival is :conflict and @conflicts() == suspect_conflicts { logging.error("pass is suspect") }
+  if take late is some(late_fragment) and @is_recovering() { @recover(index, late_fragment) }
 
   // Settling after every frame keeps the result from depending on where the chunks end.
   @settle()
+}
+
+// A packet is written before the next frame is looked at, since a failure changes what that does.
+fn Pass.recover(edit self, index: Size, take late: LateFragment) {
+  packet = @recovery.add(index, late) else return
+  edit file = @recovered_file else panic("recovery is on")
+  if not file.add(line_for(packet)) { return }
+
+  @recovered_packets += 1
+  for sender in @recovery.mark_recovered(packet.sequence) {
+    @receivers[sender].report.recovered_fragments += 1
+  }
+
+  logging.log(:info, "packet recovered", numbers: [
+    ("sequence", packet.sequence),
+    ("counter", packet.counter),
+  ])
 }
 
 fn Pass.handle_corrupt(edit self, index: Size, damage: Damage) {
@@ -219,14 +260,17 @@ fn Pass.settle(edit self) {
   claim @merger.has_to_wait()
 
   while @merger.settle_next() is some(settled) {
-    match settled {
+    match take settled {
       :packet(packet) => {
         text = line_for(packet)
         @output.add(text)
         @lines = proof_only(@lines + [Line { packet, text }])
         @packets += 1
       }
-      :gap(gap, _) => log_gap(gap)
+      :gap(gap, had_come) => {
+        log_gap(gap)
+        if take had_come is some(held) and @is_recovering() { @recovery.keep(gap.sequence, held) }
+      }
     }
   }
 }

@@ -8,6 +8,7 @@ pub data Report is Json {
   ending: Ending,
   suspect: Bool,
   packets: Int,
+  recovered_packets: Int,
   lost_packets: Int,
   gaps: List<Gap>,
   stations: List<StationReport>,
@@ -20,6 +21,7 @@ pub data StationReport is Json {
   station: u16? = none,
   exit: Text? = none,
   timeouts: Int = 0,
+  recovered_fragments: Int = 0,
   frames: FrameCounts = FrameCounts {},
 }
 
