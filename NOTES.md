@@ -44,8 +44,9 @@ take the choice of lap as given, and README.md's "Limits" says when it can be wr
   reason.
 - A packet counts as recovered only when its whole line is written. After a failed write, the file
   is cut back to its last whole line, if it can be.
-- The file is synced once, before the last report is saved. A failure then is logged and exits as a
-  failed write does, but the lines that were written still count as recovered.
+- The file is synced once, before the last report is saved. If that fails, the log has the error
+  `can't sync recovered packets` and the exit code is 3. The lines that were written still count as
+  recovered, though the disk may lose them.
 - The file is emptied only once the `unfinished` report is saved. Any other name for the report,
   such as a link to it, is refused as its own path is.
 

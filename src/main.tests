@@ -6,7 +6,8 @@ import sockets
 import tasks
 import unix
 import server/scenarios {
-  CommandResult, HostProcess, read_file, run_command, set_disk_fault, start_command, write_file,
+  CommandResult, HostProcess, main_host, read_file, run_command, set_disk_fault, start_command,
+  write_file,
 }
 import ./merger { Gap }
 import ./report { FrameCounts, Report, StationReport }
@@ -19,7 +20,7 @@ import ./samples { encode }
 //     5!      sends it with a bit flipped       say=hi  writes that to standard error
 //     cut     sends the start of a long frame   deaf    sleeps, and ignores SIGTERM
 //     5=a     sends packet 5, holding "a"       5=a*6/2 sends "aaaaaa", in 2 fragments
-//     5:0/2=a sends that fragment, holding "a"
+//     5:0/2=a sends that fragment, holding "a"  until_stopped waits for SIGTERM, and goes on
 //
 // Otherwise a fragment's payload is its counter and index, as in "<5.0>". The first word is the
 // station's id.
@@ -31,6 +32,8 @@ fn play_receiver(_program: Str) -> u8 {
       io.print_error(text)
     } else if word == "deaf" {
       _ = sockets.receive_signals([:term], _ => tasks.sleep(1h))
+    } else if word == "until_stopped" {
+      _ = sockets.until_signal([:term], 1h, () => tasks.sleep(1h))
     } else if word.strip_suffix("s") is some(seconds) {
       if tasks.sleep(1s * number(seconds)) is not :woke { return 1 }
     } else {
@@ -650,5 +653,119 @@ test "no receiver starts if the file for recovered packets can't be made, or is 
     expect result.exit_code == 2 and result.stdout == "" and records(result.stderr).size == 1
     expect result.stderr.contains("can't create the file for recovered packets")
     expect saved_report().ending == :unfinished
+  })
+}
+
+type Finish = well | receiver_fails | suspect | signal
+
+test "a failed write is logged once, stops recovery, and exits with 3 however the pass ends"
+    with scenarios {
+  finish = each(Finish.all)
+  last_steps = match finish {
+    :well => ""
+    :receiver_fails => "exit=9"
+    :suspect => "0=x*100/100"
+    :signal => "600s"
+  }
+
+  // Only the long line doesn't fit. The frames after it come in the same write.
+  steps = "0=a 9=j 1=b 5:0/2=f 2=c*9000 3=d 4:0/2=e 5:0/3=x 10=k"
+  on_machine(() => {
+    main_host().edit_disk(disk => { disk.max_file_size = 10_000 })
+    process = start_recovering("'1 {steps} 10s {last_steps}'")
+    expect process.wait_for_exit(5s) is none
+    if finish is :signal { process.signal(:term) }
+    expect process.wait_for_exit(1m) == 3 and payloads(process.stdout()) == ["a", "j", "k"]
+    expect recovered() == lines_of([(1, 1, "b")])
+    expect process.stderr().count(`"level":"error","msg":"can't write recovered packets"`) == 1
+    expect process.stderr().count("packet recovered") == 1
+
+    report = saved_report()
+    expect report.ending == if finish is :signal { :interrupted } else { :finished }
+    expect report.recovered_packets == 1 and report.stations[0].recovered_fragments == 1
+    expect report.gaps == [
+      Gap { sequence: 2, counter: 2, packets: 1, reason: :incomplete },
+      Gap { sequence: 3, counter: 3, packets: 2, reason: :missing },
+      Gap { sequence: 5, counter: 5, packets: 1, reason: :incomplete },
+      Gap { sequence: 6, counter: 6, packets: 3, reason: :missing },
+    ]
+  })
+}
+
+test "a packet from before the first is no gap, even if its write fails" with scenarios {
+  on_machine(() => {
+    main_host().edit_disk(disk => { disk.max_file_size = 10_000 })
+    expect recover_from(["1 5=a 4=b*9000"], exit_code: 3) == (lines_of([(0, 5, "a")]), "")
+    expect saved_report().gaps == [] and saved_report().recovered_packets == 0
+  })
+}
+
+test "recovered packets that can't be synced exit with 3, and the report is saved" with scenarios {
+  on_machine(() => {
+    process = start_recovering("'1 0=a 2=c 1=b 10s'")
+    expect process.wait_for_exit(5s) is none
+    main_host().edit_disk(disk => { disk.failing_syncs = 1 })
+    expect process.wait_for_exit(1m) == 3 and saved_report().ending == :finished
+    expect process.stderr().count(`"level":"error","msg":"can't sync recovered packets"`) == 1
+  })
+}
+
+test "packets are recovered while the receivers are being stopped" with scenarios {
+  on_machine(() => {
+    process = start_recovering("'1 0=a 2=c until_stopped 1=b'")
+    expect process.wait_for_exit(5s) is none and recovered() == ""
+    process.signal(:term)
+    expect process.wait_for_exit(1m) == 143 and recovered() == lines_of([(1, 1, "b")])
+    expect saved_report().ending == :interrupted and saved_report().gaps == []
+  })
+}
+
+// The second and third stations have timed out by the time that they send, together. Between them
+// they bring packets 1 to 3, and half of 4.
+fn watch_recovery(interrupt_after: Duration) -> HostProcess {
+  process = start_recovering("'1 0 2:0/2 5 10s 6' '2 9s 1 2:1/2 3:0/2' '3 9s 3:1/2 1 2:1/2 4:0/2'")
+  if process.wait_for_exit(interrupt_after) is none { process.signal(:term) }
+  expect process.wait_for_exit(1h) is not none
+
+  written = payloads(process.stdout()) + payloads(read_file("late.jsonl") else "")
+  expect Set.of(written).size == written.size
+  process
+}
+
+test "in any order of the late stations' steps, each packet is recovered once" with scenarios {
+  on_machine(() => {
+    process = simulate(only: [], () => watch_recovery(1h))
+    expect process.exit_code() == 0 and payloads(process.stdout()) == ["<0.0>", "<5.0>", "<6.0>"]
+    expect payloads(recovered()).sorted() == ["<1.0>", "<2.0><2.1>", "<3.0><3.1>"]
+    report = saved_report()
+    expect report.gaps == [Gap { sequence: 4, counter: 4, packets: 1, reason: :incomplete }]
+    expect report.stations.sum(station => station.recovered_fragments) == 4
+  })
+}
+
+test "a signal that comes together with late frames fails no write" with scenarios {
+  on_machine(() => {
+    process = simulate(only: [], () => watch_recovery(9s))
+    expect process.exit_code() == 143
+    expect saved_report().recovered_packets == payloads(recovered()).size
+  })
+}
+
+test "whatever fails, no packet is in both outputs, and the report counts the recovered lines"
+    with scenarios {
+  on_machine(() => {
+    interrupt_after = each(9s, 1h)
+    process = simulate(() => watch_recovery(interrupt_after))
+    if read_file("report.json") is not none and saved_report().ending is :finished | :interrupted {
+      expect saved_report().packets == payloads(process.stdout()).size
+      expect saved_report().recovered_packets == process.stderr().count("packet recovered")
+
+      // The simulation cuts the power after a failed sync, which loses lines that were written.
+      if process.stderr().contains("can't sync recovered packets") {
+        expect process.exit_code() == 3
+      } else {
+        expect saved_report().recovered_packets == payloads(recovered()).size
+      }
+    }
   })
 }

@@ -17,8 +17,11 @@ pub fn RecoveredFile.create(path: Path) -> RecoveredFile {
 
 // Returns whether the whole line was written.
 pub fn RecoveredFile.add(edit self, line: Str) -> Bool {
+  require not @has_failed
+
   tasks.uncanceled(forever, () => @file.write_at(@size, line)) catch e {
-    @note_failure(e)
+    logging.error("can't write recovered packets", [("cause", "{e}")])
+    @has_failed = true
 
     // A part of a line would spoil the archive. A pipe or a device can't be cut, though.
     tasks.uncanceled(forever, () => @file.resize(@size)) catch _ {}
@@ -29,14 +32,10 @@ pub fn RecoveredFile.add(edit self, line: Str) -> Bool {
   true
 }
 
+// This has its own error, since it's the lines which count as recovered that are then in doubt.
 pub fn RecoveredFile.sync(edit self) {
-  tasks.uncanceled(forever, () => @file.sync()) catch e { @note_failure(e) }
-}
-
-fn RecoveredFile.note_failure(edit self, cause: io.Error) {
-  if not @has_failed {
-    logging.error("can't write recovered packets", [("cause", "{cause}")])
+  tasks.uncanceled(forever, () => @file.sync()) catch e {
+    logging.error("can't sync recovered packets", [("cause", "{e}")])
+    @has_failed = true
   }
-
-  @has_failed = true
 }
