@@ -1,10 +1,15 @@
 // Checks long passes against what the satellite really sent. Unlike model.tests, this doesn't use
 // the rule for choosing a lap, so it doesn't share that rule's mistakes.
 import codec
+import io
 import json
+import system { FakeDisk }
 import ./counter { Counter }
 import ./pass { Pass }
+import ./recovered_file { RecoveredFile }
 import ./samples { encode }
+
+with Fs, Disk, FileInfo, FileControl = FakeDisk.new()
 
 type Sender = Int where 0 <= it <= 2
 
@@ -182,4 +187,70 @@ test "a station that keeps up loses no packet, though every payload is the same"
 
   output = pass.take_output()
   expect output.lines().map(line => json.parse(line).at("sequence").int()) == numbers
+}
+
+type Place = Int where -3 <= it <= 12
+type Half = Int where 0 <= it <= 1
+type Event = heard(Sender, Place, Half) | timeout
+
+// Each packet has two fragments, which the stations hear in any order, a lap into the pass or at
+// its start. The payloads are the packet's true number, and then nothing.
+test "each packet that was heard whole is in one output, and the rest are gaps" (
+  events: List<Event>,
+) {
+  var plain = Pass.new(["a", "b", "c"], 5s), pass = Pass.new(["a", "b", "c"], 5s)
+  pass.recover_into(RecoveredFile.create("late"))
+  var heard = Set<(Int, Half)>(), now = 0s
+  lead_in: List<Int> = each([], [0, 8000, 16_000])
+  for number in lead_in {
+    for sender in 0..3 {
+      plain.send(sender, [number])
+      pass.send(sender, [number])
+    }
+
+    heard.extend([(number, 0), (number, 1)])
+  }
+
+  for event in events {
+    match event {
+      :heard(sender, place, half) => {
+        number = 16380 + place
+        payload = if half == 0 { "{number}" } else { "" }
+        bytes = encode(u16(sender), u16(number % 16384), u16(half), 2, payload)
+        plain.receive(sender, bytes, now)
+        pass.receive(sender, bytes, now)
+        heard.add((number, half))
+      }
+      :timeout => {
+        now += 5s
+        plain.time_out(now)
+        pass.time_out(now)
+      }
+    }
+  }
+
+  for sender in 0..3 {
+    plain.end_receiver(sender, :exited(0), now)
+    pass.end_receiver(sender, :exited(0), now)
+  }
+
+  output = pass.take_output()
+  expect output == plain.take_output()
+
+  numbers = Set.of(heard.map(((number, _)) => number)).keys().sorted()
+  whole = numbers.filter(number => heard.has((number, 0)) and heard.has((number, 1)))
+  archive = output + io.read_text("late")
+  expect archive.lines().map(number_in).sorted() == whole
+
+  newest = numbers.last() else return
+  report = pass.report(:finished)
+  declared = plain.report(:finished)
+  first = newest + 1 - declared.packets - declared.lost_packets
+  expect archive.lines().all(line => line.starts_with("\{\"sequence\":{number_in(line) - first},"))
+  expect report.lost_packets == newest + 1 - first - whole.count(number => number >= first)
+  for number in numbers.filter(number => number >= first) {
+    around = report.gaps.filter(gap => 0 <= number - first - gap.sequence < gap.packets)
+    expect around.map(gap => (gap.packets, gap.reason.name))
+      == if whole.has(number) { [] } else { [(1, "incomplete")] }
+  }
 }

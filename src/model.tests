@@ -1,16 +1,21 @@
 // Compares a Pass with a slow model that keeps every frame, and whose numbers never wrap.
 import codec
+import io
+import system { FakeDisk }
 import ./merger { Arrival, Gap, GapReason }
 import ./pass { Pass }
+import ./recovered_file { RecoveredFile }
 import ./report { FrameCounts }
 import ./samples { encode }
+
+with Fs, Disk, FileInfo, FileControl = FakeDisk.new()
 
 const senders = [0, 1, 2]
 const timeout = 2s
 
 type Sender = Int where 0 <= it <= 2
 data Part { index: u16, count: u16, payload: Text }
-data Sent { sender: Sender, number: Int, part: Part, at: Duration, arrival: Arrival }
+data Sent { sender: Sender, number: Int, part: Part, at: Duration, arrival: Arrival, is_kept: Bool }
 type Verdict = whole(Text) | lost(GapReason)
 
 data Model {
@@ -22,7 +27,12 @@ data Model {
   settled: (Int, Int)? = none,  // The first number of the pass, and the first that's unsettled.
   written: List<Int> = [],
   output: Text = "",
-  gaps: List<Gap> = [],
+  gaps: List<Gap> = [],  // As they were declared.
+  has_option: Bool = false,
+  is_disk_full: Bool = false,
+  has_failed_write: Bool = false,
+  recovered: List<Int> = [],
+  recovered_lines: Text = "",
 }
 
 fn Model.numbers(self) -> List<Int> { @sent.map(each => each.number) }
@@ -90,7 +100,7 @@ fn Model.usual_number(self, sender: Sender, counter: Int, part: Part) -> Int {
 }
 
 fn Model.parts(self, number: Int) -> List<Part> {
-  @sent.filter(each => each.number == number).map(each => each.part)
+  @sent.filter(each => each.number == number and each.is_kept).map(each => each.part)
 }
 
 fn Model.verdict(self, number: Int) -> Verdict {
@@ -121,6 +131,11 @@ fn Model.arrival(self, number: Int, part: Part) -> Arrival {
   }
 }
 
+fn line_of(sequence: Int, counter: Int, payload: Str) -> Text {
+  hex = codec.hex(payload)
+  `{"sequence":` + "{sequence},\"counter\":{counter},\"payload\":\"{hex}\"}\n"
+}
+
 fn Model.settle(edit self) {
   numbers = @numbers()
   earliest = numbers.min() else return
@@ -134,8 +149,7 @@ fn Model.settle(edit self) {
     counter = next.floor_mod(16384)
     match @verdict(next) {
       :whole(payload) => {
-        hex = codec.hex(payload)
-        @output.add(`{"sequence":` + "{sequence},\"counter\":{counter},\"payload\":\"{hex}\"}\n")
+        @output.add(line_of(sequence, counter, payload))
         @written.push(next)
         next += 1
       }
@@ -149,6 +163,60 @@ fn Model.settle(edit self) {
 
     @settled = (first, next)
   }
+}
+
+fn Model.is_suspect(self) -> Bool { @sent.count(each => each.arrival is :conflict) >= 100 }
+
+fn Model.keeps_late_frames(self) -> Bool {
+  @has_option and not @has_failed_write and not @is_suspect()
+}
+
+fn Model.first(self) -> Int { @settled?.0 else panic("the pass hasn't begun") }
+
+fn Model.recover(edit self, number: Int) {
+  if @recovered.has(number) { return }
+  :whole(payload) = @verdict(number) else return
+  if @is_disk_full {
+    @has_failed_write = true
+  } else {
+    @recovered.push(number)
+    @recovered_lines.add(line_of(number - @first(), number.floor_mod(16384), payload))
+  }
+}
+
+// A recovered packet has the first frame that came for each of its fragments.
+fn Model.recovered_fragments(self, sender: Sender) -> Int {
+  @recovered.sum(number => {
+    frames = @sent.filter(each => each.number == number)
+    used = [0, 1, 2].filter(index => index < frames[0].part.count).map(index => {
+      frames.first_where(each => each.part.index == index) else panic("it's whole")
+    })
+
+    used.count(each => each.sender == sender and each.arrival is :too_late)
+  })
+}
+
+// Cuts each declared gap on both sides of each packet of which something was kept.
+fn Model.still_lost(self) -> List<Gap> {
+  var lost = List<Gap>()
+  for gap in @gaps {
+    start = @first() + gap.sequence
+    end = start + gap.packets
+    kept = @sent.filter(each => each.is_kept and start <= each.number < end)
+    cuts =
+      Set.of([start, end] + kept.flat_map(each => [each.number, each.number + 1])).keys().sorted()
+    for at, number in cuts[..cuts.size - 1] {
+      if @recovered.has(number) { continue }
+      lost.push(Gap {
+        sequence: number - @first(),
+        counter: number.floor_mod(16384),
+        packets: cuts[at + 1] - number,
+        reason: if @verdict(number) is :lost(reason) { reason } else { :incomplete },
+      })
+    }
+  }
+
+  lost
 }
 
 fn Model.frame_counts(self, sender: Sender) -> FrameCounts {
@@ -170,6 +238,12 @@ fn Model.frame_counts(self, sender: Sender) -> FrameCounts {
 // Takes each step in both a Pass and the model, and compares all that can be seen of them.
 data Trial { real: Pass = Pass.new(["a", "b", "c"], timeout), model: Model = Model {} }
 
+fn Trial.new(has_option: Bool) -> Trial {
+  var trial = Trial { model: Model { has_option } }
+  if has_option { trial.real.recover_into(RecoveredFile.create("late")) }
+  trial
+}
+
 fn Trial.send(edit self, sender: Sender, packet: Int, part: Part, is_damaged: Bool = false) {
   if @model.ended.has(sender) { return }
   counter = u16(packet.floor_mod(16384))
@@ -180,7 +254,9 @@ fn Trial.send(edit self, sender: Sender, packet: Int, part: Part, is_damaged: Bo
   } else {
     number = @model.number_for(sender, counter, part)
     arrival = @model.arrival(number, part)
-    @model.sent.push(Sent { sender, number, part, at: @model.now, arrival })
+    is_kept = arrival is not :too_late or @model.keeps_late_frames()
+    @model.sent.push(Sent { sender, number, part, at: @model.now, arrival, is_kept })
+    if arrival is :too_late and is_kept { @model.recover(number) }
   }
 
   @real.receive(sender, bytes, @model.now)
@@ -202,15 +278,24 @@ fn Trial.end(edit self, sender: Sender) {
   @compare()
 }
 
+fn Trial.set_disk(edit self, is_full: Bool) {
+  @model.is_disk_full = is_full
+  Fs.free_bytes = if is_full { 10 } else { 1_000_000 }
+}
+
 fn Trial.compare(edit self) {
   @model.settle()
   expect @real.take_output() == replace(edit @model.output, "")
   expect @real.next_deadline() == @model.live().filter_map(sender => @model.deadline(sender)).min()
 
   seen = @real.report(:unfinished)
-  expect seen.gaps == @model.gaps and seen.packets == @model.written.size
-  expect seen.suspect == (@model.sent.count(each => each.arrival is :conflict) >= 100)
+  expect seen.gaps == if @model.has_option { @model.still_lost() } else { @model.gaps }
+  expect seen.packets == @model.written.size and seen.suspect == @model.is_suspect()
+  expect seen.recovered_packets == @model.recovered.size
+  expect @real.has_failed_to_recover() == @model.has_failed_write
+  if @model.has_option { expect io.read_text("late") == @model.recovered_lines }
   for sender in senders {
+    expect seen.stations[sender].recovered_fragments == @model.recovered_fragments(sender)
     expect seen.stations[sender].frames == @model.frame_counts(sender)
     expect seen.stations[sender].timeouts == @model.timed_out.count(each => each == sender)
   }
@@ -238,7 +323,7 @@ type Step = send(Sender, Offset, Content) | send_damaged(Sender, Offset) | end(S
 
 // With few numbers, frames often meet in one packet. The wrap comes between offsets 3 and 4.
 test "a pass agrees with the model after every step" (steps: List<Step>) {
-  var trial = Trial {}
+  var trial = Trial(has_option: each(false, true))
   spread = each(8, 2)
   for step in steps {
     match step {
@@ -251,6 +336,31 @@ test "a pass agrees with the model after every step" (steps: List<Step>) {
       :end(sender) => trial.end(sender)
       :wait => trial.wait()
     }
+  }
+
+  for sender in senders { trial.end(sender) }
+}
+
+data LateFrame { sender: Sender, offset: Offset, content: Content }
+
+// Offsets 1 and 7 are written, so the others are gaps or come before the first. Some of them have
+// fragments that came in time. The disk may be full for a while.
+test "a pass agrees with the model when most frames are too late" (
+  in_time: List<LateFrame>,
+  too_late: List<LateFrame>,
+  full_from: u8,
+) {
+  var trial = Trial(has_option: true)
+  trial.send_whole(0, [16381])
+  for sent in in_time.first_items(6).filter(sent => sent.offset > 1) {
+    trial.send(0, 16380 + sent.offset, sent.content.part(sent.offset))
+  }
+
+  trial.send_whole(0, [16387])
+  for _ in 0..2 { trial.wait() }
+  for at, sent in too_late {
+    trial.set_disk(is_full: full_from <= at < Int(full_from) + 3)
+    trial.send(sent.sender, 16380 + sent.offset, sent.content.part(sent.offset))
   }
 
   for sender in senders { trial.end(sender) }
@@ -289,7 +399,7 @@ fn Model.number_at(self, origin: Origin, sender: Sender) -> Int {
 
 // This sends any counter, including those that the rules put in the wrong lap.
 test "a pass agrees with the model when its stations are laps apart" (steps: List<FarStep>) {
-  var trial = Trial {}
+  var trial = Trial(has_option: each(false, true))
   for step in steps {
     match step {
       :send(sender, origin, distance, content) => {
@@ -316,7 +426,7 @@ fn Trial.send_whole(edit self, sender: Sender, numbers: [Int]) {
 // The first station sends the same fragments at counter 100 in each lap, and stops short of it in
 // the next. Then the second, which has sent nothing or got to about packet 100, sends that counter.
 test "a pass agrees with the model when a frame may be from the lap before" {
-  var trial = Trial {}
+  var trial = Trial(has_option: each(false, true))
   trial.send_whole(0, [0])
   reached: Int? = each(none, 100, 101)
   if reached is some(number) {
