@@ -173,6 +173,11 @@ pub spec fn is_in_gap(gaps: [Gap], sequence: Int) -> Bool {
   any gap in gaps { gap.sequence <= sequence < gap.sequence + gap.packets }
 }
 
+// Whether the packet is in a gap, or comes before a first one that's settled.
+pub spec fn Merger.has_given_up_on(self, sequence: Int) -> Bool {
+  @settled_count() > 0 and (sequence < 0 or is_in_gap(@gaps, sequence))
+}
+
 // Takes a frame from the station with this index.
 pub fn Merger.accept(edit self, sender: Size, take frame: Frame, now: Duration) -> Receipt {
   require sender < @stations.size

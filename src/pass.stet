@@ -60,6 +60,7 @@ pub type Pass {
   // Only proofs keep these: every line of the pass, and all that `take_output` has returned.
   lines: ProofOnly<List<Line>> = proof_only([]),
   pub readonly taken: ProofOnly<List<u8>> = proof_only([]),
+  recovered_lines: ProofOnly<List<Line>> = proof_only([]),
 }
   // The output is each line once, and nothing else.
   claim @taken + @output.bytes == text_of(@lines)
@@ -85,6 +86,31 @@ pub type Pass {
 
   claim @packets == @lines.size
   claim @packets + @merger.gaps.sum(gap => gap.packets) == @merger.settled_count()
+
+  // The file has a line for each recovered packet, which reads back as it. Without a file, nothing
+  // is kept.
+  claim match @recovered_file {
+    some(file) => file.written == text_of(@recovered_lines)
+    none => @recovery.is_empty() and @recovered_lines.is_empty()
+  }
+
+  claim every line in @recovered_lines {
+    is_line_for(line.text, line.packet)
+      and @merger.has_given_up_on(line.packet.sequence)
+      and line.packet.counter == @merger.counter_of(line.packet.sequence)
+  }
+
+  claim @recovered_lines.map(line => line.packet) == @recovery.packets
+  claim @recovered_packets == @recovered_lines.size
+
+  // Only packets that the merger has given up on are kept or recovered.
+  claim every sequence: Int {
+    if @recovery.knows(sequence) { @merger.has_given_up_on(sequence) }
+  }
+
+  // Unless the file has failed, no packet is left lost once its kept fragments are whole.
+  claim (@recovered_file is some(file) and file.has_failed)
+    or every sequence: Int { not @recovery.holds_whole(sequence) }
 
   claim every method except [take_output] { @taken == old @taken }
 
@@ -115,6 +141,7 @@ spec fn is_line_for(text: [u8], packet: Packet) -> Bool {
 
 pub fn Pass.new(commands: [Text], timeout: Duration) -> Pass {
   claim result.merger.has_to_wait() and result.taken.is_empty() and result.text().is_empty()
+  claim result.recovered_file is none
 
   receivers = List.filled_by(commands.size, index => {
     Receiver { number: index + 1, report: StationReport { receiver: commands[index] } }
@@ -124,7 +151,12 @@ pub fn Pass.new(commands: [Text], timeout: Duration) -> Pass {
 }
 
 // Turns recovery on. Call it before the first frame.
-pub fn Pass.recover_into(edit self, take file: RecoveredFile) { @recovered_file = file }
+pub fn Pass.recover_into(edit self, take file: RecoveredFile) {
+  proved require @recovered_file is none, file.written.is_empty()
+  claim @text() == old @text()
+
+  @recovered_file = file
+}
 
 pub fn Pass.sync_recovered(edit self) {
   if edit @recovered_file is some(file) { file.sync() }
@@ -189,13 +221,42 @@ pub fn Pass.is_suspect(self) -> Bool { @conflicts() >= suspect_conflicts }
 
 pub fn Pass.report(self, ending: Ending) -> Report {
   claim result.suspect == (result.stations.sum(station => station.frames.conflict) >= 100)
-  claim result.ending == ending and result.gaps == @merger.gaps and result.packets == @lines.size
-  claim result.packets + result.lost_packets == @merger.settled_count()
+  claim result.ending == ending and result.packets == @lines.size
+  claim result.recovered_packets == @recovered_lines.size
+  claim if @recovered_file is none {
+    result.gaps == @merger.gaps and result.recovered_packets == 0
+  }
+
+  // Each settled packet is in exactly one place, and any other is in neither the output nor a gap.
+  claim every sequence: Int {
+    in_file = @recovered_lines.count(line => line.packet.sequence == sequence)
+    elsewhere = Int(has_line(@lines, sequence)) + Int(merger.is_in_gap(result.gaps, sequence))
+    if sequence < 0 {
+      in_file <= 1 and elsewhere == 0
+    } else {
+      in_file + elsewhere == Int(sequence < @merger.settled_count())
+    }
+  }
+
+  claim recovery.are_in_order(result.gaps)
+  claim every part in result.gaps {
+    any gap in @merger.gaps { @recovery.is_part_of(part, gap) }
+  }
+
+  spec from_gaps = @recovery.packets.count(packet => packet.sequence >= 0)
+  claim result.lost_packets == result.gaps.sum(gap => gap.packets)
+  claim result.packets + from_gaps + result.lost_packets == @merger.settled_count()
 
   // Once the receivers have ended, that's every packet from the first to the newest.
   claim if @merger.has_to_wait() and @merger.all_have_ended() {
-    result.packets + result.lost_packets == @merger.span()
+    result.packets + from_gaps + result.lost_packets == @merger.span()
   }
+
+  proof count_same(
+    @recovery.packets,
+    packet => packet.sequence >= 0,
+    packet => merger.is_in_gap(@merger.gaps, packet.sequence),
+  )
 
   gaps = @recovery.still_lost(@merger.gaps)
   Report {
@@ -236,12 +297,21 @@ fn Pass.handle_good(edit self, index: Size, take found: Frame, now: Duration) {
 
 // A packet is written before the next frame is looked at, since a failure changes what that does.
 fn Pass.recover(edit self, index: Size, take late: LateFragment) {
+  proved require @recovered_file is some(file) and not file.has_failed
+  proved require @merger.has_given_up_on(late.sequence)
+  proved require late.counter == @merger.counter_of(late.sequence)
+
+  // Recovering a packet changes nothing that standard output depends on.
+  claim identical(@merger, old @merger) and @lines == old @lines and @output == old @output
+
   packet = @recovery.add(index, late) else return
   edit file = @recovered_file else panic("recovery is on")
-  if not file.add(line_for(packet)) { return }
+  text = line_for(packet)
+  if not file.add(text) { return }
 
+  @recovered_lines = proof_only(@recovered_lines + [Line { packet, text }])
   @recovered_packets += 1
-  for sender in @recovery.mark_recovered(packet.sequence) {
+  for sender in @recovery.mark_recovered(packet) {
     @receivers[sender].report.recovered_fragments += 1
   }
 

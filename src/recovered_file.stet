@@ -9,15 +9,23 @@ pub type RecoveredFile {
   file: io.File,
   size: Int = 0,  // Of the whole lines.
   pub readonly has_failed: Bool = false,
+  // Only proofs keep this: the lines that have been written whole.
+  pub readonly written: ProofOnly<List<u8>> = proof_only([]),
 }
+  claim @size == @written.size
 
 pub fn RecoveredFile.create(path: Path) -> RecoveredFile {
+  claim if succeeds { result.written.is_empty() }
+
   RecoveredFile { file: tasks.uncanceled(forever, () => file_changes.create(path)) }
 }
 
 // Returns whether the whole line was written.
 pub fn RecoveredFile.add(edit self, line: Str) -> Bool {
-  require not @has_failed
+  proved require not @has_failed
+  claim before io.File.write_at(_, at, data) { at == old @size and data == line.bytes }
+  claim result == (io.File.write_at returned _) and @has_failed == not result
+  claim @written == if result { old @written + line.bytes } else { old @written }
 
   tasks.uncanceled(forever, () => @file.write_at(@size, line)) catch e {
     logging.error("can't write recovered packets", [("cause", "{e}")])
@@ -29,6 +37,7 @@ pub fn RecoveredFile.add(edit self, line: Str) -> Bool {
   }
 
   @size += line.size
+  @written = proof_only(@written + line.bytes)
   true
 }
 

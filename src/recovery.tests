@@ -11,6 +11,18 @@ fn Recovery.offer(edit self, sequence: Int, take fragment: Fragment, sender: Siz
   packet.payload.utf8_lossy()
 }
 
+// Offers a fragment that has to make its packet whole, and marks that as written.
+fn Recovery.complete(
+  edit self,
+  sequence: Int,
+  take fragment: Fragment,
+  sender: Size = 0,
+) -> (Text, List<Size>) {
+  late = LateFragment { sequence, counter: counter.at(sequence), fragment }
+  packet = @add(sender, late) else panic("it isn't whole")
+  (packet.payload.utf8_lossy(), @mark_recovered(packet))
+}
+
 fn holding(sequence: Int, fragments: [Fragment]) -> Recovery {
   var recovery = Recovery.new(), held = Assembly.new(fragments[0].count)
   for fragment in fragments { _ = held.add(fragment) }
@@ -23,13 +35,12 @@ test "late fragments join those that came in time, and the first payload of each
   expect recovery.offer(5, part(0, 3, "x"), sender: 0) is none
   expect recovery.offer(5, part(2, 3, "c"), sender: 1) is none
   expect recovery.offer(5, part(2, 3, each("c", "x")), sender: 0) is none
-  expect recovery.offer(5, part(1, 3, "b"), sender: 2) == "abc"
-  expect recovery.mark_recovered(5) == [1, 2]
+  expect recovery.complete(5, part(1, 3, "b"), sender: 2) == ("abc", [1, 2])
 }
 
 test "a packet is recovered once" {
   var recovery = Recovery.new()
-  expect recovery.offer(-1, part(0, 1, "a")) == "a" and recovery.mark_recovered(-1) == [0]
+  expect recovery.complete(-1, part(0, 1, "a")) == ("a", [0])
   expect recovery.offer(-1, each(part(0, 1, "a"), part(0, 1, "x"), part(0, 2, "x"))) is none
 }
 
@@ -53,11 +64,7 @@ fn Recovery.left_of(self, runs: [(Int, Int)]) -> Text {
 
 fn after_recovering(sequences: [Int]) -> Text {
   var recovery = Recovery.new()
-  for sequence in sequences {
-    _ = recovery.offer(sequence, part(0, 1, "a"))
-    _ = recovery.mark_recovered(sequence)
-  }
-
+  for sequence in sequences { _ = recovery.complete(sequence, part(0, 1, "a")) }
   recovery.left_of([(1, 3), (4, 1), (16382, 4)])
 }
 
