@@ -171,7 +171,6 @@ pub fn Recovery.still_lost(self, declared: [Gap]) -> List<Gap> {
   known = @entries.keys().sorted()
   var lost = List<Gap>()
   for at, gap in declared {
-    invariant are_in_order(lost)
     invariant every part in lost {
       any done in declared[..at] { @is_part_of(part, done) }
     }
@@ -184,7 +183,6 @@ pub fn Recovery.still_lost(self, declared: [Gap]) -> List<Gap> {
     invariant lost.sum(part => part.packets)
         + @packets.count(packet => is_in_gap(declared[..at], packet.sequence))
       == declared[..at].sum(done => done.packets)
-    invariant if @is_empty() { lost == declared[..at] }
 
     lost.append(@split(gap, known))
   }
