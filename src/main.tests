@@ -636,6 +636,14 @@ test "packets from before the first are recovered, and their holes aren't gaps" 
   })
 }
 
+test "known limit: a very slow station that comes in on a recovered packet is taken to be ahead"
+    with scenarios {
+  on_machine(() => {
+    (output, late) = recover_from(["1 0=a 6000=c 1s 100=b 12000=d", "2 2s 100=b"])
+    expect output.ends_with(lines_of([(16484, 100, "b")])) and late == lines_of([(100, 100, "b")])
+  })
+}
+
 test "a suspect pass recovers no more" with scenarios {
   on_machine(() => {
     (output, late) = recover_from(["1 0=a 3=d 0=x*99/99 1=b 0=x 2=c 4=e"], exit_code: 4)

@@ -12,7 +12,8 @@ from helpers import COMMAND, finish, frame, record, start, wait_for_file
 
 def packets_in(path):
     with open(path) as file:
-        return [(line["sequence"], bytes.fromhex(line["payload"])) for line in map(json.loads, file)]
+        lines = map(json.loads, file)
+        return [(line["sequence"], bytes.fromhex(line["payload"])) for line in lines]
 
 
 def errors_in(log):
@@ -89,10 +90,10 @@ def test_a_long_pass_whose_slow_station_is_always_too_late():
     slow = "until [ -e go ]; do sleep 0.1; done; cat slow"
     process = start("--recovered", "late", "--timeout", "100ms", "cat fast", slow)
     in_time = whole(heard[0])
-    printed = [json.loads(process.stdout.readline())["sequence"] for _ in in_time]
+    record("printed", (process.stdout.readline() for _ in in_time))
     record("go", [])
     rest, report = finish(process)
-    assert printed == in_time and rest == []
+    assert [sequence for sequence, _ in packets_in("printed")] == in_time and rest == []
 
     late = sorted(set(whole(heard[0] | heard[1])) - set(in_time))
     assert packets_in("late") == [(number, b"".join(parts[number])) for number in late]
@@ -101,6 +102,10 @@ def test_a_long_pass_whose_slow_station_is_always_too_late():
     assert (report["recovered_packets"], report["lost_packets"]) == (len(late), len(lost))
     used = sum((n, i) not in heard[0] for n in late for i in range(len(parts[n])))
     assert [station["recovered_fragments"] for station in report["stations"]] == [0, used]
+
+    # This is README.md's way to join the two.
+    subprocess.run("sort -t: -k2,2n printed late > archive", shell=True, check=True)
+    assert [sequence for sequence, _ in packets_in("archive")] == sorted(in_time + late)
 
 
 test_a_link_to_the_report_is_refused()
