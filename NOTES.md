@@ -1,5 +1,10 @@
 # Notes
 
+## Open questions
+- Should a `--recovered` file that's also standard output be refused, as the report is? It breaks
+  rules 1 and 11, but the ticket doesn't list it, and telling needs access to more files. For now
+  it isn't checked, and README.md warns of it.
+
 ## Rules that always hold
 1. No packet is written twice, and standard output is in counter order.
 2. A packet is written only when all of its fragments are present and agree on the count.
@@ -13,8 +18,8 @@
    written again.
 8. A station that keeps up with the pass loses no packet because its payloads repeat.
 9. The report says `suspect` exactly when its conflicts add up to 100 or more.
-10. With `--recovered`, until the pass is suspect or a write fails, no packet is lost whose fragments
-    have all come and agree on the count. No other is ever recovered.
+10. With `--recovered`, until the pass is suspect or a write fails, no packet is lost whose
+    fragments have all come and agree on the count. No other is ever recovered.
 11. Standard output is the same with `--recovered` as without it.
 
 ## Choosing a lap
@@ -36,8 +41,8 @@ take the choice of lap as given, and README.md's "Limits" says when it can be wr
   - Its station has sent nothing past that earlier packet.
 
 ## Recovering
-- What had come of a gap's packet is kept until the pass ends, and `too_late` frames add to it. So
-  they do for a packet from before the first, which is never a gap, even if it stays incomplete or
+- What had come of a gap's packet is kept until the pass ends, and `too_late` frames add to it. They
+  also add to a packet from before the first, which is never a gap, even if it stays incomplete or
   its write fails.
 - A late fragment doesn't count as "taken" when a lap is chosen, even once its packet is recovered.
 - Once the pass is suspect or a write has failed, late frames are thrown away, and change no gap's
@@ -79,4 +84,5 @@ take the choice of lap as given, and README.md's "Limits" says when it can be wr
   that lasts, it counts as at most 100 ms of a station's timeout.
 - At SIGINT, SIGTERM or SIGHUP, a write that has begun gets 60 s, then receivers get 2 s to exit,
   and then the rest of the packets get 60 s. If a write runs out, the ending is `output_lost`. A
-  second Ctrl-C, or a log that's still blocked after 3 minutes, leaves the report `unfinished`.
+  second Ctrl-C, or a log or `--recovered` file that's still blocked after 3 minutes, leaves the
+  report `unfinished`.

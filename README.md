@@ -14,16 +14,34 @@ saves the report.
 | Option | Meaning |
 |-|-|
 | `--report FILE` | Where to save the report. It's required. |
+| `--recovered FILE` | Where to write packets that become whole too late for standard output. |
 | `--timeout DURATION` | How long to wait for a station that's behind and silent, 5s by default. Set it above the largest difference in latency. |
 | `--verbose` | Also log each duplicate and fill-in. |
 
 The exit code is 0 after a pass, even one with gaps, 1 if a receiver failed, 2 if the pass couldn't
-start, and 3 if packets or the report couldn't be written. A suspect pass exits with 4 in place of 0
-or 1. After a signal, the program ends by that signal, unless the code is 3.
+start, and 3 if packets, recovered packets or the report couldn't be written. A suspect pass exits
+with 4 in place of 0 or 1. After a signal, the program ends by that signal, unless the code is 3.
 
-A pass is **suspect** once the stations' `conflict` counts add up to 100. It goes on and writes the
+A pass is **suspect** once the stations' `conflict` counts add up to 100. It goes on and prints the
 same packets, but some may be lost or misnumbered though the gaps don't show it, so don't archive it
 unchecked.
+
+## Recovering late packets
+A slow station may bring the rest of a packet after it was declared a gap, or a packet from before
+the first. With `--recovered FILE`, such a packet is written to FILE as soon as it's whole, once, in
+the same form as on standard output. FILE is in order of recovery, and `sequence` is negative for a
+packet from before the first. Standard output is the same as without the option. To join the two
+into one archive, in order:
+
+    tmp/reassemble --report report.json --recovered late.jsonl RECEIVER... > packets.jsonl
+    sort -t: -k2,2n packets.jsonl late.jsonl > archive.jsonl
+
+FILE is created or emptied before the pass. It can't be the report, and **don't send standard output
+to it,** which isn't checked and would spoil both. The pass waits for each write, so a pipe or a
+disk that stalls holds it up. The fragments of lost packets stay in memory until the pass ends.
+
+Recovery stops once the pass is suspect, or when a write to FILE fails. That logs the error
+`can't write recovered packets`, and leaves the packet an `incomplete` gap. The pass goes on.
 
 ## Frames
 Numbers are big-endian, and the check values are CRC-32, as in zlib.
@@ -47,14 +65,18 @@ pass's packets from 0, gaps included, and doesn't wrap.
     {"sequence":11,"counter":1,"payload":"7061636b6574203136333835"}
 
 **The log** goes to standard error as JSON lines: gaps, timeouts, frames that were corrupt,
-conflicting or too late, and what the receivers print as errors. The error `pass is suspect` is
-logged once, at the 100th conflict.
+conflicting or too late, each `packet recovered`, and what the receivers print as errors. The error
+`pass is suspect` is logged once, at the 100th conflict.
 
 **The report** is JSON. Its `ending` is `finished`, `interrupted`, `output_lost`, or `unfinished`
-if the program is still running or was killed. `suspect` is true or false. Each gap has its first
-`sequence` and `counter`, its number of `packets`, and a `reason`: `missing`, `incomplete`, or
-`disputed` if its fragments disagreed on the count. Each station has its receiver's `exit`, its
-`timeouts`, and these `frames`:
+if the program is still running or was killed. `suspect` is true or false. `packets` counts the lines
+of standard output, and `recovered_packets` those of FILE. `gaps` and `lost_packets` give what's
+still lost at the end. Each gap has its first `sequence` and `counter`, its number of `packets`, and
+a `reason`: `missing`, `incomplete`, or `disputed` if its fragments disagreed on the count. A lost
+packet of which a fragment was kept is a gap of its own.
+
+Each station has its receiver's `exit`, its `timeouts`, its `recovered_fragments`, which is how many
+of its `too_late` frames were used in recovered packets, and these `frames`:
 
 | Count | Frames that |
 |-|-|
@@ -81,8 +103,8 @@ Beyond them the program has to guess the lap, by the rules in NOTES.md, and it c
 - **A station that's further behind** is followed in its own lap while it keeps sending. When it
   rises, or resumes after a stall, it has to begin within 16 packets of the pass's first or of where
   it stopped. Or else it has to be less than 16,368 behind, and begin with a fragment that another
-  station has brought. If it doesn't, or its payloads keep conflicting, **its packets can be written
-  twice,** the second time a lap later, and the real packets with those numbers are lost.
+  station has brought in time. If it doesn't, or its payloads keep conflicting, **its packets can be
+  written twice,** the second time a lap later, and the real packets with those numbers are lost.
 - **A station that was out for longer** usually rejoins rightly. But it can be taken to be a lap or
   more behind if it missed about a whole number of laps, if it first delivers frames that it had
   buffered, or if it comes in over 16 packets ahead with a payload that was also sent a lap before.
@@ -91,6 +113,9 @@ Beyond them the program has to guess the lap, by the rules in NOTES.md, and it c
 - **After a longer outage of all stations,** up to 8193 of the next packets are taken for old ones,
   and **are dropped, or are written under the numbers of old holes.** `sequence` and the report's
   gaps are then short by whole laps.
+
+With `--recovered`, a frame that's put in too early a lap can also **be recovered under the number
+of an old gap,** or a negative one, and be joined to that packet's fragments.
 
 **Not every such pass is marked suspect.** Only conflicts count toward that. A packet that's written
 twice isn't one, and nor is one that's dropped where the old lap has a gap or the same payload.
@@ -128,10 +153,24 @@ The rest is about packets by their `sequence`, so it takes that choice of lap as
 - Each line reads back as the packet that was merged, with its whole payload unchanged. The lines
   are in order, and no sequence number has two.
 - Unless the output is lost, what a pass prints is exactly those lines.
-- Each sequence number so far has a line or is in one of the report's gaps, never both, and
-  `packets` and `lost_packets` count them. Once every receiver has ended, that covers the first
-  packet to the newest. Noticing that they have ended, and saving the report, is only tested.
+- Each sequence number so far has a line, is recovered or is in one of the report's gaps, and only
+  one of those. `packets`, `recovered_packets` and `lost_packets` count them, and the second also
+  counts those from before the first. Once every receiver has ended, that covers the first packet to
+  the newest. Noticing that they have ended, and saving the report, is only tested.
 - The report says `suspect` exactly when the `conflict` counts in it add up to 100 or more.
+
+**Recovering.**
+- The merger hands back each `too_late` frame, and what had come of each gap's packet, unchanged.
+  Passing them on to be kept, exactly until the pass is suspect or a write fails, is only tested.
+- A late fragment that's passed on is kept if it's new and its count agrees, and never replaces
+  another. Unless FILE has failed, no packet stays lost once its kept fragments are whole.
+- A recovered packet is all of its fragments in order, and no other count came before it was whole.
+  It's recovered once, and only after the write of its line, which reads back as it, has succeeded.
+  What FILE holds after a failure is only tested.
+- A lost packet of which something is kept is a gap of its own, with the right reason. Without the
+  option, the report's gaps are those that were declared, and `recovered_packets` is 0.
+- Recovering a packet changes neither the merger nor the lines for standard output. That a whole
+  pass prints the same with the option as without it is only tested.
 
 Apart from decoding, the proofs are about calls that return. Indexes and 64-bit sums that the
 compiler can't prove safe are checked at run time, and would stop the program.
@@ -140,13 +179,15 @@ compiler can't prove safe are checked at run time, and would stop the program.
 Besides the jobs named above: handing each frame to the merger, running and stopping the receivers,
 signals, options, exit codes, the log, and each station's part of the report.
 
-- src/model.tests compares a pass's lines, gaps, deadlines and counts with a slow model's after each
-  drawn step, both within a few packets and with stations laps apart.
+- src/model.tests compares a pass's lines, recovered lines, gaps, deadlines and counts with a slow
+  model's after each drawn step, both within a few packets and with stations laps apart.
 - src/laps.tests compares drawn passes of many laps, outages, slow stations and idle packets with
-  what the satellite really sent. src/merger.tests records wrong guesses that "Limits" describes.
+  what the satellite really sent, and checks that each packet that was heard whole is in one of the
+  two outputs. The tests named "known limit" record wrong guesses that "Limits" describes.
 - src/stream.tests compares the reader with a plain one, on damaged streams in drawn chunks.
 - src/main.tests runs the command on a simulated machine. Its passes with faults check at every step
   that no packet is printed twice.
 - test/run.py uses real processes, pipes and signals, and a pass of 200,000 packets.
+- test/recovery.py does so with `--recovered`, and gives it files that can't take a line.
 - test/blocked.py leaves the output or the log unread. slow/stuck_output.py does so for the full
   minute after a signal, and is run by hand.
