@@ -1,16 +1,17 @@
 # Notes
 
 ## Open questions
-- Should a `--recovered` file that's also standard output be refused, as the report is? It breaks
-  rules 1 and 11, but the ticket doesn't list it, and telling needs access to more files. For now
-  it isn't checked, and README.md warns of it.
+- Does a restarted receiver ever send again what its earlier runs sent? Up to 8192 packets behind
+  the newest, those are copies. From further back they can be taken for the next lap and written
+  twice, since their station has been past them. No guess about laps is to be added, so for now a
+  restart doesn't change the choice of lap, and README.md warns of it.
 
 ## Rules that always hold
 1. No packet is written twice, and standard output is in counter order.
 2. A packet is written only when all of its fragments are present and agree on the count.
 3. 16383 followed by 0 is the next packet, and a counter in the window behind the newest is never
    taken for a jump ahead.
-4. No gap is declared while a live station could still fill it.
+4. No gap is declared while a live station could still fill it, even one that's waiting to restart.
 5. Each packet from the first to the newest ends in exactly one place: standard output, the
    `--recovered` file, or the report's gaps.
 6. Decoding a frame never reads beyond its stated length, and a damaged frame is never used.
@@ -21,6 +22,10 @@
 10. With `--recovered`, until the pass is suspect or a write fails, no packet is lost whose
     fragments have all come and agree on the count. No other is ever recovered.
 11. Standard output is the same with `--recovered` as without it.
+12. With `--restarts N`, no receiver is started more than N + 1 times, or again after it has exited
+    with 0.
+13. A receiver never has two runs at once, and none is left running when the pass ends.
+14. Once the program has had a signal or has lost its output, nothing is started again.
 
 ## Choosing a lap
 These are the only guesses about laps, and no other is to be added. Payloads can repeat a lap apart,
@@ -53,7 +58,19 @@ take the choice of lap as given, and README.md's "Limits" says when it can be wr
   `can't sync recovered packets` and the exit code is 3. The lines that were written still count as
   recovered, though the disk may lose them.
 - The file is emptied only once the `unfinished` report is saved. Any other name for the report,
-  such as a link to it, is refused as its own path is.
+  such as a link to it, is refused as its own path is. A file that's also standard output isn't
+  checked for, and the owner accepts that it breaks rules 1 and 11.
+
+## Restarting
+- A station ends only with its receiver's last run. Until then it's waited for and times out like
+  any other, and a restart doesn't give it more time.
+- A run that couldn't start or needed the terminal has failed too, so it's started again.
+- The second before a restart begins when the failure is noticed. While the output, the log or the
+  `--recovered` file is blocked, no failure is noticed and nothing is started.
+- No frame and no line of errors spans two runs.
+- `exit` is null for a run that was still going when the output was lost, even if an earlier run
+  failed.
+- An N that doesn't fit in 63 bits is refused.
 
 ## Other rules
 - The frame layout is README.md's, with no longer counter and no timestamp.
@@ -65,8 +82,8 @@ take the choice of lap as given, and README.md's "Limits" says when it can be wr
   Packets lost before it, or after the newest, can't be seen and aren't reported.
 - A station's timeout runs only while it's behind the newest packet, so not before the pass, nor in
   a pause once it has caught up. A good frame restarts it, and makes a timed-out station live again.
-- A timed-out receiver is left running, and one that exits isn't restarted. When its shell exits,
-  anything that it left running in the background is killed.
+- A timed-out receiver is left running. When a receiver's shell exits, anything that it left running
+  in the background is killed.
 - A line that a receiver prints as an error is logged once it's complete. Only its first 1000 bytes
   are shown, and none of it if it's over 1 MiB.
 - A gap is final for standard output and the log, and is declared as soon as it may be, so a station
