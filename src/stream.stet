@@ -20,7 +20,12 @@ pub fn Reader.add(edit self, chunk: [u8]) -> List<Item> {
 }
 
 // Returns what's left at the end of the stream. A frame that was cut short may hide whole ones.
-pub fn Reader.finish(edit self) -> List<Item> { @take_frames(has_ended: true) }
+// Only the station id carries over to the stream of the receiver's next run.
+pub fn Reader.finish(edit self) -> List<Item> {
+  items = @take_frames(has_ended: true)
+  self = Reader { station: @station }
+  items
+}
 
 fn Reader.take_frames(edit self, has_ended: Bool) -> List<Item> {
   var items = List<Item>(), at = 0

@@ -2,12 +2,17 @@ import ./samples { encode }
 
 fn sample(counter: u16) -> List<u8> { encode(1, counter, 0, 1, "payload") }
 
-fn read_all(bytes: [u8], chunk_size: Int) -> Text {
+fn read_runs(runs: [List<u8>], chunk_size: Int) -> Text {
   var reader = Reader.new(), items = List<Item>()
-  for chunk in bytes.chunks(chunk_size) { items.append(reader.add(chunk)) }
-  items.append(reader.finish())
+  for bytes in runs {
+    for chunk in bytes.chunks(chunk_size) { items.append(reader.add(chunk)) }
+    items.append(reader.finish())
+  }
+
   items.map(describe).join(" ")
 }
+
+fn read_all(bytes: [u8], chunk_size: Int) -> Text { read_runs([copy bytes], chunk_size) }
 
 fn describe(item: Item) -> Text {
   match item {
@@ -45,6 +50,17 @@ test "a damaged length doesn't hold up the next frame" {
 
 test "a receiver keeps its first station id" {
   expect read_all(sample(1) + encode(2, 2, 0, 1, "") + sample(3), 100) == "1 other_station 3"
+}
+
+test "a later run has to have the first run's station id" {
+  expect read_runs([sample(1), encode(2, 2, 0, 1, "") + sample(3)], 100) == "1 other_station 3"
+}
+
+test "no frame spans two runs, and each run's damage is counted" {
+  (head, tail) = (copy sample(1)[..3], copy sample(1)[3..])
+  expect read_runs([concat(["noise", head]), tail + sample(2)], each(1, 100))
+    == "no_marker no_marker 2"
+  expect read_runs([head, head, sample(2)], each(1, 100)) == "cut_short cut_short 2"
 }
 
 test "noise isn't kept" {
