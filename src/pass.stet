@@ -9,6 +9,7 @@ import ./merger { Arrival, Gap, LateFragment, Merger, Packet }
 import ./recovered_file { RecoveredFile }
 import ./recovery { Recovery }
 import ./report { Ending, Report, StationReport }
+import ./runs
 import ./stream
 
 // With this many conflicts among its stations, a pass mustn't be archived unchecked.
@@ -185,7 +186,7 @@ pub fn Pass.end_receiver(edit self, index: Size, status: exec.ExitStatus, now: D
 
   @handle(index, @receivers[index].reader.finish(), now)
   exit = report.describe_exit(status)
-  has_failed = status is not :exited(0) | :canceled  // It's canceled if we stopped it.
+  has_failed = runs.has_failed(status)
   @receivers[index].log(if has_failed { :error } else { :info }, "receiver ended", [
     ("exit", "{exit}"),
   ])
