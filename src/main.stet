@@ -74,7 +74,7 @@ fn run(options: Options) -> u8 {
   if not save(pass.report(ending), report_path) { return 3 }
   if ending is :output_lost or pass.has_failed_to_recover() { return 3 }
   if pass.is_suspect() { return 4 }
-  if pass.has_failed_receiver { 1 } else { 0 }
+  if pass.has_failed_receiver() { 1 } else { 0 }
 }
 
 fn main() -> u8 {

@@ -23,6 +23,8 @@ data Model {
   damaged: List<Sender> = [],
   timed_out: List<Sender> = [],
   ended: List<Sender> = [],
+  failed: List<Sender> = [],  // Once for each failure after which a restart was due.
+  restarted: List<Sender> = [],
   now: Duration = 0s,
   settled: (Int, Int)? = none,  // The first number of the pass, and the first that's unsettled.
   written: List<Int> = [],
@@ -47,6 +49,15 @@ fn Model.deadline(self, sender: Sender) -> Duration? {
   overtaking = try @sent.first_where(each => each.number > reached)
   heard = @sent.last_where(each => each.sender == sender)?.at else 0s
   max(overtaking.at, heard) + timeout
+}
+
+// Whether its last run failed. Unless the restart was called off, it's waiting for one.
+fn Model.is_down(self, sender: Sender) -> Bool {
+  @failed.count(each => each == sender) > @restarted.count(each => each == sender)
+}
+
+fn Model.is_running(self, sender: Sender) -> Bool {
+  not @ended.has(sender) and not @is_down(sender)
 }
 
 fn Model.live(self) -> List<Sender> {
@@ -245,7 +256,7 @@ fn Trial.new(has_option: Bool) -> Trial {
 }
 
 fn Trial.send(edit self, sender: Sender, packet: Int, part: Part, is_damaged: Bool = false) {
-  if @model.ended.has(sender) { return }
+  if not @model.is_running(sender) { return }
   counter = u16(packet.floor_mod(16384))
   var bytes = encode(u16(sender), counter, part.index, part.count, part.payload)
   if is_damaged {
@@ -274,7 +285,26 @@ fn Trial.wait(edit self) {
 
 fn Trial.end(edit self, sender: Sender) {
   @model.ended.push(sender)
-  @real.end_receiver(sender, :exited(0), @model.now)
+  if @model.is_down(sender) {
+    @real.end_station(sender)
+  } else {
+    @real.end_receiver(sender, :exited(0), @model.now)
+  }
+
+  @compare()
+}
+
+// Makes a running receiver fail, or starts a waiting one again.
+fn Trial.fail_or_restart(edit self, sender: Sender) {
+  if @model.ended.has(sender) { return }
+  if @model.is_down(sender) {
+    @model.restarted.push(sender)
+    @real.restart_receiver(sender)
+  } else {
+    @model.failed.push(sender)
+    @real.end_receiver(sender, :exited(7), @model.now, will_restart: true)
+  }
+
   @compare()
 }
 
@@ -293,11 +323,14 @@ fn Trial.compare(edit self) {
   expect seen.packets == @model.written.size and seen.suspect == @model.is_suspect()
   expect seen.recovered_packets == @model.recovered.size
   expect @real.has_failed_to_recover() == @model.has_failed_write
+  expect @real.has_failed_receiver() == senders.any(sender => @model.is_down(sender))
   if @model.has_option { expect io.read_text("late") == @model.recovered_lines }
   for sender in senders {
     expect seen.stations[sender].recovered_fragments == @model.recovered_fragments(sender)
     expect seen.stations[sender].frames == @model.frame_counts(sender)
     expect seen.stations[sender].timeouts == @model.timed_out.count(each => each == sender)
+    expect seen.stations[sender].restarts == @model.restarted.count(each => each == sender)
+    expect (seen.stations[sender].exit is none) == @model.is_running(sender)
   }
 }
 
@@ -319,7 +352,13 @@ fn Content.part(self, number: Int) -> Part {
 }
 
 type Offset = Int where 0 <= it <= 7
-type Step = send(Sender, Offset, Content) | send_damaged(Sender, Offset) | end(Sender) | wait
+
+type Step =
+  | send(Sender, Offset, Content)
+  | send_damaged(Sender, Offset)
+  | end(Sender)
+  | fail_or_restart(Sender)
+  | wait
 
 // With few numbers, frames often meet in one packet. The wrap comes between offsets 3 and 4.
 test "a pass agrees with the model after every step" (steps: List<Step>) {
@@ -334,6 +373,7 @@ test "a pass agrees with the model after every step" (steps: List<Step>) {
       :send_damaged(sender, offset) =>
         trial.send(sender, offset, Part { index: 0, count: 1, payload: "?" }, is_damaged: true)
       :end(sender) => trial.end(sender)
+      :fail_or_restart(sender) => trial.fail_or_restart(sender)
       :wait => trial.wait()
     }
   }

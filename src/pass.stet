@@ -21,6 +21,7 @@ type Receiver {
   number: Int,  // Its position on the command line, from 1.
   reader: stream.Reader = stream.Reader.new(),
   report: StationReport,
+  has_failed: Bool = false,  // In its latest run.
 }
 
 // Logs a record that says which receiver it's about, and which station once that's known.
@@ -57,7 +58,6 @@ pub type Pass {
   recovery: Recovery = Recovery.new(),
   recovered_file: RecoveredFile? = none,
   recovered_packets: Int = 0,
-  pub readonly has_failed_receiver: Bool = false,
   // Only proofs keep these: every line of the pass, and all that `take_output` has returned.
   lines: ProofOnly<List<Line>> = proof_only([]),
   pub readonly taken: ProofOnly<List<u8>> = proof_only([]),
@@ -181,8 +181,15 @@ pub fn Pass.relay_error(self, index: Size, line: Str) {
   @receivers[index].log(:info, "receiver said", [("text", "{line}")])
 }
 
-pub fn Pass.end_receiver(edit self, index: Size, status: exec.ExitStatus, now: Duration) {
-  claim @merger.has_ended(index)
+// Ends a run. If there's to be another, it could still fill a hole, so the station doesn't end.
+pub fn Pass.end_receiver(
+  edit self,
+  index: Size,
+  status: exec.ExitStatus,
+  now: Duration,
+  will_restart: Bool = false,
+) {
+  claim will_restart or @merger.has_ended(index)
 
   @handle(index, @receivers[index].reader.finish(), now)
   exit = report.describe_exit(status)
@@ -191,11 +198,28 @@ pub fn Pass.end_receiver(edit self, index: Size, status: exec.ExitStatus, now: D
     ("exit", "{exit}"),
   ])
   @receivers[index].report.exit = exit
-  if has_failed { @has_failed_receiver = true }
+  @receivers[index].has_failed = has_failed
+
+  if not will_restart { @end_station(index) }
+}
+
+// Stops waiting for a station whose receiver won't run again.
+pub fn Pass.end_station(edit self, index: Size) {
+  claim @merger.has_ended(index)
 
   @merger.end(index)
   @settle()
 }
+
+pub fn Pass.restart_receiver(edit self, index: Size) {
+  edit receiver = @receivers[index]
+  receiver.has_failed = false
+  receiver.report.exit = none
+  receiver.report.restarts += 1
+  receiver.log(:warn, "receiver restarted", numbers: [("restart", receiver.report.restarts)])
+}
+
+pub fn Pass.has_failed_receiver(self) -> Bool { @receivers.any(each => each.has_failed) }
 
 pub fn Pass.next_deadline(self) -> Duration? { @merger.next_deadline() }
 

@@ -3,7 +3,7 @@ fn after_ending(status: exec.ExitStatus) -> (Bool, Text?) {
   var pass = Pass.new(["one", "two"], 5s)
   pass.end_receiver(0, status, 0s)
   pass.end_receiver(1, :exited(0), 0s)
-  (pass.has_failed_receiver, pass.report(:finished).stations[0].exit)
+  (pass.has_failed_receiver(), pass.report(:finished).stations[0].exit)
 }
 
 test "a receiver has failed unless it exits with 0 or is stopped" {

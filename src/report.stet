@@ -21,6 +21,7 @@ pub data StationReport is Json {
   station: u16? = none,
   exit: Text? = none,
   timeouts: Int = 0,
+  restarts: Int = 0,
   recovered_fragments: Int = 0,
   frames: FrameCounts = FrameCounts {},
 }
