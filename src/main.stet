@@ -8,22 +8,25 @@ import ./pass { Pass }
 import ./receivers { Receivers }
 import ./recovered_file { RecoveredFile }
 import ./report { Report }
+import ./runs { Restarts }
 
 // Runs each RECEIVER, a shell command that writes one station's frames, and prints the whole
 // packets in counter order.
 data Options {
   receivers: Commands,
-  report: cli.File,       // where to save the report of gaps and stations
-  recovered: cli.File?,   // where to write packets that become whole too late
-  timeout: Timeout = 5s,  // how long to wait for a station that's behind and silent
-  verbose: Bool,          // also log each duplicate and fill-in
+  report: cli.File,        // where to save the report of gaps and stations
+  recovered: cli.File?,    // where to write packets that become whole too late
+  timeout: Timeout = 5s,   // how long to wait for a station that's behind and silent
+  restarts: Restarts = 0,  // how often to start each receiver again if it fails
+  verbose: Bool,           // also log each duplicate and fill-in
 }
 
 Options is cli.Cli {
   receivers as "RECEIVER",
   report as "--report FILE",
   recovered as "--recovered FILE",
-  timeout as "--timeout DURATION"
+  timeout as "--timeout DURATION",
+  restarts as "--restarts N"
 }
 
 type Commands = List<Text> where it.size > 0
@@ -68,7 +71,7 @@ fn run(options: Options) -> u8 {
     pass.recover_into(create_recovered(file.path(), report_path) else return 2)
   }
 
-  var receivers = Receivers.start(options.receivers)
+  var receivers = Receivers.start(options.receivers, options.restarts)
   ending = receivers.run(edit pass)
   pass.sync_recovered()
   if not save(pass.report(ending), report_path) { return 3 }

@@ -4,6 +4,7 @@ import io
 import json
 import sockets
 import tasks
+import time
 import unix
 import server/scenarios {
   CommandResult, HostProcess, main_host, read_file, run_command, set_disk_fault, start_command,
@@ -23,9 +24,15 @@ import ./samples { encode }
 //     5:0/2=a sends that fragment, holding "a"  until_stopped waits for SIGTERM, and goes on
 //
 // Otherwise a fragment's payload is its counter and index, as in "<5.0>". The first word is the
-// station's id.
+// station's id. If the receiver is restarted, "|" comes between its runs, as in "1 5 exit=3 | 1 6".
 fn play_receiver(_program: Str) -> u8 {
-  words = "{Env.args()[1]}".words().map(word => copy word)
+  runs = "{Env.args()[1]}".split('|').map(run => run.words().map(word => copy word))
+  var words = runs[0]
+  if runs.size > 1 {
+    earlier = count_start(words[0]) catch _ { return 1 }
+    words = runs[earlier]
+  }
+
   for word in words[1..] {
     if word.strip_prefix("exit=") is some(code) { return u8(number(code)) }
     if word.strip_prefix("say=") is some(text) {
@@ -42,6 +49,14 @@ fn play_receiver(_program: Str) -> u8 {
   }
 
   0
+}
+
+// Adds a mark to the station's file of starts, and returns how many came before.
+fn count_start(station: Str) -> Int {
+  path: Path = "./starts-{station}"
+  earlier = io.read_text(path) catch io.Error { reason: :missing, .. } { "" }
+  io.save(path, "{earlier}+")
+  earlier.size
 }
 
 fn number(digits: Str) -> u16 { u16(digits.to_int() else panic("not a number: {digits}")) }
@@ -775,5 +790,111 @@ test "whatever fails, no packet is in both outputs, and the report counts the re
         expect saved_report().recovered_packets == payloads(recovered()).size
       }
     }
+  })
+}
+
+// Starts are only counted for a receiver whose command has several runs.
+fn starts_of(station: Int) -> Int { (read_file("starts-{station}") else "").size }
+
+fn time_of(record: Str) -> Moment {
+  text = json.parse(record).at("time").text() catch e { panic("bad record: {e}") }
+  time.parse(text) else panic("not a time: {text}")
+}
+
+fn restarts_and_exits() -> List<(Int, Text)> {
+  saved_report().stations.map(station => (station.restarts, station.exit else "null"))
+}
+
+test "a failed receiver is started again, until it exits with 0" with scenarios {
+  on_machine(() => {
+    result = reassemble("--restarts 3 '1 16382=a 16383=b exit=7 | 1 0=c 1=d | 1 2=z'")
+    expect result.stdout == lines_of([(0, 16382, "a"), (1, 16383, "b"), (2, 0, "c"), (3, 1, "d")])
+    expect result.exit_code == 0 and restarts_and_exits() == [(1, "exit code 0")]
+  })
+}
+
+test "a receiver is restarted at most N times, and its counts add up" with scenarios {
+  on_machine(() => {
+    runs = "1 0=a exit=7 | 1 1=b cut exit=8 | 1 2=c exit=9 | 1 3=z"
+    result = reassemble("--restarts 2 '{runs}'")
+    expect result.exit_code == 1 and payloads(result.stdout) == ["a", "b", "c"]
+    expect starts_of(1) == 3
+
+    report = saved_report()
+    expect (report.ending, report.packets, report.gaps) == (:finished, 3, [])
+    expect report.stations == [
+      StationReport {
+        receiver: runs,
+        station: 1,
+        exit: "exit code 9",
+        restarts: 2,
+        frames: FrameCounts { total: 4, first: 3, corrupt: 1 },
+      },
+    ]
+    expect records(result.stderr) == [
+      `"level":"error","msg":"receiver ended","exit":"exit code 7","receiver":1,"station":1}`,
+      `"level":"warn","msg":"receiver restarted","receiver":1,"station":1,"restart":1}`,
+      `"level":"warn","msg":"corrupt frame","damage":"cut_short","receiver":1,"station":1}`,
+      `"level":"error","msg":"receiver ended","exit":"exit code 8","receiver":1,"station":1}`,
+      `"level":"warn","msg":"receiver restarted","receiver":1,"station":1,"restart":2}`,
+      `"level":"error","msg":"receiver ended","exit":"exit code 9","receiver":1,"station":1}`,
+    ]
+  })
+}
+
+test "each restart comes a second after its own failure" with scenarios {
+  on_machine(() => {
+    result = reassemble("--restarts 2 '1 2s exit=7' '2 exit=7'")
+    receiver = each(1, 2)
+    times =
+      result.stderr.lines().filter(line => line.contains("\"receiver\":{receiver}")).map(time_of)
+    expect times.size == 5  // Three failures, with the restarts between them.
+
+    // A restart is logged once the process has started, which takes a few ms even here.
+    expect [1, 3].all(at => 1s <= times[at] - times[at - 1] < 1010ms)
+  })
+}
+
+test "by default, a failed receiver isn't started again" with scenarios {
+  on_machine(() => {
+    result = reassemble("{each("", "--restarts 0")} '1 0=a exit=7 | 1 1=z'")
+    expect result.exit_code == 1 and payloads(result.stdout) == ["a"]
+    expect restarts_and_exits() == [(0, "exit code 7")] and starts_of(1) == 1
+  })
+}
+
+test "each receiver has its own N restarts" with scenarios {
+  on_machine(() => {
+    result = reassemble("--restarts 1 '1 0=a exit=7 | 1 1=b' '2 0=a 3s exit=7 | 2 2=c'")
+    expect result.exit_code == 0 and payloads(result.stdout) == ["a", "b", "c"]
+    expect restarts_and_exits() == [(1, "exit code 0"), (1, "exit code 0")]
+  })
+}
+
+test "a restarted receiver keeps its station id" with scenarios {
+  on_machine(() => {
+    result = reassemble("--restarts 2 '1 0=a exit=7 | 9 1=z exit=7 | 1 5=f'")
+    expect result.exit_code == 0 and result.stdout == lines_of([(0, 0, "a"), (5, 5, "f")])
+    expect saved_report().stations.map(each => (each.station, each.frames.corrupt)) == [(1, 1)]
+  })
+}
+
+test "no receiver starts unless N is a whole number from 0 up" with scenarios {
+  on_machine(() => {
+    result = reassemble("--restarts {each("-1", "1.5", "two", "''", "1e3")} '1 0=a | 1'")
+    expect result.exit_code == 2 and result.stdout == "" and starts_of(1) == 0
+  })
+}
+
+test "a signal calls off a restart, and writes the packets that were held for it" with scenarios {
+  on_machine(() => {
+    // A deaf receiver is still being stopped when the restart is due.
+    receivers = "'1 0=a exit=7 | 1' '2 0=a 2=c {each("", "deaf")}'"
+    process = start_command("--report report.json --restarts 5 {receivers}")
+    expect process.wait_for_exit(500ms) is none and payloads(process.stdout()) == ["a"]
+    process.signal(:term)
+    expect process.wait_for_exit(1m) == 143 and payloads(process.stdout()) == ["a", "c"]
+    expect saved_report().ending == :interrupted and saved_report().lost_packets == 1
+    expect restarts_and_exits()[0] == (0, "exit code 7") and starts_of(1) == 1
   })
 }

@@ -7,6 +7,7 @@ import streams { LineReader }
 import tasks
 import ./pass { Pass }
 import ./report { Ending }
+import ./runs { Restarts, Runs }
 
 // How long a receiver has to finish, between SIGTERM and SIGKILL.
 const grace = 2s
@@ -23,25 +24,30 @@ const max_error_line_bytes = 1 << 20
 
 pub type Receivers {
   running: Children<Size>,
-  count: Size,
+  commands: List<Text>,
+  runs: List<Runs>,
   errors: List<LineReader>,
   last_read: MonotonicTime,
   elapsed: Duration = 0s,  // The stations' time, as of `last_read`.
 }
 
 // Each command is a shell line from the operator.
-pub fn Receivers.start(commands: [Text]) -> Receivers {
+pub fn Receivers.start(commands: [Text], max_restarts: Restarts) -> Receivers {
   var running = Children<Size>.new(max_queued_bytes: 0)  // They're sent no input.
-  for index, command in commands {
-    options = exec.Start { output: :pipe, error: :pipe, group: :tree(0s) }
-    started = exec.start(exec.any_program("sh", ["-c", command]), options)
-    if not running.add(index, started, stop: exec.StopOptions { grace }) {
-      panic("each receiver has its own index")
-    }
-  }
+  for index, command in commands { start_run(edit running, index, command) }
 
+  runs = List.filled(commands.size, Runs.new(max_restarts))
   errors = List.filled_by(commands.size, _ => LineReader.new(max_error_line_bytes))
-  Receivers { running, count: commands.size, errors, last_read: Clock.monotonic() }
+  Receivers { running, commands, runs, errors, last_read: Clock.monotonic() }
+}
+
+// A run is a tree, so it has ended only once all of its processes are gone.
+fn start_run(edit running: Children<Size>, index: Size, command: Str) {
+  options = exec.Start { output: :pipe, error: :pipe, group: :tree(0s) }
+  started = exec.start(exec.any_program("sh", ["-c", command]), options)
+  if not running.add(index, started, stop: exec.StopOptions { grace }) {
+    panic("a receiver has one run at a time")
+  }
 }
 
 // Merges until every receiver has ended. If the task is canceled, it stops them, and merges what
@@ -52,10 +58,10 @@ pub fn Receivers.run(edit self, edit pass: Pass) -> Ending {
 
   {
     @merge(edit pass)
-    if @running.is_empty() { return :finished }
+    if @have_ended() { return :finished }
 
     // Nothing is printed until they're gone, or a slow reader would use up their grace period.
-    for index in 0..@count { @running.stop(index) }
+    @stop(edit pass)
     tasks.uncanceled(forever, () => while not @running.is_empty() { @wait_for_round(edit pass) })
     print(pass.take_output())
     :interrupted
@@ -72,9 +78,35 @@ fn Receivers.merge(edit self, edit pass: Pass) {
     io.printed() is some(printed) and pass.taken == old pass.taken + printed
   }
 
-  while not @running.is_empty() and not tasks.is_canceled() {
+  while not @have_ended() and not tasks.is_canceled() {
     @wait_for_round(edit pass)
     print(pass.take_output())
+    @restart_due(edit pass)
+  }
+}
+
+fn Receivers.next_restart(self) -> MonotonicTime? { @runs.filter_map(each => each.due()).min() }
+
+fn Receivers.have_ended(self) -> Bool { @running.is_empty() and @next_restart() is none }
+
+fn Receivers.restart_due(edit self, edit pass: Pass) {
+  for index, edit each in @runs {
+    if tasks.is_canceled() { return }
+    if not each.take_restart(Clock.monotonic()) { continue }
+
+    // If a signal comes meanwhile, the run is stopped like any other, and hasn't failed to start.
+    tasks.uncanceled(forever, () => start_run(edit @running, index, @commands[index]))
+    @errors[index] = LineReader.new(max_error_line_bytes)
+    pass.restart_receiver(index)
+  }
+}
+
+// Tells the running receivers to stop, and gives up on those that are waiting to restart.
+fn Receivers.stop(edit self, edit pass: Pass) {
+  for index in 0..@runs.size { @running.stop(index) }
+  for index, edit each in @runs {
+    if each.due() is not none { pass.end_station(index) }
+    each.stop_restarting()
   }
 }
 
@@ -103,8 +135,9 @@ fn delay_cancel<E>(delay: Duration, work: fn() fails E) fails E {
 fn Receivers.wait_for_round(edit self, edit pass: Pass) {
   began = Clock.monotonic()
   @elapsed += min(began - @last_read, max_time_away)
-  limit = pass.next_deadline().map(deadline => max(deadline - @elapsed, 0s)) else forever
-  tasks.limit_waits(limit, () => @running.wait())
+  until_timeout = pass.next_deadline().map(deadline => deadline - @elapsed) else forever
+  until_restart = @next_restart().map(due => due - began) else forever
+  tasks.limit_waits(max(min(until_timeout, until_restart), 0s), () => @running.wait())
   @last_read = Clock.monotonic()
   @elapsed += @last_read - began
 
@@ -114,7 +147,8 @@ fn Receivers.wait_for_round(edit self, edit pass: Pass) {
       :output(index, chunk) => pass.receive(index, chunk, now)
       :exited(index, result) => {
         @relay_errors(pass, index, [], has_ended: true)
-        pass.end_receiver(index, result.status, now)
+        @runs[index].end(result.status, @last_read)
+        pass.end_receiver(index, result.status, now, will_restart: @runs[index].due() is not none)
       }
       :error(index, chunk) => @relay_errors(pass, index, chunk, has_ended: false)
       :writable(_) => {}
