@@ -898,3 +898,127 @@ test "a signal calls off a restart, and writes the packets that were held for it
     expect restarts_and_exits()[0] == (0, "exit code 7") and starts_of(1) == 1
   })
 }
+
+test "a hole stays open for a station that's waiting to restart, until its last run ends"
+    with scenarios {
+  on_machine(() => {
+    (second_run, expected) = each(("1=b", "a b c"), ("exit=7", "a c"))
+    receivers = "'1 0=a exit=7 | 1 {second_run}' '2 0=a 2=c 600s'"
+    process = start_command("--report report.json --restarts 1 {receivers}")
+    expect process.wait_for_exit(900ms) is none and payloads(process.stdout()) == ["a"]
+    expect process.wait_for_exit(300ms) is none and payloads(process.stdout()).join(" ") == expected
+  })
+}
+
+test "a receiver that keeps failing times out once, and the others' packets go on" with scenarios {
+  on_machine(() => {
+    process = start_command("--report report.json --restarts 20 '1 exit=7' '2 0=a 2=c 6s 3=d'")
+    expect process.wait_for_exit(4900ms) is none and process.stdout() == ""
+    expect process.wait_for_exit(200ms) is none and payloads(process.stdout()) == ["a", "c"]
+    expect process.wait_for_exit(1s) is none and payloads(process.stdout()) == ["a", "c", "d"]
+    expect process.wait_for_exit(1m) == 1
+    expect saved_report().stations.map(each => (each.timeouts, each.restarts)) == [(1, 20), (0, 0)]
+  })
+}
+
+test "a station that timed out before its restart brings packets to recover" with scenarios {
+  on_machine(() => {
+    receivers = "'1 0=a exit=7 | 1 1=b 3=d' '2 0=a 2=c'"
+    result = reassemble("--restarts 1 --timeout 300ms --recovered late.jsonl {receivers}")
+    expect result.exit_code == 0 and payloads(result.stdout) == ["a", "c", "d"]
+    expect payloads(recovered()) == ["b"]
+  })
+}
+
+test "a receiver that a signal stops isn't started again, though it exits with 7" with scenarios {
+  on_machine(() => {
+    receivers = "'1 exit=7 | 1 until_stopped exit=7 | 1' '2 deaf'"
+    process = start_command("--report report.json --restarts 5 {receivers}")
+    expect process.wait_for_exit(5s) is none
+    process.signal(:term)
+    expect process.wait_for_exit(1m) == 143 and starts_of(1) == 2
+    expect restarts_and_exits() == [(1, "stopped"), (0, "stopped")]
+  })
+}
+
+test "once the output is lost, nothing is started again" with scenarios {
+  on_machine(() => {
+    // When packet 0 is written, the first is waiting, and the second is in its second run.
+    receivers = "'1 0=a 2s exit=7 | 1' '2 exit=7 | 2 0=a deaf' '3 exit=7 | 3 exit=7 | 3 0=a'"
+    process = start_command("--report report.json --restarts 5 {receivers}")
+    process.close_output()
+    expect process.wait_for_exit(1m) == 3 and saved_report().ending == :output_lost
+    expect restarts_and_exits()[..2] == [(0, "exit code 7"), (1, "null")] and starts_of(1) == 1
+  })
+}
+
+test "known limit: a run that repeats packets from over half a lap back has them written twice"
+    with scenarios {
+  on_machine(() => {
+    expect packets_from("--restarts 1 '1 0=a 6000=b 8192=c exit=7 | 1 0=a'") == "0=a 6000=b 8192=c"
+    expect packets_from("--restarts 1 '2 0=a 6000=b 8193=c exit=7 | 2 0=a'")
+      == "0=a 6000=b 8193=c 16384=a"
+  })
+}
+
+// All three fail together, and so restart together. Between them they have all but packet 1. A
+// simulation's delays can add up to seconds, so their timeout is long.
+const failing_stations: List<Text> = [
+  "1 16382 16383:0/2 cut exit=7 | 1 16382 2 3:1/2 | 1",
+  "2 16382 exit=7 | 2 16383:1/2 exit=7 | 2 3:0/2 4 exit=7 | 2",
+  "3 exit=7 | 3 cut exit=7 | 3 0 2 4 5 | 3",
+]
+
+fn watch_restarts(interrupt_after: Duration) -> HostProcess {
+  receivers = "'{failing_stations.join("' '")}'"
+  process = start_command("--report report.json --timeout 1h --restarts 2 {receivers}")
+  always(
+    () => is_in_order_once_each(process),
+    () => {
+      if process.wait_for_exit(interrupt_after) is none { process.signal(:term) }
+      expect process.wait_for_exit(1h) is not none
+    },
+  )
+
+  process
+}
+
+test "in any order of the receivers' failures and restarts, each packet is written once"
+    with scenarios {
+  on_machine(() => {
+    process = simulate(only: [], () => watch_restarts(1h))
+    expect process.exit_code() == 1 and payloads(process.stdout()) == their_packets
+    expect restarts_and_exits() == [(1, "exit code 0"), (2, "exit code 7"), (2, "exit code 0")]
+    expect [1, 2, 3].map(starts_of) == [2, 3, 3]
+  })
+}
+
+test "a signal that comes together with restarts leaves each receiver failed or stopped"
+    with scenarios {
+  on_machine(() => {
+    process = start_command("--report report.json --restarts 9 '1 exit=7' '2 exit=7' '3 exit=7'")
+    expect process.wait_for_exit(900ms) is none and process.stderr().count("receiver ended") == 3
+    simulate(only: [], () => {
+      expect process.wait_for_exit(100ms + 2ms * each(0..25)) is none
+      process.signal(:term)
+      expect process.wait_for_exit(1m) == 143
+    })
+
+    expect saved_report().ending == :interrupted
+    expect restarts_and_exits().all(((_, exit)) => exit is "exit code 7" | "stopped")
+  })
+}
+
+test "whatever fails, no receiver is started too often, and no packet is written twice"
+    with scenarios {
+  on_machine(() => {
+    interrupt_after = each(1s, 1h)
+    process = simulate(() => watch_restarts(interrupt_after))
+    expect [1, 2, 3].all(station => starts_of(station) <= 3)
+    if read_file("report.json") is not none and saved_report().ending is :finished | :interrupted {
+      expect saved_report().packets == payloads(process.stdout()).size
+      expect saved_report().stations.sum(station => station.restarts)
+        == process.stderr().count("receiver restarted")
+    }
+  })
+}

@@ -91,8 +91,13 @@ fn Receivers.have_ended(self) -> Bool { @running.is_empty() and @next_restart() 
 
 fn Receivers.restart_due(edit self, edit pass: Pass) {
   for index, edit each in @runs {
-    if tasks.is_canceled() { return }
-    if not each.take_restart(Clock.monotonic()) { continue }
+    now = Clock.monotonic()
+    if not each.is_due(now) { continue }
+
+    // A signal is only noticed at a wait, and one may have come while the log was blocked. A sleep
+    // of 0s doesn't look for one.
+    if tasks.sleep(1ms) is not :woke { return }
+    each.restart(now)
 
     // If a signal comes meanwhile, the run is stopped like any other, and hasn't failed to start.
     tasks.uncanceled(forever, () => start_run(edit @running, index, @commands[index]))

@@ -29,12 +29,13 @@ pub fn Runs.end(edit self, status: exec.ExitStatus, now: MonotonicTime) {
   @state = if may_restart { :waiting(now + restart_delay) } else { :over }
 }
 
-// Returns true if the receiver has to be started now, and counts it as running.
-pub fn Runs.take_restart(edit self, now: MonotonicTime) -> Bool {
-  if not (@due() is some(due) and due <= now) { return false }
+pub fn Runs.is_due(self, now: MonotonicTime) -> Bool { @due() is some(due) and due <= now }
+
+pub fn Runs.restart(edit self, now: MonotonicTime) {
+  require @is_due(now)
+
   @state = :running
   @restarts += 1
-  true
 }
 
 // Calls off a restart that's due, and allows no other.

@@ -4,7 +4,8 @@ fn count_starts(take runs: Runs, statuses: [exec.ExitStatus]) -> Int {
   for status in statuses {
     runs.end(status, now)
     now += 1h
-    if not runs.take_restart(now) { break }
+    if not runs.is_due(now) { break }
+    runs.restart(now)
     starts += 1
   }
 
@@ -26,10 +27,11 @@ test "a receiver that exits with 0 or is stopped is finished" {
 test "a restart comes one second after the failure, and only once" {
   var runs = Runs.new(9)
   failed_at = Clock.monotonic()
-  expect not runs.take_restart(failed_at)
+  expect not runs.is_due(failed_at)
   runs.end(:exited(7), failed_at)
-  expect not runs.take_restart(failed_at + 999ms) and runs.take_restart(failed_at + 1s)
-  expect not runs.take_restart(failed_at + 1h)
+  expect not runs.is_due(failed_at + 999ms) and runs.is_due(failed_at + 1s)
+  runs.restart(failed_at + 1s)
+  expect not runs.is_due(failed_at + 1h)
 }
 
 test "once restarting has stopped, neither a waiting receiver nor a running one starts again" {
@@ -38,5 +40,5 @@ test "once restarting has stopped, neither a waiting receiver nor a running one 
   waiting.end(:exited(7), now)
   waiting.stop_restarting()
   running.stop_restarting()
-  expect not waiting.take_restart(now + 1h) and count_starts(running, [:exited(7)]) == 1
+  expect not waiting.is_due(now + 1h) and count_starts(running, [:exited(7)]) == 1
 }
