@@ -115,6 +115,13 @@ pub type Pass {
 
   claim every method except [take_output] { @taken == old @taken }
 
+  // A station ends only when it's told to, so one that's waiting to restart still holds up gaps.
+  claim every method except [end_receiver, end_station] {
+    every index: Int {
+      if @merger.has_ended(index) { (old @merger).has_ended(index) }
+    }
+  }
+
   // No line is taken back, and nothing that could be settled is left for later.
   claim every method { (old @lines).is_prefix_of(@lines) }
   claim every method {
@@ -190,6 +197,11 @@ pub fn Pass.end_receiver(
   will_restart: Bool = false,
 ) {
   claim will_restart or @merger.has_ended(index)
+  claim every other: Int {
+    if @merger.has_ended(other) {
+      (old @merger).has_ended(other) or (other == index and not will_restart)
+    }
+  }
 
   @handle(index, @receivers[index].reader.finish(), now)
   exit = report.describe_exit(status)

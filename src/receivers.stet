@@ -90,6 +90,9 @@ fn Receivers.next_restart(self) -> MonotonicTime? { @runs.filter_map(each => eac
 fn Receivers.have_ended(self) -> Bool { @running.is_empty() and @next_restart() is none }
 
 fn Receivers.restart_due(edit self, edit pass: Pass) {
+  // Nothing is started without being counted.
+  claim start_run.calls.size == Runs.restart.calls.size
+
   for index, edit each in @runs {
     now = Clock.monotonic()
     if not each.is_due(now) { continue }

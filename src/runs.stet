@@ -9,13 +9,37 @@ pub type Restarts = Int where it >= 0, "must be 0 or more"
 type State = running | waiting(until: MonotonicTime) | over
 
 // The runs of one receiver, from its first start.
-pub type Runs { state: State = :running, max_restarts: Restarts, restarts: Int = 0 }
+pub type Runs {
+  state: State = :running,
+  max_restarts: Restarts,
+  restarts: Int = 0,
+  // Only proofs keep these: the option's N, and how each run ended.
+  allowed: ProofOnly<Int>,
+  endings: ProofOnly<List<exec.ExitStatus>> = proof_only([]),
+}
+  // There are at most N + 1 runs, and each but the latest has ended.
+  claim 0 <= @restarts <= @max_restarts <= @allowed
+  claim @endings.size == @restarts + if @state is :running { 0 } else { 1 }
+  claim every method {
+    @allowed == old @allowed and @max_restarts <= old @max_restarts
+  }
+
+  // No run follows one that exited with 0.
+  claim every run in 0..@restarts { @endings[run] != :exited(0) }
+  claim if @state is :waiting(_) {
+    @restarts < @max_restarts and @endings[@restarts] != :exited(0)
+  }
 
 pub fn has_failed(status: exec.ExitStatus) -> Bool {
   status is not :exited(0) | :canceled  // It's canceled if we stopped it.
 }
 
-pub fn Runs.new(max_restarts: Restarts) -> Runs { Runs { max_restarts } }
+pub fn Runs.new(max_restarts: Restarts) -> Runs {
+  claim result.allowed == max_restarts and result.max_restarts == max_restarts
+  claim result.state is :running and result.restarts == 0
+
+  Runs { max_restarts, allowed: proof_only(max_restarts) }
+}
 
 // When the next run is to start, if the receiver is waiting for one.
 pub fn Runs.due(self) -> MonotonicTime? {
@@ -24,7 +48,13 @@ pub fn Runs.due(self) -> MonotonicTime? {
 
 pub fn Runs.end(edit self, status: exec.ExitStatus, now: MonotonicTime) {
   require @state is :running
+  claim @endings == old @endings + [status] and @max_restarts == old @max_restarts
 
+  // A failure with restarts left is always followed by one, which is due from a second later.
+  spec is_owed = status != :exited(0) and status != :canceled and old (@restarts < @max_restarts)
+  claim every later: MonotonicTime { @is_due(later) == (is_owed and later >= now + 1s) }
+
+  @endings = proof_only(@endings + [status])
   may_restart = has_failed(status) and @restarts < @max_restarts
   @state = if may_restart { :waiting(now + restart_delay) } else { :over }
 }
@@ -32,7 +62,9 @@ pub fn Runs.end(edit self, status: exec.ExitStatus, now: MonotonicTime) {
 pub fn Runs.is_due(self, now: MonotonicTime) -> Bool { @due() is some(due) and due <= now }
 
 pub fn Runs.restart(edit self, now: MonotonicTime) {
-  require @is_due(now)
+  proved require @is_due(now)
+  claim @restarts == old @restarts + 1 and @endings == old @endings
+  claim @max_restarts == old @max_restarts
 
   @state = :running
   @restarts += 1
@@ -40,6 +72,8 @@ pub fn Runs.restart(edit self, now: MonotonicTime) {
 
 // Calls off a restart that's due, and allows no other.
 pub fn Runs.stop_restarting(edit self) {
+  claim @restarts == old @restarts and @max_restarts == @restarts
+
   @max_restarts = @restarts
   if @state is :waiting(_) { @state = :over }
 }
