@@ -8,23 +8,36 @@ station's late and corrupt frames.
     tmp/reassemble --report tmp/report.json 'demo/receiver.py 1' 'demo/receiver.py 2 --delay 0.5'
 
 Each receiver is a shell command that writes one station's frames to its standard output. The pass
-ends when they have all exited, or at Ctrl-C, which still prints the packets that were held and
-saves the report.
+ends when they have all exited and no restart is due, or at Ctrl-C, which still prints the packets
+that were held and saves the report.
 
 | Option | Meaning |
 |-|-|
 | `--report FILE` | Where to save the report. It's required. |
 | `--recovered FILE` | Where to write packets that become whole too late for standard output. |
 | `--timeout DURATION` | How long to wait for a station that's behind and silent, 5s by default. Set it above the largest difference in latency. |
+| `--restarts N` | How often to start each receiver again if it fails, 0 by default. |
 | `--verbose` | Also log each duplicate and fill-in. |
 
-The exit code is 0 after a pass, even one with gaps, 1 if a receiver failed, 2 if the pass couldn't
-start, and 3 if packets, recovered packets or the report couldn't be written. A suspect pass exits
-with 4 in place of 0 or 1. After a signal, the program ends by that signal, unless the code is 3.
+The exit code is 0 after a pass, even one with gaps, 1 if a receiver's last run failed, 2 if the
+pass couldn't start, and 3 if packets, recovered packets or the report couldn't be written. A
+suspect pass exits with 4 in place of 0 or 1. After a signal, the program ends by that signal,
+unless the code is 3.
 
 A pass is **suspect** once the stations' `conflict` counts add up to 100. It goes on and prints the
 same packets, but some may be lost or misnumbered though the gaps don't show it, so don't archive it
 unchecked.
+
+## Restarting a receiver
+With `--restarts N`, a receiver that exits with a nonzero code or is killed is started again a
+second later, at most N times. One that exits with 0 is finished. Nothing is started again after a
+signal, or once the output is lost.
+
+The others are read meanwhile. Its station could still fill a hole, so it's waited for until
+`--timeout` runs out. Set that above a second plus the time that a receiver takes to come up.
+
+A receiver keeps its station id and its one entry in the report, where the counts add up over its
+runs. Each restart logs the warning `receiver restarted`, whose `restart` counts from 1.
 
 ## Recovering late packets
 A slow station may bring the rest of a packet after it was declared a gap, or a packet from before
@@ -75,8 +88,9 @@ still lost at the end. Each gap has its first `sequence` and `counter`, its numb
 a `reason`: `missing`, `incomplete`, or `disputed` if its fragments disagreed on the count. A lost
 packet of which a fragment was kept is a gap of its own.
 
-Each station has its receiver's `exit`, its `timeouts`, its `recovered_fragments`, which is how many
-of its `too_late` frames were used in recovered packets, and these `frames`:
+Each station has the `exit` of its receiver's last run, its `timeouts`, its `restarts`, its
+`recovered_fragments`, which is how many of its `too_late` frames were used in recovered packets,
+and these `frames`:
 
 | Count | Frames that |
 |-|-|
@@ -105,6 +119,8 @@ Beyond them the program has to guess the lap, by the rules in NOTES.md, and it c
   it stopped. Or else it has to be less than 16,368 behind, and begin with a fragment that another
   station has brought in time. If it doesn't, or its payloads keep conflicting, **its packets can be
   written twice,** the second time a lap later, and the real packets with those numbers are lost.
+- **A restarted receiver** is the same station after a stall. If it sends again what an earlier run
+  sent, from more than 8192 packets behind the newest, **those packets can be written twice** too.
 - **A station that was out for longer** usually rejoins rightly. But it can be taken to be a lap or
   more behind if it missed about a whole number of laps, if it first delivers frames that it had
   buffered, or if it comes in over 16 packets ahead with a payload that was also sent a lap before.
@@ -172,6 +188,16 @@ The rest is about packets by their `sequence`, so it takes that choice of lap as
 - Recovering a packet changes neither the merger nor the lines for standard output. That a whole
   pass prints the same with the option as without it is only tested.
 
+**Restarting.** These are about the record that's kept of each receiver's runs. Telling it of each
+exit, and starting the right command when it says, is only tested.
+- It allows at most N + 1 runs, each only after the one before has ended, and none after an exit
+  with 0. That no process of a run outlives it is only tested.
+- After a failure with restarts left, the next run is due from exactly a second later.
+- Once restarting is called off, it allows no more. Calling it off at a signal, and starting nothing
+  once the output is lost, is only tested.
+- A run that ends with a restart to come doesn't end its station, so the rule for gaps still covers
+  that station.
+
 Apart from decoding, the proofs are about calls that return. Indexes and 64-bit sums that the
 compiler can't prove safe are checked at run time, and would stop the program.
 
@@ -180,7 +206,8 @@ Besides the jobs named above: handing each frame to the merger, running and stop
 signals, options, exit codes, the log, and each station's part of the report.
 
 - src/model.tests compares a pass's lines, recovered lines, gaps, deadlines and counts with a slow
-  model's after each drawn step, both within a few packets and with stations laps apart.
+  model's after each drawn step, both within a few packets, where receivers also fail and restart,
+  and with stations laps apart.
 - src/laps.tests compares drawn passes of many laps, outages, slow stations and idle packets with
   what the satellite really sent, and checks that each packet that was heard whole is in one of the
   two outputs. The tests named "known limit" record wrong guesses that "Limits" describes.
@@ -189,5 +216,6 @@ signals, options, exit codes, the log, and each station's part of the report.
   that no packet is printed twice.
 - test/run.py uses real processes, pipes and signals, and a pass of 200,000 packets.
 - test/recovery.py does so with `--recovered`, and gives it files that can't take a line.
+- test/restarts.py does so with `--restarts`, and looks for processes that a run left behind.
 - test/blocked.py leaves the output or the log unread. slow/stuck_output.py does so for the full
   minute after a signal, and is run by hand.
