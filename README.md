@@ -139,17 +139,21 @@ twice isn't one, and nor is one that's dropped where the old lap has a gap or th
 ## What's proved
 **Frames.** A frame is accepted exactly when it fits the table above and both check values match,
 and its fields are read as the table says. Decoding never panics, and nothing past the stated length
-affects the result. Finding the frames in a stream, and checking their station id, is only tested.
+affects the result. Finding the frames in a stream, checking their station id, and handing each one
+on to be merged is only tested. So the rules below are about the frames that were handed on.
 
-**Laps of the counter.** A packet within half the counter's range of the newest is compared rightly,
-across any number of wraps and whatever its payload, if it's less than 15,360 past its station's
-furthest. A station that has sent nothing counts as being at the first packet. For any other frame,
-it's only proved that NOTES.md's rules for choosing a lap are followed, and **they can choose
-wrongly,** as "Limits" says. A counter in the window behind the newest never moves the newest on.
-Nor does what NOTES.md calls a copy from the lap before, and it's never taken as a new fragment.
-Such a copy is known by its checksum.
+**Laps of the counter.**
+- A packet within half a lap of the newest is put in the right lap, whatever its payload and however
+  often the counter has wrapped. It has to be less than 15,360 past the furthest that its station
+  has sent, or past the pass's first packet if the station has sent nothing.
+- For any other frame, it's only proved that NOTES.md's rules for choosing a lap are followed.
+  **They can choose wrongly,** as "Limits" says.
+- A counter up to 8192 behind the newest is never taken for a jump ahead.
+- Nor is what NOTES.md calls a copy from the lap before, and it's never taken as a new fragment.
+  Such a copy is known by its checksum.
 
-The rest is about packets by their `sequence`, so it takes that choice of lap as given.
+The rest takes that choice of lap as given. It's about packets by their `sequence`, so it doesn't
+rule out that a packet in the wrong lap is written again under another number.
 
 **Merging.**
 - A new fragment of a packet that's still open is always taken, unless its count differs. Nothing is
@@ -163,21 +167,24 @@ The rest is about packets by their `sequence`, so it takes that choice of lap as
   difference, and adding up the report's counts, is only tested.
 - A station's time runs exactly while it's behind, and only its own good frames restart it. It times
   out at the first check after its full time, and the next check is due at the earliest deadline.
-  Reading the clock and waking then is only tested.
+  Reading the clock, and making that check on time, is only tested.
 
 **The output and the report.**
 - Each line reads back as the packet that was merged, with its whole payload unchanged. The lines
   are in order, and no sequence number has two.
 - Unless the output is lost, what a pass prints is exactly those lines.
-- Each sequence number so far has a line, is recovered or is in one of the report's gaps, and only
-  one of those. `packets`, `recovered_packets` and `lost_packets` count them, and the second also
-  counts those from before the first. Once every receiver has ended, that covers the first packet to
-  the newest. Noticing that they have ended, and saving the report, is only tested.
+- Once every receiver has ended, each packet from the first to the newest is in exactly one place:
+  the output's lines, the recovered lines, or the report's gaps. Until then, that holds up to the
+  first packet that's still waited for. Noticing that they have ended, and saving the report, is
+  only tested.
+- `packets`, `recovered_packets` and `lost_packets` count those three. `recovered_packets` also
+  counts packets from before the first.
 - The report says `suspect` exactly when the `conflict` counts in it add up to 100 or more.
 
 **Recovering.**
 - The merger hands back each `too_late` frame, and what had come of each gap's packet, unchanged.
-  Passing them on to be kept, exactly until the pass is suspect or a write fails, is only tested.
+  That all of it is passed on to recovery, until the pass is suspect or a write fails, is only
+  tested.
 - A late fragment that's passed on is kept if it's new and its count agrees, and never replaces
   another. Unless FILE has failed, no packet stays lost once its kept fragments are whole.
 - A recovered packet is all of its fragments in order, and no other count came before it was whole.
@@ -188,22 +195,23 @@ The rest is about packets by their `sequence`, so it takes that choice of lap as
 - Recovering a packet changes neither the merger nor the lines for standard output. That a whole
   pass prints the same with the option as without it is only tested.
 
-**Restarting.** These are about the record that's kept of each receiver's runs. Telling it of each
-exit, and starting the right command when it says, is only tested.
+**Restarting.** These are about the record that's kept of each receiver's runs. Giving it N, telling
+it of each exit, and starting the right command when it says, is only tested.
 - It allows at most N + 1 runs, each only after the one before has ended, and none after an exit
   with 0. That no process of a run outlives it is only tested.
-- After a failure with restarts left, the next run is due from exactly a second later.
+- After a failure with restarts left, the next run is due exactly a second after the failure is
+  noticed.
 - Once restarting is called off, it allows no more. Calling it off at a signal, and starting nothing
   once the output is lost, is only tested.
-- A run that ends with a restart to come doesn't end its station, so the rule for gaps still covers
-  that station.
+- A station that's waiting to restart is waited for like any other before a gap is declared, if the
+  merging was told that a restart is to come. Telling it so is only tested.
 
 Apart from decoding, the proofs are about calls that return. Indexes and 64-bit sums that the
 compiler can't prove safe are checked at run time, and would stop the program.
 
 ## What's only tested
-Besides the jobs named above: handing each frame to the merger, running and stopping the receivers,
-signals, options, exit codes, the log, and each station's part of the report.
+Besides the jobs named above: running and stopping the receivers, signals, options, exit codes, the
+log, and each station's part of the report.
 
 - src/model.tests compares a pass's lines, recovered lines, gaps, deadlines and counts with a slow
   model's after each drawn step, both within a few packets, where receivers also fail and restart,
