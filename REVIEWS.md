@@ -79,3 +79,69 @@ Named in README.md or NOTES.md:
   `--recovered`, and bytes that aren't UTF-8 in a receiver's errors.
 - A million packets, half a million gaps or recovered packets, a packet of 65,535 fragments, frames
   of the largest length, and 500 MB of noise. Each took a few seconds at most.
+
+## 2027-01-07, of ea912ee
+A second review of the same code, which looked where the first didn't. It found one more bug. The
+three above are still open.
+
+### Bug
+**4. A reader that stalls for a few seconds costs packets, and others are written twice.** It needs
+one station to have a long outage meanwhile.
+- *Input:* `--recovered late.jsonl`, and two receivers with no difference in latency. They write
+  packets 0 to 19,999 by the clock, 2000 a second, as `frame(station, n, b"%018d" % n)`. Station 1
+  is out from 1000 to 12,999. Station 2 misses 10,050, 10,150 and every hundredth from there on.
+  Standard output is a full pipe (test/helpers.py's `start_blocked`) that's first read 7.5 s into
+  the pass. A receiver whose own pipe is full waits, and drops nothing.
+- *Right:* 19,970 packets, 30 lost and none recovered, which is what the program gives when the
+  reader keeps up. README.md's "Limits" allows an outage of 15,358 packets while others cover for
+  it. Station 2 did, and it fell behind only because the program stopped reading it.
+- *It did,* in 4 runs of 4: wrote 19,949 packets, and declared 21 `missing` that station 1 had sent
+  whole. It recovered 2100 or so under sequences from -3384 up, and all but those 21 are on standard
+  output too, so the joined archive has them twice, against SPEC.md's "emitted once". The report
+  blames station 1 for as many `too_late` frames. It isn't suspect, and the exit code was 0.
+- Without `--recovered`, the same 21 are lost. With 200-byte payloads, the one run was right.
+
+### For the owner to decide
+Each of these was seen, and ended with exit code 0 and `suspect` false unless it says otherwise.
+
+Not written down anywhere:
+- **Replaying recordings with `cat` is a race.** One file gets half a lap ahead of another in a few
+  milliseconds. Station 1's has packets 0 to 11,999 but for 100, and station 2's has 100 to 11,999,
+  with payloads of 4 to 18 bytes. In 11 runs of 120, 11,899 packets were written twice, around a
+  false gap of over 4000. The other runs were right. Of 120 drawn replays of 40,000 packets, with
+  loss and fades of under 1000, 15 had packets written twice and others lost, and those were
+  suspect. "Limits" covers this in packets, but nothing says that a replay goes beyond them.
+- **A counter that's reset in mid-pass loses what follows.** After packets 3000 to 3499, new ones
+  from 0 to 499 are all `too_late`, and no gap is reported. With `--recovered` they're numbered from
+  -3000, so the joined archive has them first.
+- **A receiver that's a pipeline isn't restarted when its first command fails,** as `nc … | decode`
+  might. `(cat frames; exit 7) | cat` counts as finished, as in any `sh`. Should README.md warn?
+- **A receiver gets neither the program's standard input nor its other descriptors.**
+  `cat frames | reassemble --report r cat` is an empty pass. `"cat "<(…)` fails, with exit code 1.
+- **A frame's last check value covers its header only weakly.** With 8 fragments to a packet and one
+  payload, a station's 131,072 headers give just 32,768 check values. So the 18-byte header of packet
+  43's fragment 0, followed by the rest of packet 128's fragment 7, is a good frame if their lengths
+  are equal, and packet 43 is written with the wrong bytes. A link would have to lose exactly the
+  bytes between, so this is very rare, and it comes from the layout.
+
+Named in README.md or NOTES.md:
+- **A pause in the downlink times out a station that missed the last packet before it.** Station 2
+  is 0.5 s slower, and misses packet 9. After a pause of 6 s, station 1 misses packet 12, which is
+  declared a gap half a second before station 2 brings it. If station 2 has packet 9, nothing is
+  lost. So a `--timeout` above the difference in latency, as README.md advises, isn't always enough.
+- **One stale frame at the start of a stream,** as from the buffer of an earlier pass, can cost the
+  pass. Packet 5000 and then 0 to 199 gives only the stale packet, and no gap. If a second station
+  sends 0 to 199 too, the first no longer holds up gaps, and the 20 that only it had are lost.
+- **One first frame with another station's id** makes the receiver's 200 other frames corrupt.
+
+### Tried, and found right
+- The 2 s after a signal, for a receiver that's a pipeline, a list or a plain command and flushes
+  up to 1.5 s later. One that had exited before the signal, unnoticed, keeps its own `exit`.
+- A receiver that exits or is stopped with a 1 MiB pipe behind a slow reader, one that closes its
+  streams, one that reads a serial line, and one whose orphan writes while another receiver ends.
+- A real terminal: Ctrl-C, a hangup, and a receiver that tries to read it.
+- Receivers' variables, signal masks and limit on open files. Commands that are empty, span lines or
+  aren't UTF-8. Timeouts from 1 µs to 292 years.
+- `--recovered` with the standard streams closed. A report that's a folder, a named pipe or
+  /dev/stderr. Packets and the log in one pipe, where every line was whole and the counts matched.
+- A packet of 2.2 GB, which took 12 s and 11 GB of memory.
