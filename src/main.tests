@@ -952,6 +952,32 @@ test "once the output is lost, nothing is started again" with scenarios {
   })
 }
 
+test "a run that replays its receiver's recording has no packet written twice" with scenarios {
+  on_machine(() => {
+    recording = "1 0=a 4000=b 8000=c 12000=d"
+    expect packets_from("--restarts 1 '{recording} exit=7 | {recording} 12001=e'")
+      == "0=a 4000=b 8000=c 12000=d 12001=e"
+  })
+}
+
+test "each replay goes back to its receiver's own first frame, however many laps ago"
+    with scenarios {
+  on_machine(() => {
+    recording = "100=b 6000=c 12000=d 18000=e 24000=f 30000=g"
+    runs = "2 2s {recording} exit=7 | 2 100=b 6000=c exit=7 | 2 {recording} 30001=h"
+    expect packets_from("--restarts 2 '1 0=a 100=b' '{runs}'") == "0=a {recording} 30001=h"
+  })
+}
+
+test "a run that begins with another payload, or repeats a later frame, is no replay"
+    with scenarios {
+  on_machine(() => {
+    runs = "1 0=i 4000=i 8000=i 12000=i exit=7 | 1 16384=x exit=7 | 1 20384=i 20385=z"
+    expect packets_from("--restarts 2 '{runs}'")
+      == "0=i 4000=i 8000=i 12000=i 16384=x 20384=i 20385=z"
+  })
+}
+
 test "known limit: a run that repeats packets from over half a lap back has them written twice"
     with scenarios {
   on_machine(() => {

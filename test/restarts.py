@@ -99,6 +99,15 @@ def test_a_long_pass_in_which_each_station_fails_twice(run_length, repeated):
     assert restarts_and_exits(report) == [(2, "exit code 0")] * 2
 
 
+def test_a_run_that_replays_the_recording(first_length, second_length):
+    record("short", (frame(1, n, b"%d" % n) for n in range(first_length)))
+    record("long", (frame(1, n, b"%d" % n) for n in range(second_length)))
+    command = receiver("one", "cat short; exit 7", "cat long")
+    packets, report = finish(start("--restarts", "1", command))
+    assert packets == [(number, b"%d" % number) for number in range(second_length)], len(packets)
+    assert report["gaps"] == []
+
+
 test_a_receiver_that_is_killed_in_mid_frame()
 test_nothing_is_left_of_a_run_when_the_next_begins_or_the_pass_ends()
 test_no_error_line_spans_two_runs()
@@ -108,3 +117,5 @@ test_a_signal_while_blocked_calls_off_a_restart_that_fell_due("stderr")
 test_a_long_pass_in_which_each_station_fails_twice(run_length=2000, repeated=1000)
 # These stations get laps apart, so README.md's "Limits" has them resume within 16 packets.
 test_a_long_pass_in_which_each_station_fails_twice(run_length=30_000, repeated=10)
+test_a_run_that_replays_the_recording(10_000, 10_050)
+test_a_run_that_replays_the_recording(100_000, 120_000)
