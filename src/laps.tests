@@ -189,6 +189,44 @@ test "a station that keeps up loses no packet, though every payload is the same"
   expect output.lines().map(line => json.parse(line).at("sequence").int()) == numbers
 }
 
+type Skip = Int where 0 <= it <= 8190
+
+// A receiver is started again, and sends this many frames from the start of the recording.
+data Replay { sender: Sender, frames: u8 }
+
+test "however far each replay of a recording gets, each packet is written once, as itself" (
+  first_counter: Counter,
+  skips: List<Skip>,
+  replays: List<Replay>,
+) {
+  var recording: List<Int> = [0]
+  for skip in skips + [8190, 8190] { recording.push(recording[recording.size - 1] + skip + 1) }
+
+  is_idle = each(false, true)
+  timeout_between_runs = each(false, true)
+  var pass = Pass.new(["a", "b", "c"], 5s), heard = 0, now = 0s
+  for Replay { sender, frames } in replays {
+    sent = recording[..Int(frames) % (recording.size + 1)]
+    for number in sent {
+      counter = u16((first_counter + number) % 16384)
+      payload = if is_idle { "idle" } else { "{number}" }
+      pass.receive(sender, encode(u16(sender), counter, 0, 1, payload), now)
+    }
+
+    heard = max(heard, sent.size)
+    pass.end_receiver(sender, :exited(7), now, will_restart: true)
+    if timeout_between_runs { now += 5s }
+    pass.time_out(now)
+    pass.restart_receiver(sender)
+  }
+
+  for sender in 0..3 { pass.end_receiver(sender, :exited(0), now) }
+
+  output = pass.take_output()
+  expect output.lines().map(line => json.parse(line).at("sequence").int()) == recording[..heard]
+  if not is_idle { expect output.lines().map(number_in) == recording[..heard] }
+}
+
 type Place = Int where -3 <= it <= 12
 type Half = Int where 0 <= it <= 1
 type Event = heard(Sender, Place, Half) | timeout
