@@ -1,10 +1,10 @@
 # Notes
 
 ## Open questions
-- Does a restarted receiver ever send again what its earlier runs sent? Up to 8192 packets behind
-  the newest, those are copies. From further back they can be taken for the next lap and written
-  twice, since their station has been past them. No guess about laps is to be added, so for now a
-  restart doesn't change the choice of lap, and README.md warns of it.
+- Should a replay stay in its lap even if its payloads conflict? It goes on as a far-behind station
+  does, so two conflicting packets close together move it to the newest lap, and its packets can
+  then be written twice, against rule 15. Holding it there would instead lose the rest of a live run
+  that was wrongly taken for a replay. For now it moves, and README.md warns of it.
 
 ## Rules that always hold
 1. No packet is written twice, and standard output is in counter order.
@@ -26,11 +26,12 @@
     with 0.
 13. A receiver never has two runs at once, and none is left running when the pass ends.
 14. Once the program has had a signal or has lost its output, nothing is started again.
+15. A receiver that replays an unbroken recording from its start has no packet written twice.
 
 ## Choosing a lap
 These are the only guesses about laps, and no other is to be added. Payloads can repeat a lap apart,
-as idle packets do, and the owner accepts that this can mislead the last of them. The rules above
-take the choice of lap as given, and README.md's "Limits" says when it can be wrong.
+as idle packets do, and the owner accepts that this can mislead the last two of them. The rules
+above take the choice of lap as given, and README.md's "Limits" says when it can be wrong.
 - A frame that carries on from its own station's furthest one stays in that station's lap. "Carries
   on" means from 1024 packets back to 8191 ahead. After a silence of 4096 packets, it means within
   16 packets, and for a station's first frame, within 16 of the pass's first packet.
@@ -44,6 +45,10 @@ take the choice of lap as given, and README.md's "Limits" says when it can be wr
   - Its count and payload, by their checksum, are those of the fragment with its index that was
     taken one lap before, whether or not that packet has been written.
   - Its station has sent nothing past that earlier packet.
+- A new run is a *replay* if its first good frame has the counter, index, count and payload of its
+  receiver's very first. That frame goes where it did then, whatever the rules above say. For the
+  rest of that run, those rules take the run's furthest packet for the station's. Gaps, timeouts and
+  later runs still go by the station's own furthest.
 
 ## Recovering
 - What had come of a gap's packet is kept until the pass ends, and `too_late` frames add to it. They

@@ -36,6 +36,9 @@ signal, or once the output is lost.
 The others are read meanwhile. Its station could still fill a hole, so it's waited for until
 `--timeout` runs out. Set that above a second plus the time that a receiver takes to come up.
 
+A run may *replay* its receiver's recording from the start. It's known by its first good frame,
+which has to be the same as the receiver's very first, and what it sends again counts as copies.
+
 A receiver keeps its station id and its one entry in the report, where the counts add up over its
 runs. Each restart logs the warning `receiver restarted`, whose `restart` counts from 1.
 
@@ -105,7 +108,10 @@ and these `frames`:
 ## Limits
 The counter starts again every 16,384 packets, which is a *lap*, and nothing in a frame says which
 lap it's from. While every station keeps within these limits, each packet gets its right number,
-even if payloads repeat.
+even if payloads repeat. The one exception is a live run that happens to begin on a later lap's
+repeat of its receiver's very first frame, such as an idle packet. It's taken for a replay, and until
+its payloads differ from that lap's, **its packets are dropped, or are written under the numbers of
+old holes.**
 
 | | At most |
 |-|-|
@@ -119,8 +125,12 @@ Beyond them the program has to guess the lap, by the rules in NOTES.md, and it c
   it stopped. Or else it has to be less than 16,368 behind, and begin with a fragment that another
   station has brought in time. If it doesn't, or its payloads keep conflicting, **its packets can be
   written twice,** the second time a lap later, and the real packets with those numbers are lost.
-- **A restarted receiver** is the same station after a stall. If it sends again what an earlier run
-  sent, from more than 8192 packets behind the newest, **those packets can be written twice** too.
+- **A replay** is followed from its first frame as a station that's further behind is, so it too can
+  lose its lap if its payloads keep conflicting, or if it skips over 8190 packets, or over 16 after a
+  stall.
+- **Any other restarted receiver** is the same station after a stall. If it sends again what an
+  earlier run sent, from more than 8192 packets behind the newest, **those packets can be written
+  twice** too. That includes a replay whose first frame is lost or damaged in only one of its runs.
 - **A station that was out for longer** usually rejoins rightly. But it can be taken to be a lap or
   more behind if it missed about a whole number of laps, if it first delivers frames that it had
   buffered, or if it comes in over 16 packets ahead with a payload that was also sent a lap before.
@@ -145,7 +155,12 @@ on to be merged is only tested. So the rules below are about the frames that wer
 **Laps of the counter.**
 - A packet within half a lap of the newest is put in the right lap, whatever its payload and however
   often the counter has wrapped. It has to be less than 15,360 past the furthest that its station
-  has sent, or past the pass's first packet if the station has sent nothing.
+  has sent, or past the pass's first packet if the station has sent nothing. In a replay, that's the
+  furthest that the run has sent.
+- A replay's first frame is the exception. It goes where its receiver's very first did, and doesn't
+  move the newest packet on. Each later frame that's at most 16 further on stays in that lap, up to
+  the newest packet, unless it differs from what was taken there. Telling the merging that a new run
+  has begun is only tested.
 - For any other frame, it's only proved that NOTES.md's rules for choosing a lap are followed.
   **They can choose wrongly,** as "Limits" says.
 - A counter up to 8192 behind the newest is never taken for a jump ahead.
@@ -216,9 +231,9 @@ log, and each station's part of the report.
 - src/model.tests compares a pass's lines, recovered lines, gaps, deadlines and counts with a slow
   model's after each drawn step, both within a few packets, where receivers also fail and restart,
   and with stations laps apart.
-- src/laps.tests compares drawn passes of many laps, outages, slow stations and idle packets with
-  what the satellite really sent, and checks that each packet that was heard whole is in one of the
-  two outputs. The tests named "known limit" record wrong guesses that "Limits" describes.
+- src/laps.tests compares drawn passes of many laps, outages, slow stations, replays and idle
+  packets with what the satellite really sent, and checks that each packet that was heard whole is
+  in one of the two outputs. The tests named "known limit" record what "Limits" describes.
 - src/stream.tests compares the reader with a plain one, on damaged streams in drawn chunks.
 - src/main.tests runs the command on a simulated machine. Its passes with faults check at every step
   that no packet is printed twice.

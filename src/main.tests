@@ -978,12 +978,46 @@ test "a run that begins with another payload, or repeats a later frame, is no re
   })
 }
 
-test "known limit: a run that repeats packets from over half a lap back has them written twice"
+test "a replay neither holds up gaps that its station has passed, nor times it out" with scenarios {
+  on_machine(() => {
+    receivers = "'1 0=a 6000=b 12000=c exit=7 | 1 0=a 600s' '2 0=a 6000=b 2s 12000=c 600s'"
+    process = start_command("--report report.json --restarts 1 {receivers}")
+    expect process.wait_for_exit(3s) is none and payloads(process.stdout()) == ["a", "b", "c"]
+    expect process.wait_for_exit(1h) == 0 and saved_report().stations[0].timeouts == 0
+  })
+}
+
+test "a run after a replay that failed goes on from its station's furthest packet" with scenarios {
+  on_machine(() => {
+    runs = "1 0=i 6000=i 12000=i exit=7 | 1 0=i exit=7 | 1 16385=i"
+    expect packets_from("--restarts 2 '{runs}'") == "0=i 6000=i 12000=i 16385=i"
+  })
+}
+
+test "known limit: a run that resends from over half a lap back, but not from its start, repeats"
     with scenarios {
   on_machine(() => {
-    expect packets_from("--restarts 1 '1 0=a 6000=b 8192=c exit=7 | 1 0=a'") == "0=a 6000=b 8192=c"
-    expect packets_from("--restarts 1 '2 0=a 6000=b 8193=c exit=7 | 2 0=a'")
-      == "0=a 6000=b 8193=c 16384=a"
+    expect packets_from("--restarts 1 '1 0=z 1=a 6000=b 8193=c exit=7 | 1 1=a'")
+      == "0=z 1=a 6000=b 8193=c"
+    expect packets_from("--restarts 1 '2 0=z 1=a 6000=b 8194=c exit=7 | 2 1=a'")
+      == "0=z 1=a 6000=b 8194=c 16385=a"
+  })
+}
+
+test "known limit: a run that begins on the next lap's repeat of its first frame loses packets"
+    with scenarios {
+  on_machine(() => {
+    runs = "1 0=i 1=a 2=b 6000=c 12000=d exit=7 | 1 16384=i 16385=x 16386=y 16387=z"
+    expect packets_from("--restarts 1 '{runs}'") == "0=i 1=a 2=b 6000=c 12000=d 16386=y 16387=z"
+  })
+}
+
+test "known limit: a replay that conflicts in two packets close together leaves its lap"
+    with scenarios {
+  on_machine(() => {
+    recording = "2 1s 0=a 1=x 2=y 6000=d 12000=e"
+    expect packets_from("--restarts 1 '1 0=a 1=b 2=c' '{recording} exit=7 | {recording}'")
+      == "0=a 1=b 2=c 6000=d 12000=e 16385=x 16386=y 22384=d 28384=e"
   })
 }
 

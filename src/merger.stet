@@ -34,6 +34,12 @@ const small_step = 16
 
 type State = live | timed_out | ended
 
+// A receiver's current run. Once it's restarted, its next good frame decides between the other two.
+type Run = ordinary | restarted | replay(reached: Int)
+
+// A receiver's very first good frame, by which a replay is known.
+data Opening { place: Int, fragment: Fragment }
+
 // Times are measured from the start of the run.
 data Station {
   state: State = :live,
@@ -43,6 +49,32 @@ data Station {
   // Since when it has been both silent and behind the newest packet. Silence alone doesn't count,
   // or a pause in the downlink would time out the slower stations just before they're needed.
   awaited_since: Duration? = none,
+  opening: Opening? = none,
+  run: Run = :ordinary,
+}
+
+// Where its stream has got to, for choosing a lap. Gaps and timeouts go by `reached`.
+fn Station.position(self) -> Int? {
+  if @run is :replay(reached) { reached } else { @reached }
+}
+
+// If this frame begins a replay, returns the place that it had the first time.
+fn Station.replay_start(self, frame: Frame) -> Int? {
+  opening = try @opening
+  is_same = counter.at(opening.place) == frame.counter and opening.fragment == frame.fragment
+  if @run is :restarted and is_same { opening.place } else { none }
+}
+
+// Notes a good frame, and where it was put.
+fn Station.advance(edit self, frame: Frame, place: Int) {
+  @run = match @run {
+    :ordinary => :ordinary
+    :restarted => if @replay_start(frame) is none { :ordinary } else { :replay(place) }
+    :replay(reached) => :replay(max(reached, place))
+  }
+
+  @reached = max(@reached else place, place)
+  if @opening is none { @opening = Opening { place, fragment: frame.fragment } }
 }
 
 fn Station.is_behind(self, newest: Int) -> Bool { not (@reached is some(at) and at >= newest) }
@@ -135,6 +167,17 @@ pub type Merger {
     }
   }
 
+  // A replay goes back, and never ahead of where its station has been.
+  claim every station in @stations {
+    if station.opening is some(opening) {
+      station.reached is some(reached) and opening.place <= reached
+    }
+  }
+
+  claim every station in @stations {
+    if station.run is :replay(position) { station.reached is some(reached) and position <= reached }
+  }
+
   // No station that's behind is waited for without a time limit, and no other has its time run.
   claim every station in @stations {
     (station.awaited_since is not none)
@@ -194,6 +237,21 @@ pub fn Merger.accept(edit self, sender: Size, take frame: Frame, now: Duration) 
       (old @stations)[sender].last_conflict
     }
 
+  // A receiver's very first frame is kept. A new run that begins with it is a replay, and goes back
+  // to its place. Any other run's position is its station's furthest place.
+  spec was = (old @stations)[sender]
+  spec begins_replay = was.run is :restarted
+    and was.opening is some(opening)
+    and opening.place.floor_mod(16384) == old frame.counter
+    and opening.fragment == old frame.fragment
+  claim @stations[sender].opening
+    == (was.opening else Opening { place: target, fragment: old frame.fragment })
+  claim if begins_replay { was.opening?.place == target and @newest == old @newest }
+  claim @stations[sender].run is not :restarted
+  claim (@stations[sender].run is :replay(_)) == (begins_replay or was.run is :replay(_))
+  claim @stations[sender].position()
+    == if begins_replay { target } else { max(was.position() else target, target) }
+
   // What's settled stays settled.
   claim @settled_count() == old @settled_count() and @gaps == old @gaps
   claim @packets == old @packets
@@ -205,23 +263,24 @@ pub fn Merger.accept(edit self, sender: Size, take frame: Frame, now: Duration) 
   }
 
   // The newest packet moves only for a counter that's less than half the range ahead of it. Then it
-  // always does, unless that counter carries on from where a station that's far behind had got to.
+  // always does, unless that counter carries on from where a station that's far behind had got to,
+  // or begins a replay.
   claim if old @newest is some(before) {
     forward = (old frame.counter - before).floor_mod(16384)
-    is_far_behind = old (@stations[sender].reached else @first) < before - 7168
+    is_far_behind = (was.position() else old @first) < before - 7168
     @newest == (if forward < 8192 { before + forward } else { before })
-      or (is_far_behind and @newest == before)
+      or ((is_far_behind or begins_replay) and @newest == before)
   }
 
   // However far behind a station is, its next packets aren't taken for those of a later lap, unless
   // they differ from what was heard in its own.
-  claim if (old @stations)[sender].reached is some(before) and old @newest is some(newest) {
+  claim if was.position() is some(before) and old @newest is some(newest) and not begins_replay {
     forward = (old frame.counter - before).floor_mod(16384)
     was_heard_lately =
       (old @stations)[sender].newest_when_heard is some(heard) and newest - heard < 4096
     fits = before + forward <= newest and not old @differs(before + forward, frame.fragment)
     if (forward <= 16 or (was_heard_lately and forward < 8192)) and fits {
-      @stations[sender].reached == before + forward and @newest == newest
+      @stations[sender].position() == before + forward and @newest == newest
     }
   }
 
@@ -229,7 +288,7 @@ pub fn Merger.accept(edit self, sender: Size, take frame: Frame, now: Duration) 
   // unless its station has been past it.
   claim if old @newest is some(before) and @newest is some(after) and after > before + 16 {
     (old @checksums).get((after - 16384, old frame.fragment.index)) != old checksum(frame.fragment)
-      or ((old @stations)[sender].reached is some(furthest) and furthest > after - 16384)
+      or (was.position() is some(furthest) and furthest > after - 16384)
   }
 
   // A frame that goes where its fragment was already taken adds nothing, so it isn't written again.
@@ -325,9 +384,11 @@ pub fn Merger.accept(edit self, sender: Size, take frame: Frame, now: Duration) 
 
   newest_place = max(@newest else place, place)
   @newest = newest_place
-  reached = max(@stations[sender].reached else place, place)
-  last_conflict = @stations[sender].last_conflict
-  @stations[sender] = Station { reached, newest_when_heard: newest_place, last_conflict }
+  edit heard = @stations[sender]
+  heard.advance(frame, place)
+  heard.newest_when_heard = newest_place
+  heard.state = :live
+  heard.awaited_since = none
   for edit station in @stations {
     if station.awaited_since is none and station.is_behind(newest_place) {
       station.awaited_since = now
@@ -371,16 +432,17 @@ fn Merger.differs(self, place: Int, fragment: Fragment) -> Bool {
   @checksums.get((place, fragment.index)) is some(taken) and taken != checksum(fragment)
 }
 
-// A frame goes to its usual place, unless that's a jump ahead and it's a copy from the lap before,
-// which its station hasn't got past. The packet may really be a new one: see README.md.
+// A frame goes to its usual place, unless it begins a replay, or that's a jump ahead and it's a
+// copy from the lap before, which its station hasn't got past. The packet may really be a new one:
+// see README.md.
 fn Merger.place_of(self, station: Station, frame: Frame) -> Int {
   claim result.floor_mod(16384) == frame.counter
 
   // Whatever its payload, a packet within half the range of the newest is put where it belongs,
-  // however often the counter has wrapped, if it's less than 15,360 past its station's furthest.
+  // however often the counter has wrapped, if it's less than 15,360 past its station's position.
   // That's always so for a station that's at most 7168 behind.
-  claim if @newest is some(newest) {
-    every packet in newest - 8192..min(newest + 8192, (station.reached else @first) + 15_360) {
+  claim if @newest is some(newest) and station.replay_start(frame) is none {
+    every packet in newest - 8192..min(newest + 8192, (station.position() else @first) + 15_360) {
       if packet.floor_mod(16384) == frame.counter { result == packet }
     }
   }
@@ -389,13 +451,16 @@ fn Merger.place_of(self, station: Station, frame: Frame) -> Int {
   spec is_from_lap_before = @newest is some(newest)
     and usual > newest + 16
     and @checksums.get((usual - 16384, frame.fragment.index)) == checksum(frame.fragment)
-    and not (station.reached is some(reached) and reached > usual - 16384)
-  claim result == if is_from_lap_before { usual - 16384 } else { usual }
+    and not (station.position() is some(position) and position > usual - 16384)
+  claim result
+    == (station.replay_start(frame) else if is_from_lap_before { usual - 16384 } else { usual })
+
+  if station.replay_start(frame) is some(start) { return start }
 
   place = @usual_place(station, frame)
   lap_before = place - counter.range
   is_old_copy = place - (@newest else place) > small_step
-    and (station.reached else lap_before) <= lap_before
+    and (station.position() else lap_before) <= lap_before
     and @checksums.get((lap_before, frame.fragment.index)) == checksum(frame.fragment)
 
   if is_old_copy { lap_before } else { place }
@@ -409,7 +474,7 @@ fn Merger.usual_place(self, station: Station, frame: Frame) -> Int {
 
   // The comparison with the newest is overruled only when an earlier lap carries on from the
   // station's own stream. The packet may really be a new one: see README.md.
-  spec previous = station.reached else @first
+  spec previous = station.position() else @first
   claim if @newest is some(newest) {
     newest - 8192 <= result < newest + 8192
       or (result < newest - 8192 and station.may_step(result - previous, newest))
@@ -431,7 +496,7 @@ fn Merger.usual_place(self, station: Station, frame: Frame) -> Int {
   }
 
   newest = @newest else return frame.counter
-  last = station.reached else @first
+  last = station.position() else @first
   own_place = counter.place_near(last, frame.counter)
   step = own_place - last
   stays_behind = own_place < newest - counter.window
@@ -448,6 +513,16 @@ fn Merger.was_written(self, place: Int) -> Bool {
   sequence = place - @first
   earlier_gaps = @gaps[..@gaps.partition_point(gap => gap.sequence <= sequence)]
   sequence >= if earlier_gaps.last() is some(gap) { gap.sequence + gap.packets } else { 0 }
+}
+
+// Notes that a station's next frames are from a new run of its receiver.
+pub fn Merger.restart(edit self, sender: Size) {
+  require sender < @stations.size
+  claim identical(self, Merger { ..old self, stations: @stations })
+  claim @stations
+    == (old @stations).with_item_at(sender, Station { ..(old @stations)[sender], run: :restarted })
+
+  @stations[sender].run = :restarted
 }
 
 // Notes that a station will send no more.

@@ -15,7 +15,17 @@ const timeout = 2s
 
 type Sender = Int where 0 <= it <= 2
 data Part { index: u16, count: u16, payload: Text }
-data Sent { sender: Sender, number: Int, part: Part, at: Duration, arrival: Arrival, is_kept: Bool }
+
+data Sent {
+  sender: Sender,
+  run: Int,  // How often its receiver had been restarted.
+  number: Int,
+  part: Part,
+  at: Duration,
+  arrival: Arrival,
+  is_kept: Bool,
+}
+
 type Verdict = whole(Text) | lost(GapReason)
 
 data Model {
@@ -41,6 +51,31 @@ fn Model.numbers(self) -> List<Int> { @sent.map(each => each.number) }
 
 fn Model.reached(self, sender: Sender) -> Int {
   @sent.filter(each => each.sender == sender).map(each => each.number).max() else Int.min_value()
+}
+
+fn Model.run(self, sender: Sender) -> Int { @restarted.count(each => each == sender) }
+
+fn Model.this_run(self, sender: Sender) -> List<Sent> {
+  @sent.filter(each => each.sender == sender and each.run == @run(sender))
+}
+
+// Returns the number of the receiver's very first frame, if this one is the same.
+fn Model.opening_like(self, sender: Sender, counter: Int, part: Part) -> Int? {
+  opening = try @sent.first_where(each => each.sender == sender)
+  if opening.number.floor_mod(16384) == counter and opening.part == part {
+    opening.number
+  } else {
+    none
+  }
+}
+
+// The furthest packet that counts when a lap is chosen. In a replay, that's the run's own.
+fn Model.position(self, sender: Sender) -> Int {
+  sent = @this_run(sender)
+  is_replay = sent.first() is some(first)
+    and @opening_like(sender, first.number.floor_mod(16384), first.part) is not none
+
+  if is_replay { sent.map(each => each.number).max() else never } else { @reached(sender) }
 }
 
 // A station's time runs from its last frame, or from when it was overtaken if that's later.
@@ -74,6 +109,10 @@ fn first_with(counter: Int, low: Int) -> Int { low + (counter - low).floor_mod(1
 
 // Chooses a counter's lap, as NOTES.md says.
 fn Model.number_for(self, sender: Sender, counter: Int, part: Part) -> Int {
+  if @this_run(sender).is_empty() and @opening_like(sender, counter, part) is some(number) {
+    return number
+  }
+
   usual = @usual_number(sender, counter, part)
   earlier = usual - 16384
   jumps = @numbers().all(number => usual - number > 16)
@@ -81,7 +120,7 @@ fn Model.number_for(self, sender: Sender, counter: Int, part: Part) -> Int {
     each.number == earlier and each.part == part and each.arrival is :first | :fill_in
   })
 
-  has_been_past = @sent.any(each => each.sender == sender and each.number > earlier)
+  has_been_past = @position(sender) > earlier
   if jumps and was_taken and not has_been_past { earlier } else { usual }
 }
 
@@ -90,7 +129,7 @@ fn Model.usual_number(self, sender: Sender, counter: Int, part: Part) -> Int {
   newest = numbers.max() else return counter
   var own = @settled?.0 else (numbers.min() else newest), back = 16, ahead = 16
   if @sent.find_last_where(each => each.sender == sender) is some(last) {
-    own = @reached(sender)
+    own = @position(sender)
     if numbers[..last + 1].any(number => newest - number < 4096) {
       back = 1024
       ahead = 8191
@@ -266,7 +305,8 @@ fn Trial.send(edit self, sender: Sender, packet: Int, part: Part, is_damaged: Bo
     number = @model.number_for(sender, counter, part)
     arrival = @model.arrival(number, part)
     is_kept = arrival is not :too_late or @model.keeps_late_frames()
-    @model.sent.push(Sent { sender, number, part, at: @model.now, arrival, is_kept })
+    run = @model.run(sender)
+    @model.sent.push(Sent { sender, run, number, part, at: @model.now, arrival, is_kept })
     if arrival is :too_late and is_kept { @model.recover(number) }
   }
 
@@ -306,6 +346,10 @@ fn Trial.fail_or_restart(edit self, sender: Sender) {
   }
 
   @compare()
+}
+
+fn Trial.restart(edit self, sender: Sender) {
+  for _ in 0..2 { @fail_or_restart(sender) }
 }
 
 fn Trial.set_disk(edit self, is_full: Bool) {
@@ -417,6 +461,9 @@ type Origin = own | newest | earlier_frame(u8)
 type FarStep =
   | send(Sender, Origin, Distance, Content)
   | lead(Sender, Distance, Distance)  // Two frames, which each move the newest packet on.
+  | restart(Sender)
+  // A restart, and the receiver's first frame or another at its counter.
+  | replay(Sender, Content?)
   | wait
 
 fn Distance.packets(self) -> Int {
@@ -431,7 +478,7 @@ fn Model.number_at(self, origin: Origin, sender: Sender) -> Int {
   numbers = @numbers()
   newest = numbers.max() else return 0
   match origin {
-    :own => max(@reached(sender), numbers.min() else newest)
+    :own => max(@position(sender), numbers.min() else newest)
     :newest => newest
     :earlier_frame(index) => numbers[Int(index) % numbers.size]
   }
@@ -449,6 +496,13 @@ test "a pass agrees with the model when its stations are laps apart" (steps: Lis
       :lead(sender, one, other) => for distance in [one, other] {
         number = trial.model.number_at(:newest, sender) + 8191 - distance.packets().abs() % 8191
         trial.send(sender, number, Content { shape: :only, is_altered: false }.part(number))
+      }
+      :restart(sender) => trial.restart(sender)
+      :replay(sender, other) => {
+        trial.restart(sender)
+        Sent { number, part, .. } =
+          trial.model.sent.first_where(each => each.sender == sender) else continue
+        trial.send(sender, number, other.map(content => content.part(number)) else part)
       }
       :wait => trial.wait()
     }

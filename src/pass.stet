@@ -224,6 +224,7 @@ pub fn Pass.end_station(edit self, index: Size) {
 }
 
 pub fn Pass.restart_receiver(edit self, index: Size) {
+  @merger.restart(index)
   edit receiver = @receivers[index]
   receiver.has_failed = false
   receiver.report.exit = none
