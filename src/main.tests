@@ -16,7 +16,7 @@ import ./samples { encode }
 
 // Stands in for the shell. A receiver's command is a list of steps:
 //
-//     5       sends all of packet 5             2s      sleeps
+//     5       sends all of packet 5             2s      sleeps, as does 300ms
 //     5:0/2   sends its fragment 0 of 2         exit=3  exits with that code
 //     5!      sends it with a bit flipped       say=hi  writes that to standard error
 //     cut     sends the start of a long frame   deaf    sleeps, and ignores SIGTERM
@@ -41,6 +41,8 @@ fn play_receiver(_program: Str) -> u8 {
       _ = sockets.receive_signals([:term], _ => tasks.sleep(1h))
     } else if word == "until_stopped" {
       _ = sockets.until_signal([:term], 1h, () => tasks.sleep(1h))
+    } else if word.strip_suffix("ms") is some(ms) {
+      if tasks.sleep(1ms * number(ms)) is not :woke { return 1 }
     } else if word.strip_suffix("s") is some(seconds) {
       if tasks.sleep(1s * number(seconds)) is not :woke { return 1 }
     } else {
@@ -1081,4 +1083,80 @@ test "whatever fails, no receiver is started too often, and no packet is written
         == process.stderr().count("receiver restarted")
     }
   })
+}
+
+// Stands in for the reader of the output. Before each write, it stalls for the next of these times.
+shared type SlowReader { stalls: Deque<Duration> }
+
+shared port Stalls = SlowReader { next }
+
+fn SlowReader.next(edit self) -> Duration { @stalls.pop_front() else 0s }
+
+data SlowStdout {}
+
+SlowStdout is Stdout {
+  forward write, flush
+
+  fn write_unbuffered(self, data: [u8], more_ms: Int) -> Stdout.write_unbuffered {
+    stall = Stalls.next()
+    if stall > 0s and tasks.sleep(stall) is not :woke { return :canceled }
+    Stdout.write_unbuffered(data, more_ms)
+  }
+}
+
+fn with_slow_reader(stalls: [Duration], scene: fn()) {
+  scenarios.run(
+    () => {
+      var reader = SlowReader { stalls: Deque() }
+      for stall in stalls { reader.stalls.push_back(stall) }
+      with Stalls = take reader {
+        with Stdout = SlowStdout {} { main() }
+      }
+    },
+    autostart: false,
+    other_programs: play_receiver,
+    scene,
+  )
+}
+
+type Seconds = Int where 1 <= it <= 9
+type Counter = Int where 0 <= it <= 9
+type Act = send(Counter) | send_damaged(Counter) | sleep(Seconds) | fail
+
+// Each of the two stations acts at its own fraction of a second, and the timeouts and the signal
+// below come at others, so that their order is certain.
+fn command_for(station: Int, acts: [Act]) -> Text {
+  steps = acts.first_items(12).map(act => match act {
+    :send(counter) => "{counter}"
+    :send_damaged(counter) => "{counter}!"
+    :sleep(seconds) => "{seconds}s"
+    :fail => "exit=7 | {station}"
+  })
+
+  "'{station} {station * 400}ms 0 {steps.join(" ")}'"
+}
+
+// Returns all that a pass leaves behind.
+fn outcome(arguments: Str, stalls: [Duration], signal_after: Duration) -> List<Text> {
+  var left = List<Text>()
+  with_slow_reader(stalls, () => {
+    process = start_recovering("--verbose --timeout 2200ms --restarts 12 {arguments}")
+    if process.wait_for_exit(signal_after) is none { process.signal(:term) }
+    expect process.wait_for_exit(1h) is not none
+    left = [process.stdout(), recovered(), read_file("report.json") else "none"]
+      + records(process.stderr())
+  })
+
+  left
+}
+
+test "however the reader stalls, the packets, the report and the log are those of a prompt one" (
+  one: List<Act>,
+  two: List<Act>,
+  stalls: List<Seconds>,
+) with scenarios {
+  arguments = "{command_for(1, one)} {command_for(2, two)}"
+  signal_after = each(1h, 5200ms)
+  expect outcome(arguments, stalls.map(seconds => 1s * seconds), signal_after)
+    == outcome(arguments, [], signal_after)
 }
