@@ -27,6 +27,8 @@
 13. A receiver never has two runs at once, and none is left running when the pass ends.
 14. Once the program has had a signal or has lost its output, nothing is started again.
 15. A receiver that replays an unbroken recording from its start has no packet written twice.
+16. While up to 64 MiB of output is waiting, a slow reader only delays the lines. It gets the same
+    packets as a prompt one.
 
 ## Choosing a lap
 These are the only guesses about laps, and no other is to be added. Payloads can repeat a lap apart,
@@ -70,8 +72,8 @@ above take the choice of lap as given, and README.md's "Limits" says when it can
 - A station ends only with its receiver's last run. Until then it's waited for and times out like
   any other, and a restart doesn't give it more time.
 - A run that couldn't start or needed the terminal has failed too, so it's started again.
-- The second before a restart begins when the failure is noticed. While the output, the log or the
-  `--recovered` file is blocked, no failure is noticed and nothing is started.
+- The second before a restart begins when the failure is noticed. While the pass is held up, as
+  below, no failure is noticed and nothing is started.
 - No frame and no line of errors spans two runs.
 - `exit` is null for a run that was still going when the output was lost, even if an earlier run
   failed.
@@ -102,9 +104,11 @@ above take the choice of lap as given, and README.md's "Limits" says when it can
 - The report is saved as `unfinished` before the receivers start, replacing any earlier file. After
   `output_lost`, its `packets` includes some that didn't get out, and those that were still held
   are neither counted nor reported as gaps.
-- Receivers aren't read while the output, the log or the `--recovered` file is blocked. However long
-  that lasts, it counts as at most 100 ms of a station's timeout.
-- At SIGINT, SIGTERM or SIGHUP, a write that has begun gets 60 s, then receivers get 2 s to exit,
-  and then the rest of the packets get 60 s. If a write runs out, the ending is `output_lost`. A
-  second Ctrl-C, or a log or `--recovered` file that's still blocked after 3 minutes, leaves the
-  report `unfinished`.
+- Each write to the output takes all the lines that are waiting. The pass is held up while over
+  64 MiB more wait behind it, or while the log or the `--recovered` file is blocked. Receivers aren't
+  read then, and however long that lasts, it counts as at most 100 ms of a station's timeout.
+- The last report is saved once the output has taken every line, or is lost.
+- At SIGINT, SIGTERM or SIGHUP, receivers get 2 s to exit, and a write that has begun gets 60 s.
+  After both, the rest of the packets get 60 s. If a write runs out, the ending is `output_lost`.
+  Otherwise it's `finished` if the receivers had all ended before the signal. A second Ctrl-C, or a
+  log or `--recovered` file that's still blocked after 3 minutes, leaves the report `unfinished`.

@@ -80,6 +80,9 @@ pass's packets from 0, gaps included, and doesn't wrap.
 
     {"sequence":11,"counter":1,"payload":"7061636b6574203136333835"}
 
+If their reader stalls, the lines wait in memory and the pass goes on. Beyond 64 MiB of them, the
+pass may wait too.
+
 **The log** goes to standard error as JSON lines: gaps, timeouts, frames that were corrupt,
 conflicting or too late, each `packet recovered`, and what the receivers print as errors. The error
 `pass is suspect` is logged once, at the 100th conflict.
@@ -143,8 +146,17 @@ Beyond them the program has to guess the lap, by the rules in NOTES.md, and it c
 With `--recovered`, a frame that's put in too early a lap can also **be recovered under the number
 of an old gap,** or a negative one, and be joined to that packet's fragments.
 
+**Recordings that are replayed at full speed can exceed these limits,** as with `cat`, since one
+station can get half a lap ahead of another in a few milliseconds. Play them at the downlink's pace.
+So can the receivers' backlogs after the pass has had to wait, for over 64 MiB of output, for the log
+or for the `--recovered` file.
+
 **Not every such pass is marked suspect.** Only conflicts count toward that. A packet that's written
 twice isn't one, and nor is one that's dropped where the old lap has a gap or the same payload.
+
+**A slow reader** has at most two minutes after a signal to take what's waiting, or the output is
+lost. And give the log a stream of its own: if it shares the output's, a record can land inside a
+line that's waiting for the reader. In a pipe, that's only so for a line of over 4096 bytes.
 
 ## What's proved
 **Frames.** A frame is accepted exactly when it fits the table above and both check values match,
@@ -187,7 +199,8 @@ rule out that a packet in the wrong lap is written again under another number.
 **The output and the report.**
 - Each line reads back as the packet that was merged, with its whole payload unchanged. The lines
   are in order, and no sequence number has two.
-- Unless the output is lost, what a pass prints is exactly those lines.
+- Unless the output is lost, what a pass prints is exactly those lines. That a slow reader changes
+  none of them is only tested.
 - Once every receiver has ended, each packet from the first to the newest is in exactly one place:
   the output's lines, the recovered lines, or the report's gaps. Until then, that holds up to the
   first packet that's still waited for. Noticing that they have ended, and saving the report, is
@@ -236,9 +249,10 @@ log, and each station's part of the report.
   in one of the two outputs. The tests named "known limit" record what "Limits" describes.
 - src/stream.tests compares the reader with a plain one, on damaged streams in drawn chunks.
 - src/main.tests runs the command on a simulated machine. Its passes with faults check at every step
-  that no packet is printed twice.
+  that no packet is printed twice, and drawn passes have to come out the same if the reader stalls.
 - test/run.py uses real processes, pipes and signals, and a pass of 200,000 packets.
 - test/recovery.py does so with `--recovered`, and gives it files that can't take a line.
 - test/restarts.py does so with `--restarts`, and looks for processes that a run left behind.
+- test/stalled.py stalls a real reader during an outage, and with 64 MiB waiting and more.
 - test/blocked.py leaves the output or the log unread. slow/stuck_output.py does so for the full
   minute after a signal, and is run by hand.

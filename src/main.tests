@@ -1160,3 +1160,36 @@ test "however the reader stalls, the packets, the report and the log are those o
   expect outcome(arguments, stalls.map(seconds => 1s * seconds), signal_after)
     == outcome(arguments, [], signal_after)
 }
+
+test "after a signal, a stalled reader gets 60s for the write that had begun, and 60s for the rest"
+    with scenarios {
+  (first, second, ends_after, exit_code) =
+    each((59s, 59s, 118s, 143), (1h, 0s, 60s, 3), (30s, 1h, 90s, 3))
+
+  with_slow_reader([5s + first, second], () => {
+    process = start_command("--report report.json '1 0=a 1s 1=b until_stopped 1s 2=c'")
+    expect process.wait_for_exit(5s) is none
+    process.signal(:term)
+    expect process.wait_for_exit(2s) is none and process.stderr().contains("receiver ended")
+    expect process.wait_for_exit(ends_after - 2500ms) is none
+    expect process.wait_for_exit(1s) == exit_code and saved_report().packets == 3
+    if exit_code == 3 {
+      expect saved_report().ending == :output_lost
+    } else {
+      expect saved_report().ending == :interrupted and payloads(process.stdout()) == ["a", "b", "c"]
+    }
+  })
+}
+
+test "a signal while over 64 MiB are waiting calls off a restart that fell due" with scenarios {
+  // The large packets are held until packet 1 comes, just after the first receiver has failed.
+  large = List.filled_by(530, index => "{index + 2}=x*64000/16").join(" ")
+  receivers = "'1 0=a 20s exit=7 | 1' '2 0=a {large} until_stopped 600=z' '3 0=a 20500ms 1=b'"
+  with_slow_reader([1m], () => {
+    process = start_command("--report report.json --timeout 1h --restarts 1 {receivers}")
+    expect process.wait_for_exit(30s) is none
+    process.signal(:term)
+    expect process.wait_for_exit(1m) == 143 and saved_report().packets == 533
+    expect restarts_and_exits()[0] == (0, "exit code 7") and starts_of(1) == 1
+  })
+}

@@ -245,6 +245,8 @@ pub fn Pass.time_out(edit self, now: Duration) {
   @settle()
 }
 
+pub fn Pass.output_size(self) -> Size { @output.size }
+
 // Returns the lines of the packets that have been settled since the last call.
 pub fn Pass.take_output(edit self) -> Text {
   claim @taken == old @taken + result.bytes and @taken == @text()

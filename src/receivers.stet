@@ -15,8 +15,14 @@ const grace = 2s
 // After a signal, how long the reader of the output has to take each write.
 const reader_grace = 60s
 
+// With more output than this waiting behind a print, the receivers aren't read.
+const max_waiting_bytes = 64 << 20
+
+// A pipe takes a write of up to this size whole or not at all. It's Linux's PIPE_BUF.
+const atomic_write_bytes = 4096
+
 // The most that the stations' time moves on between two rounds of reading. Any longer, and the
-// program was held up, as by a slow reader, and the receivers may have been waiting for it.
+// program was held up, as by a blocked log, and the receivers may have been waiting for it.
 const max_time_away = 100ms
 
 // A receiver that never ends its line of errors mustn't fill the memory.
@@ -29,6 +35,7 @@ pub type Receivers {
   errors: List<LineReader>,
   last_read: MonotonicTime,
   elapsed: Duration = 0s,  // The stations' time, as of `last_read`.
+  were_stopped: Bool = false,
 }
 
 // Each command is a shell line from the operator.
@@ -58,13 +65,9 @@ pub fn Receivers.run(edit self, edit pass: Pass) -> Ending {
 
   {
     @merge(edit pass)
-    if @have_ended() { return :finished }
-
-    // Nothing is printed until they're gone, or a slow reader would use up their grace period.
     @stop(edit pass)
-    tasks.uncanceled(forever, () => while not @running.is_empty() { @wait_for_round(edit pass) })
     print(pass.take_output())
-    :interrupted
+    if @were_stopped { :interrupted } else { :finished }
   } catch e {
     logging.error("packets were lost", [("cause", "{e}")])
     @running.stop_all()
@@ -73,16 +76,54 @@ pub fn Receivers.run(edit self, edit pass: Pass) -> Ending {
 }
 
 fn Receivers.merge(edit self, edit pass: Pass) {
-  claim if succeeds and old (pass.taken == pass.text()) { pass.taken == pass.text() }
   claim if succeeds {
     io.printed() is some(printed) and pass.taken == old pass.taken + printed
   }
 
   while not @have_ended() and not tasks.is_canceled() {
-    @wait_for_round(edit pass)
-    print(pass.take_output())
+    if pass.output_size() == 0 { @wait_for_round(edit pass) }
+    if pass.output_size() > 0 { @merge_while_printing(edit pass, pass.take_output()) }
     @restart_due(edit pass)
   }
+}
+
+// The pass goes on during the print, since receivers that were left unread would drift apart. The
+// end of the print cancels the merging, and so does a signal.
+fn Receivers.merge_while_printing(edit self, edit pass: Pass, lines: Str) {
+  claim if succeeds { io.printed() == lines.bytes }
+  claim pass.taken == old pass.taken
+
+  printing_ended = tasks.Notify.new()
+  (_, failure) = printing_ended.watch(
+    watch => tasks.race(
+      () => {
+        @merge_until_canceled(edit pass)
+        is_signal = not watch.was_woken()
+        if is_signal { @stop(edit pass) }
+      },
+      () => {
+        failure = failure_of_print(lines)
+        printing_ended.wake_all()
+        failure
+      },
+    )
+  )
+
+  if failure is some(e) { fail e }
+}
+
+fn failure_of_print(lines: Str) -> io.Error? {
+  print(lines) catch e { return e }
+  none
+}
+
+fn Receivers.merge_until_canceled(edit self, edit pass: Pass) {
+  while not tasks.is_canceled() and not @have_ended() and pass.output_size() <= max_waiting_bytes {
+    @wait_for_round(edit pass)
+    @restart_due(edit pass)
+  }
+
+  _ = tasks.sleep(forever)  // To return sooner would cancel the print.
 }
 
 fn Receivers.next_restart(self) -> MonotonicTime? { @runs.filter_map(each => each.due()).min() }
@@ -109,19 +150,41 @@ fn Receivers.restart_due(edit self, edit pass: Pass) {
   }
 }
 
-// Tells the running receivers to stop, and gives up on those that are waiting to restart.
+// Stops any receivers that are running, and gives up on those that are waiting to restart. They're
+// read however much output is waiting, or a slow reader would use up their grace period.
 fn Receivers.stop(edit self, edit pass: Pass) {
+  if @have_ended() { return }
+  @were_stopped = true
   for index in 0..@runs.size { @running.stop(index) }
   for index, edit each in @runs {
     if each.due() is not none { pass.end_station(index) }
     each.stop_restarting()
   }
+
+  tasks.uncanceled(forever, () => while not @running.is_empty() { @wait_for_round(edit pass) })
 }
 
 // A signal mustn't cut a line short, or drop packets that count as written. But a reader that's
 // stuck mustn't cost the report.
 fn print(lines: Str) {
-  if not lines.is_empty() { delay_cancel(reader_grace, () => io.write_stdout(lines)) }
+  claim if succeeds { io.printed() == lines.bytes }
+
+  delay_cancel(reader_grace, () => {
+    var at = 0
+    while at < lines.size {
+      end = at + piece_size(lines.bytes[at..])
+      io.write_stdout(lines.bytes[at..end])
+      at = end
+    }
+  })
+}
+
+// The log may share the output's pipe, and be written while a print waits. So that a record can't
+// land inside a line, each piece is as many whole lines as a pipe takes at once, or one longer
+// line.
+fn piece_size(lines: [u8]) -> Size {
+  last_newline = lines.first_items(atomic_write_bytes).find_last('\n') else lines.find_or_end('\n')
+  min(last_newline + 1, lines.size)
 }
 
 // Runs `work`, which is canceled only once it has run for `delay` in a canceled task.

@@ -3,7 +3,6 @@
 import os
 import select
 import signal
-import sys
 import threading
 import time
 
@@ -27,35 +26,6 @@ def test_a_slow_reader_times_nobody_out(stream, backlog):
     packets, report = finish(process)
     assert packets == [(0, b"hi"), (1, LARGEST), (2, b"hi")], (stream, backlog)
     assert report["stations"][1]["timeouts"] == 0
-
-
-# Writes a file of 40-byte frames, one for each packet from 0 up, by the clock at 2000 a second. A
-# packet that the station missed is 40 zeros.
-PLAYER = """
-import os, sys, time
-began = time.monotonic()
-with open(sys.argv[1], "rb") as file:
-    for number, data in enumerate(iter(lambda: file.read(40), b"")):
-        time.sleep(max(began + number / 2000 - time.monotonic(), 0))
-        if any(data):
-            os.write(1, data)
-"""
-
-
-def test_a_stalled_reader_costs_no_packet_in_an_outage():
-    missed = [set(range(1000, 13_000)), set(range(10_050, 20_000, 100))]
-    record("player", [PLAYER.encode()])
-    for station in (1, 2):
-        frames = (frame(station, n, b"%018d" % n) for n in range(20_000))
-        heard = (bytes(40) if n in missed[station - 1] else each for n, each in enumerate(frames))
-        record(f"station{station}", heard)
-    receivers = [f"exec {sys.executable} player station{station}" for station in (1, 2)]
-    process = start_blocked("--recovered", "late", *receivers)
-    time.sleep(7.5)
-    packets, report = finish(process)
-    lost = missed[0] & missed[1]
-    assert packets == [(n, b"%018d" % n) for n in range(20_000) if n not in lost], len(packets)
-    assert (report["packets"], report["recovered_packets"]) == (19_970, 0)
 
 
 def test_a_receiver_that_floods_its_pipes_still_times_out(flood):
@@ -101,7 +71,6 @@ def test_a_slow_reader_costs_a_stopping_receiver_no_frames(early, stall=0, pause
     assert packets == [(number, bytes(1000)) for number in range(2000)], len(packets)
 
 
-test_a_stalled_reader_costs_no_packet_in_an_outage()
 for stream in ["stdout", "stderr"]:
     test_a_slow_reader_times_nobody_out(stream, "cat fade rest")
     test_a_slow_reader_times_nobody_out(stream, "dd if=rest bs=1400")

@@ -68,16 +68,15 @@ def test_a_flood_from_another_receiver_holds_up_no_restart():
     assert restarts_and_exits(report)[1] == (0, "stopped")
 
 
-def test_a_signal_while_blocked_calls_off_a_restart_that_fell_due(stream):
+def test_a_signal_while_the_log_is_blocked_calls_off_a_restart_that_fell_due():
     record("a", [frame(1, 0)])
     command = receiver("one", "cat a; touch failed; exit 7", "exit 0")
-    process = start_blocked("--restarts", "1", command, stream=stream)
+    process = start_blocked("--restarts", "1", command, stream="stderr")
     wait_for_file(process, "failed")
     time.sleep(1.5)
     process.send_signal(signal.SIGTERM)
     time.sleep(0.2)
-    if stream == "stderr":
-        threading.Thread(target=process.stderr.read).start()
+    threading.Thread(target=process.stderr.read).start()
     packets, report = finish(process, exit_code=-signal.SIGTERM)
     assert packets == [(0, b"hi")] and report["ending"] == "interrupted"
     assert len(starts("one")) == 1 and report["stations"][0]["restarts"] == 0, report
@@ -112,8 +111,7 @@ test_a_receiver_that_is_killed_in_mid_frame()
 test_nothing_is_left_of_a_run_when_the_next_begins_or_the_pass_ends()
 test_no_error_line_spans_two_runs()
 test_a_flood_from_another_receiver_holds_up_no_restart()
-test_a_signal_while_blocked_calls_off_a_restart_that_fell_due("stdout")
-test_a_signal_while_blocked_calls_off_a_restart_that_fell_due("stderr")
+test_a_signal_while_the_log_is_blocked_calls_off_a_restart_that_fell_due()
 test_a_long_pass_in_which_each_station_fails_twice(run_length=2000, repeated=1000)
 # These stations get laps apart, so README.md's "Limits" has them resume within 16 packets.
 test_a_long_pass_in_which_each_station_fails_twice(run_length=30_000, repeated=10)

@@ -1,0 +1,88 @@
+#!/usr/bin/env -S python3 -B
+"""Runs the built program while its output waits for a reader, up to 64 MiB of it and beyond."""
+import json
+import os
+import subprocess
+import sys
+import time
+
+from helpers import COMMAND, finish, frame, record, start_blocked
+
+LARGEST = bytes(65513)
+
+# Writes a file of 40-byte frames, one for each packet from 0 up, by the clock at 2000 a second. A
+# packet that the station missed is 40 zeros.
+PLAYER = """
+import os, sys, time
+began = time.monotonic()
+with open(sys.argv[1], "rb") as file:
+    for number, data in enumerate(iter(lambda: file.read(40), b"")):
+        time.sleep(max(began + number / 2000 - time.monotonic(), 0))
+        if any(data):
+            os.write(1, data)
+"""
+
+
+def test_a_stalled_reader_costs_no_packet_in_an_outage():
+    missed = [set(range(1000, 13_000)), set(range(10_050, 20_000, 100))]
+    record("player", [PLAYER.encode()])
+    for station in (1, 2):
+        frames = (frame(station, n, b"%018d" % n) for n in range(20_000))
+        heard = (bytes(40) if n in missed[station - 1] else each for n, each in enumerate(frames))
+        record(f"station{station}", heard)
+    receivers = [f"exec {sys.executable} player station{station}" for station in (1, 2)]
+    process = start_blocked("--recovered", "late", *receivers)
+    time.sleep(7.5)
+    packets, report = finish(process)
+    lost = missed[0] & missed[1]
+    assert packets == [(n, b"%018d" % n) for n in range(20_000) if n not in lost], len(packets)
+    assert (report["packets"], report["recovered_packets"]) == (19_970, 0)
+
+
+def test_the_pass_goes_on_while_64_mib_are_waiting():
+    # A line has under 64 bytes besides its payload, so 512 of these are just under 64 MiB.
+    record("one", (frame(1, number, bytes(65_500)) for number in range(512)))
+    process = start_blocked("cat one")
+    deadline = time.monotonic() + 30
+    while "receiver ended" not in open("log").read():
+        assert time.monotonic() < deadline
+        time.sleep(0.05)
+    packets, _ = finish(process)
+    assert packets == [(number, bytes(65_500)) for number in range(512)]
+
+
+def test_beyond_64_mib_the_pass_waits_and_times_nobody_out():
+    record("fast", (frame(1, number, LARGEST) for number in range(602) if number != 600))
+    record("slow", [frame(2, 0, LARGEST)])
+    record("rest", [frame(2, 600, LARGEST), frame(2, 601, LARGEST)])
+    process = start_blocked("--timeout", "2s", "cat fast; touch all", "cat slow; sleep 1; cat rest")
+    time.sleep(3.5)
+    assert not os.path.exists("all")
+    packets, report = finish(process)
+    assert packets == [(number, LARGEST) for number in range(602)]
+    assert [station["timeouts"] for station in report["stations"]] == [0, 0]
+
+
+def test_a_stalled_reader_that_goes_away_ends_the_pass(count):
+    record("one", (frame(1, number, LARGEST) for number in range(count)))
+    process = start_blocked("cat one; sleep 60")
+    time.sleep(1)
+    process.stdout.close()
+    assert process.wait(30) == 3
+
+
+def test_no_record_lands_inside_a_line_when_the_log_shares_the_pipe():
+    # Every tenth packet is a gap, which is logged.
+    record("one", (frame(1, n, bytes(100)) for n in range(50_000) if n % 10 != 5))
+    streams = {"stdout": subprocess.PIPE, "stderr": subprocess.STDOUT}
+    process = subprocess.Popen(COMMAND + ["cat one"], **streams)
+    lines = [json.loads(line) for line in process.stdout]
+    assert process.wait() == 0 and sum("payload" in line for line in lines) == 45_000
+
+
+test_a_stalled_reader_costs_no_packet_in_an_outage()
+test_the_pass_goes_on_while_64_mib_are_waiting()
+test_beyond_64_mib_the_pass_waits_and_times_nobody_out()
+test_a_stalled_reader_that_goes_away_ends_the_pass(count=10)
+test_a_stalled_reader_that_goes_away_ends_the_pass(count=600)
+test_no_record_lands_inside_a_line_when_the_log_shares_the_pipe()
