@@ -1,5 +1,6 @@
 #!/usr/bin/env -S python3 -B
 """Runs the built program with its standard output sent to one of its other files."""
+import json
 import os
 import subprocess
 
@@ -19,4 +20,43 @@ def test_a_report_that_is_the_output_is_refused():
     assert os.path.getsize("out") == 0 and not os.path.exists("started")
 
 
+def files():
+    stats = {name: os.lstat(name) for name in os.listdir()}
+    return {name: (stat.st_ino, stat.st_size, stat.st_mtime_ns) for name, stat in stats.items()}
+
+
+def test_by_any_name_it_is_refused_and_no_file_changes(option, name):
+    options = {"--report": "report.json", "--recovered": "late", option: name}
+    before = files()
+    result = run(*(word for pair in options.items() for word in pair), output="out")
+    assert result.returncode == 2 and files() == before, (option, name, result)
+    assert [json.loads(line)["level"] for line in result.stderr.splitlines()] == ["error"]
+
+
+def test_a_file_of_its_own_gets_the_packets():
+    assert run("--report", "report.json", "--recovered", "late", output="own").returncode == 0
+    assert [len(open(name).readlines()) for name in ("own", "late")] == [2, 1]
+
+
+def test_a_device_may_be_shared():
+    result = run("--report", "report.json", "--recovered", os.devnull, output=os.devnull)
+    assert result.returncode == 0, result
+
+
 test_a_report_that_is_the_output_is_refused()
+
+record("out", [b"an earlier pass\n"])
+os.link("out", "hard")
+os.symlink("out", "soft")
+os.symlink(".", "here")
+names = ["out", "./out", os.path.abspath("out"), "hard", "soft", "here/out"]
+names += ["/dev/stdout", "/dev/fd/1"]
+for _ in range(2):  # The other two files exist only the second time.
+    for option in ["--report", "--recovered"]:
+        for name in names:
+            test_by_any_name_it_is_refused_and_no_file_changes(option, name)
+    record("report.json", [b"an earlier report\n"])
+    record("late", [b"an earlier packet\n"])
+
+test_a_file_of_its_own_gets_the_packets()
+test_a_device_may_be_shared()
