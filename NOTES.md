@@ -65,8 +65,7 @@ above take the choice of lap as given, and README.md's "Limits" says when it can
   `can't sync recovered packets` and the exit code is 3. The lines that were written still count as
   recovered, though the disk may lose them.
 - The file is emptied only once the `unfinished` report is saved. Any other name for the report,
-  such as a link to it, is refused as its own path is. A file that's also standard output isn't
-  checked for, and the owner accepts that it breaks rules 1 and 11.
+  such as a link to it, is refused as its own path is.
 
 ## Restarting
 - A station ends only with its receiver's last run. Until then it's waited for and times out like
@@ -101,6 +100,8 @@ above take the choice of lap as given, and README.md's "Limits" says when it can
   for each fragment until the pass ends, which takes about 40 MB for a million fragments.
 - A receiver's station id is the one in its first good frame. A frame with another id is corrupt.
 - Everything from a corrupt frame to the next marker counts as one corrupt frame.
+- Standard output is compared with the report and the `--recovered` file once, at the start, and
+  only if it's a regular file. If `/dev/stdout` can't be looked at, the pass goes ahead.
 - The report is saved as `unfinished` before the receivers start, replacing any earlier file. After
   `output_lost`, its `packets` includes some that didn't get out, and those that were still held
   are neither counted nor reported as gaps.

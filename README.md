@@ -24,6 +24,10 @@ pass couldn't start, and 3 if packets, recovered packets or the report couldn't 
 suspect pass exits with 4 in place of 0 or 1. After a signal, the program ends by that signal,
 unless the code is 3.
 
+If standard output is a regular file that's also the report or the `--recovered` file, by any name,
+the program logs the error `can't use standard output`, changes no file, and exits with 2. By then
+the shell's `>` has already emptied that file. Standard error isn't checked in this way.
+
 A pass is **suspect** once the stations' `conflict` counts add up to 100. It goes on and prints the
 same packets, but some may be lost or misnumbered though the gaps don't show it, so don't archive it
 unchecked.
@@ -52,9 +56,9 @@ into one archive, in order:
     tmp/reassemble --report report.json --recovered late.jsonl RECEIVER... > packets.jsonl
     sort -t: -k2,2n packets.jsonl late.jsonl > archive.jsonl
 
-FILE is created or emptied before the pass. It can't be the report, and **don't send standard output
-to it,** which isn't checked and would spoil both. The pass waits for each write, so a pipe or a
-disk that stalls holds it up. The fragments of lost packets stay in memory until the pass ends.
+FILE is created or emptied before the pass. It can't be the report. The pass waits for each write,
+so a pipe or a disk that stalls holds it up. The fragments of lost packets stay in memory until the
+pass ends.
 
 Recovery stops once the pass is suspect, or when a write to FILE fails. That logs the error
 `can't write recovered packets`, and leaves the packet an `incomplete` gap. The pass goes on.
@@ -253,6 +257,7 @@ log, and each station's part of the report.
 - test/run.py uses real processes, pipes and signals, and a pass of 200,000 packets.
 - test/recovery.py does so with `--recovered`, and gives it files that can't take a line.
 - test/restarts.py does so with `--restarts`, and looks for processes that a run left behind.
+- test/same_file.py sends the output to the report or the recovered file, by many names.
 - test/stalled.py stalls a real reader during an outage, and with 64 MiB waiting and more.
 - test/blocked.py leaves the output or the log unread. slow/stuck_output.py does so for the full
   minute after a signal, and is run by hand.

@@ -2,6 +2,7 @@ stet 55 sha384:26ddffcae810c9e652173bd82c143449b901fbec22662ef3d37be99e9c436ea6b
 
 // All that this program may access.
 limits src/main.stet
+  may read /dev/stdout
   may edit $--report, $--recovered
   may run sh -c *
   only src/receivers may use exec.any_program

@@ -59,11 +59,31 @@ fn create_recovered(path: Path, report_path: Path) -> RecoveredFile? {
   none
 }
 
+// Whether standard output is a regular file, which this path leads to. A failure to look counts as
+// no, since a bad path fails again when it's written, and a pass doesn't need /dev/stdout.
+fn is_output_file(path: Path) -> Bool {
+  tasks.uncanceled(forever, () => {
+    io.stat("/dev/stdout")?.kind == :file and io.is_same_file("/dev/stdout", path)
+  }) catch _ {
+    false
+  }
+}
+
+fn refuse_output(cause: LogLine) -> u8 {
+  logging.error("can't use standard output", [("cause", cause)])
+  2
+}
+
 fn run(options: Options) -> u8 {
   claim never uses Stdout except [Receivers.run]
 
-  var pass = Pass.new(options.receivers, options.timeout)
   report_path = options.report.path()
+  if is_output_file(report_path) { return refuse_output("it's the report") }
+  if options.recovered is some(file) and is_output_file(file.path()) {
+    return refuse_output("it's the file for recovered packets")
+  }
+
+  var pass = Pass.new(options.receivers, options.timeout)
 
   // A pass can't be repeated, so find out now if its report can't be saved.
   if not save(pass.report(:unfinished), report_path) { return 2 }
