@@ -22,6 +22,7 @@ import ./samples { encode }
 //     cut     sends the start of a long frame   deaf    sleeps, and ignores SIGTERM
 //     5=a     sends packet 5, holding "a"       5=a*6/2 sends "aaaaaa", in 2 fragments
 //     5:0/2=a sends that fragment, holding "a"  until_stopped waits for SIGTERM, and goes on
+//     5^100   sends only its first 100 bytes    5=echo9 sends it, holding two frames of station 9
 //
 // Otherwise a fragment's payload is its counter and index, as in "<5.0>". The first word is the
 // station's id. If the receiver is restarted, "|" comes between its runs, as in "1 5 exit=3 | 1 6".
@@ -68,7 +69,14 @@ fn frame_for(station: u16, word: Str) -> List<u8> {
     return copy encode(station, 0, 0, 1, List.filled(1000, u8(0)))[..20]
   }
 
-  (name, contents) = word.trim_suffix("!").cut('=')
+  if word.cut('^') is (whole, some(size)) { return copy frame_for(station, whole)[..number(size)] }
+  if word.strip_suffix("!") is some(sound) {
+    var bytes = frame_for(station, sound)
+    bytes[bytes.size - 1] ^= 1
+    return bytes
+  }
+
+  (name, contents) = word.cut('=')
   (counter, part) = name.cut(':')
   if part is none and contents is some(text) {
     return frames_holding(station, number(counter) % 16384, text)
@@ -76,12 +84,18 @@ fn frame_for(station: u16, word: Str) -> List<u8> {
 
   (index, count) = (part else "0/1").cut('/')
   payload = contents else "<{counter}.{index}>"
-  var bytes = encode(station, number(counter), number(index), number(count else "1"), payload)
-  if word.ends_with("!") { bytes[20] ^= 1 }
-  bytes
+  encode(station, number(counter), number(index), number(count else "1"), payload)
+}
+
+fn echo_of(station: u16) -> List<u8> {
+  encode(station, 5000, 0, 1, "z") + encode(station, 5001, 0, 1, "z")
 }
 
 fn frames_holding(station: u16, counter: u16, contents: Str) -> List<u8> {
+  if contents.strip_prefix("echo") is some(other) {
+    return encode(station, counter, 0, 1, echo_of(number(other)))
+  }
+
   (repeated, fragments) = contents.cut('/')
   (text, times) = repeated.cut('*')
   count = number(fragments else "1")
@@ -232,6 +246,31 @@ test "a receiver's last frame is cut short, and the whole ones behind it still c
     process = start_command("--report report.json '1 1 cut 2' '2 1 4 600s'")
     expect process.wait_for_exit(1s) is none
     expect payloads(process.stdout()) == ["<1.0>", "<2.0>", "<4.0>"]
+  })
+}
+
+test "frames in a damaged frame's payload aren't merged, and it counts as one" with scenarios {
+  on_machine(() => {
+    result = reassemble("'1 0=echo9! 250ms 1=a 2=echo1! 3=echo1 4=b 5=echo1!'")
+    expect result.exit_code == 0
+      and result.stdout.lines() == [
+        `{"sequence":0,"counter":1,"payload":"61"}`,
+        `{"sequence":2,"counter":3,"payload":"` + codec.hex(echo_of(1)) + `"}`,
+        `{"sequence":3,"counter":4,"payload":"62"}`,
+      ]
+
+    report = saved_report()
+    expect report.gaps == [Gap { sequence: 1, counter: 2, packets: 1, reason: :missing }]
+    expect report.stations.map(each => (each.station, each.frames))
+      == [(1, FrameCounts { total: 6, first: 3, corrupt: 3 })]
+  })
+}
+
+test "frames that take the place of a long frame's end are merged, even if they just fill it"
+    with scenarios {
+  on_machine(() => {
+    expect packets_from("'1 0=a 1=L*2000^1976 2=c 3=d 4=e 5=L*2000^1990 6=g 7=h 8=i'")
+      == "0=a 2=c 3=d 4=e 6=g 7=h 8=i"
   })
 }
 

@@ -96,6 +96,14 @@ def test_a_very_slow_station_that_rose_late_repeats_nothing():
     assert packets == [(number, b"%d" % number) for number in range(40_000)], len(packets)
 
 
+def test_a_frame_inside_a_damaged_one_is_not_written():
+    outer = frame(1, 0, frame(9, 5000, b"inner"))
+    record("one", [outer[:-1] + bytes([outer[-1] ^ 1])] + [frame(1, n) for n in range(1, 200)])
+    packets, report = finish(start("cat one"))
+    assert packets == [(sequence, b"hi") for sequence in range(199)], packets
+    assert (report["stations"][0]["station"], report["stations"][0]["frames"]["corrupt"]) == (1, 1)
+
+
 def test_a_long_pass():
     # Each station loses or damages a fifth of its frames, over twelve laps of the counter. One
     # starts so late that the others have finished.
@@ -138,4 +146,5 @@ test_a_signal_stops_the_receivers_and_writes_what_was_held()
 test_frames_that_a_receiver_flushes_as_it_stops_are_merged()
 test_a_closed_output_stops_all_of_a_receivers_processes_gently()
 test_a_very_slow_station_that_rose_late_repeats_nothing()
+test_a_frame_inside_a_damaged_one_is_not_written()
 test_a_long_pass()
