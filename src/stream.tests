@@ -129,3 +129,33 @@ test "a damaged stream reads the same in chunks as it does whole" (
   bytes = pieces.flat_map(bytes_of)
   expect read_all(bytes, chunk_size) == read_plainly(bytes)
 }
+
+// Harm that leaves a frame's header and its length as they were sent.
+type Harm = flipped(u16) | bad_counter | bad_index
+
+data Sent { counter: u8, payload: List<Piece>, harm: Harm? }
+
+// Returns the frame, and the one thing that has to be read for it.
+fn Sent.on_the_wire(self) -> (List<u8>, Text) {
+  payload = @payload.first_items(20).flat_map(bytes_of)
+  var bytes = encode(1, @counter, 0, 1, payload)
+  match @harm {
+    none => (bytes, "{@counter}")
+    some(:flipped(at)) => {
+      bytes[18 + Int(at) % (bytes.size - 18)] ^= 0x10
+      (bytes, "bad_check")
+    }
+    some(:bad_counter) => (encode(1, 16384, 0, 1, payload), "bad_counter")
+    some(:bad_index) => (encode(1, @counter, 1, 1, payload), "bad_index")
+  }
+}
+
+// This goes by what was sent, so it doesn't share the reader's rules.
+test "whatever the payloads hold, each frame that kept its length is read as one" (
+  sent: List<Sent>,
+  chunk_size: ChunkSize,
+) {
+  frames = sent.map(each => each.on_the_wire())
+  expect read_all(frames.flat_map(((bytes, _)) => bytes), chunk_size)
+    == frames.map(((_, word)) => word).join(" ")
+}
