@@ -29,6 +29,7 @@
 15. A receiver that replays an unbroken recording from its start has no packet written twice.
 16. While up to 64 MiB of output is waiting, a slow reader only delays the lines. It gets the same
     packets as a prompt one.
+17. Nothing inside a good frame, or a complete corrupt one, is merged as a frame.
 
 ## Choosing a lap
 These are the only guesses about laps, and no other is to be added. Payloads can repeat a lap apart,
@@ -99,7 +100,10 @@ above take the choice of lap as given, and README.md's "Limits" says when it can
 - Frames of a packet that's already printed are compared with it by a 64-bit checksum. One is kept
   for each fragment until the pass ends, which takes about 40 MB for a million fragments.
 - A receiver's station id is the one in its first good frame. A frame with another id is corrupt.
-- Everything from a corrupt frame to the next marker counts as one corrupt frame.
+- A corrupt frame is *complete* if its length is at least 22, its header's check value matches, a
+  whole marker or the end of the run comes right after that length, and no good frame, of any
+  station, ends exactly there. It counts as one corrupt frame. So does everything from any other
+  corrupt frame to the next marker. Either is logged without waiting for what follows it.
 - Standard output is compared with the report and the `--recovered` file once, at the start, and
   only if it's a regular file. If `/dev/stdout` can't be looked at, the pass goes ahead.
 - The report is saved as `unfinished` before the receivers start, replacing any earlier file. After

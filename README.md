@@ -78,6 +78,11 @@ Numbers are big-endian, and the check values are CRC-32, as in zlib.
 | 18 | length − 22 | Payload |
 | length − 4 | 4 | Check value of all the bytes before it |
 
+A corrupt frame is *complete* if its header's check value matches, a marker or the end of the run
+comes right after its stated length, and no good frame ends exactly there. Nothing inside it is
+used. After any other damage, bytes may have been lost, so the next frame is looked for from the
+damaged one's second byte.
+
 ## What it writes
 **Packets** go to standard output, one to a line, with the payload in hex. `sequence` numbers the
 pass's packets from 0, gaps included, and doesn't wrap.
@@ -157,6 +162,14 @@ or for the `--recovered` file.
 
 **Not every such pass is marked suspect.** Only conflicts count toward that. A packet that's written
 twice isn't one, and nor is one that's dropped where the old lap has a gap or the same payload.
+
+**Damage can be misjudged,** and that doesn't make a pass suspect either.
+- **A frame inside a payload is taken as real** if the frame around it has a damaged header, has
+  lost or gained bytes, or is followed by noise or a damaged marker. It can be written as a packet,
+  make the real ones too late, or give its receiver the wrong station id.
+- **Good frames are lost** if they follow a frame that lost its end, and its stated length happens to
+  end where a damaged frame or noise does, just before a marker or the end of the run. It then looks
+  complete.
 
 **A slow reader** has at most two minutes after a signal to take what's waiting, or the output is
 lost. And give the log a stream of its own: if it shares the output's, a record can land inside a
@@ -251,7 +264,8 @@ log, and each station's part of the report.
 - src/laps.tests compares drawn passes of many laps, outages, slow stations, replays and idle
   packets with what the satellite really sent, and checks that each packet that was heard whole is
   in one of the two outputs. The tests named "known limit" record what "Limits" describes.
-- src/stream.tests compares the reader with a plain one, on damaged streams in drawn chunks.
+- src/stream.tests compares the reader with a plain one, on damaged streams in drawn chunks, and
+  with what was sent, when payloads hold frames.
 - src/main.tests runs the command on a simulated machine. Its passes with faults check at every step
   that no packet is printed twice, and drawn passes have to come out the same if the reader stalls.
 - test/run.py uses real processes, pipes and signals, and a pass of 200,000 packets.

@@ -35,6 +35,9 @@ spec fn starts_with_frame(bytes: [u8]) -> Bool {
     and bytes.be32(length - 4) == crc.crc32(0, bytes[..length - 4])
 }
 
+// The length that the frame at the start of `bytes` gives for itself, which may be damaged.
+pub fn stated_length(bytes: [u8]) -> u16? { bytes.be16(4) }
+
 // Decodes the frame at the start of `bytes`, which may go on past its end.
 pub fn decode(bytes: [u8]) -> Decoded {
   claim never panics
@@ -53,7 +56,7 @@ pub fn decode(bytes: [u8]) -> Decoded {
 
   if bytes.size < marker.size { return :corrupt(:cut_short) }
   if bytes[..marker.size] != marker { return :corrupt(:no_marker) }
-  length = bytes.be16(4) else return :corrupt(:cut_short)
+  length = stated_length(bytes) else return :corrupt(:cut_short)
   if length < min_length { return :corrupt(:bad_length) }
   decode_within(bytes.first_items(length), length)
 }

@@ -3,12 +3,19 @@ import ./frame { Damage, Frame }
 
 pub type Item = good(Frame) | corrupt(Damage)
 
+type State =
+  | at_frame
+  // The unread bytes begin with all of a corrupt frame, which has been reported. What follows it
+  // will show whether it's complete.
+  | at_corrupt(length: Size)
+  // The bytes up to the next marker belong to a corrupt frame.
+  | searching
+
 pub type Reader {
   // The id in the first good frame, which all the others have to have too.
   pub readonly station: u16? = none,
   unread: List<u8> = [],
-  // True from a corrupt frame until the next marker. The bytes between belong to that frame.
-  is_searching: Bool = false,
+  state: State = :at_frame,
 }
 
 pub fn Reader.new() -> Reader { Reader {} }
@@ -30,14 +37,20 @@ pub fn Reader.finish(edit self) -> List<Item> {
 fn Reader.take_frames(edit self, has_ended: Bool) -> List<Item> {
   var items = List<Item>(), at = 0
   while at < @unread.size {
-    if @is_searching {
+    if @state is :at_corrupt(length) {
+      // Unless it's complete, bytes may have been lost, so the next frame can begin inside it.
+      at += if (is_complete(@unread[at..], length, has_ended) else break) { length } else { 1 }
+      @state = :searching
+    }
+
+    if @state is :searching {
       skipped = @unread[at..].find_bytes(frame.marker) else {
         at = max(at, @unread.size - (frame.marker.size - 1))  // A marker may have begun.
         break
       }
 
       at += skipped
-      @is_searching = false
+      @state = :at_frame
     }
 
     match take frame.decode(@unread[at..]) {
@@ -47,10 +60,13 @@ fn Reader.take_frames(edit self, has_ended: Bool) -> List<Item> {
       }
       :corrupt(:cut_short) if not has_ended => break
       :corrupt(damage) => {
-        // Bytes may have been lost, so the next frame can begin inside this one's stated length.
         items.push(:corrupt(damage))
-        at += 1
-        @is_searching = true
+        if damage is :bad_check | :bad_counter | :bad_index {  // Its header's check value matches.
+          @state = :at_corrupt(frame.stated_length(@unread[at..]) else panic("it has a header"))
+        } else {
+          at += 1
+          @state = :searching
+        }
       }
     }
   }
@@ -62,4 +78,28 @@ fn Reader.take_frames(edit self, has_ended: Bool) -> List<Item> {
 fn Reader.check_station(edit self, take found: Frame) -> Item {
   if @station is none { @station = found.station }
   if @station == found.station { :good(found) } else { :corrupt(:other_station) }
+}
+
+// Whether the corrupt frame at the start of `bytes` kept its length, so that all that's inside it
+// is its own. Returns none if that depends on bytes that are still to come.
+fn is_complete(bytes: [u8], length: Size, has_ended: Bool) -> Bool? {
+  next = bytes[length..].first_items(frame.marker.size)
+  if not frame.marker.starts_with(next) { return false }
+
+  // A frame in the payload would end before the check value. So this one took the place of its end.
+  if holds_good_frame(bytes[..length], ending_after: length - 1) { return false }
+
+  if next == frame.marker { true } else if has_ended { next.is_empty() } else { none }
+}
+
+// Whether a good frame begins after the first byte, and ends beyond this offset.
+fn holds_good_frame(bytes: [u8], ending_after: Int) -> Bool {
+  var at = 0
+  while bytes[at + 1..].find_bytes(frame.marker) is some(skipped) {
+    at += 1 + skipped
+    ends_there = frame.stated_length(bytes[at..]) is some(length) and at + length > ending_after
+    if ends_there and frame.decode(bytes[at..]) is :good(_, _) { return true }
+  }
+
+  false
 }

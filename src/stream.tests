@@ -1,3 +1,4 @@
+import crc
 import ./samples { encode }
 
 fn sample(counter: u16) -> List<u8> { encode(1, counter, 0, 1, "payload") }
@@ -42,6 +43,40 @@ test "a frame that lost its end doesn't take the next ones with it" {
   expect read_all(concat([long[..20], sample(2), sample(3)[..9]]), 7) == "cut_short 2 cut_short"
 }
 
+fn damaged_holder() -> List<u8> {
+  var bytes = encode(1, 1, 0, 1, sample(9))
+  bytes[bytes.size - 1] ^= 1
+  bytes
+}
+
+test "a corrupt frame is reported at once, and what follows it decides about its contents" {
+  var reader = Reader.new()
+  expect reader.add(damaged_holder()).map(describe) == ["bad_check"]
+  expect reader.add(frame.marker[..3]).is_empty()
+  expect reader.add(sample(2)[3..]).map(describe) == ["2"]
+}
+
+test "a good frame that ends at a corrupt one's stated length doesn't wait for what follows" {
+  var reader = Reader.new()
+  expect reader.add(bytes_of(:head_before(1)) + sample(2)).map(describe) == ["bad_check", "2"]
+}
+
+test "known limit: a frame in the payload is taken if the damage goes beyond its holder's bytes" {
+  bytes = each(
+    concat([damaged_holder(), "noise"]),
+    concat([damaged_holder(), frame.marker[..3]]),
+    concat([damaged_holder()[..50], sample(2)]),
+    concat([damaged_holder()[..8], "?", damaged_holder()[9..]]),
+  )
+
+  expect read_all(bytes, each(1, 100)).words().has("9")
+}
+
+test "known limit: good frames are lost if they and a damaged one just fill a frame's lost end" {
+  pieces: List<Piece> = [:head_before(2), :intact(1), :flipped(20), :intact(3)]
+  expect read_all(pieces.flat_map(bytes_of), each(1, 100)) == "bad_check 3"
+}
+
 test "a damaged length doesn't hold up the next frame" {
   var damaged = sample(1), reader = Reader.new()
   damaged[4] = 0xff
@@ -75,6 +110,7 @@ test "no noise costs a good frame" (before: List<u8>, between: List<u8>, chunk_s
 }
 
 type Offset = Int where 0 <= it < 29  // A sample has 29 bytes.
+type Samples = Int where 1 <= it <= 3
 type ChunkSize = Int where 1 <= it <= 100
 
 type Piece =
@@ -83,6 +119,7 @@ type Piece =
   | head(Offset)
   | tail(Offset)
   | long_head
+  | head_before(samples: Samples)  // It lacks just the bytes that so many samples would fill.
   | other_station
   | noise(List<u8>)
 
@@ -94,11 +131,25 @@ fn bytes_of(piece: Piece) -> List<u8> {
     :head(size) => bytes.truncate(size)
     :tail(from) => bytes.remove_range(0, from)
     :long_head => bytes = copy encode(1, 7, 0, 1, List.filled(100, u8(0)))[..20]
+    :head_before(samples) => bytes = copy encode(1, 7, 0, 1, List.filled(29 * samples, u8(0)))[..22]
     :other_station => bytes = encode(2, 7, 0, 1, "")
     :noise(noise) => bytes = noise
   }
 
   bytes
+}
+
+// Returns the length of the corrupt frame that begins the rest of a stream, if it's complete.
+fn complete_length(rest: [u8]) -> Int? {
+  length = Int(try rest.be16(4))
+  if not (22 <= length <= rest.size) or not rest.starts_with(frame.marker) { return none }
+  if rest.be32(14) != crc.crc32(0, rest[..14]) { return none }
+  if length < rest.size and not rest[length..].starts_with(frame.marker) { return none }
+  for at in 0..length {
+    if frame.decode(rest[at..]) is :good(_, size) and at + size == length { return none }
+  }
+
+  length
 }
 
 // Reads a whole stream by the rules in NOTES.md, with no chunks and nothing to carry between them.
@@ -113,7 +164,7 @@ fn read_plainly(bytes: [u8]) -> Text {
       }
       :corrupt(damage) => {
         words.push(damage.name)
-        at += 1
+        at += complete_length(bytes[at..]) else 1
         while at < bytes.size and not bytes[at..].starts_with(frame.marker) { at += 1 }
       }
     }
