@@ -23,6 +23,7 @@ import ./samples { encode }
 //     5=a     sends packet 5, holding "a"       5=a*6/2 sends "aaaaaa", in 2 fragments
 //     5:0/2=a sends that fragment, holding "a"  until_stopped waits for SIGTERM, and goes on
 //     5^100   sends only its first 100 bytes    5=echo9 sends it, holding two frames of station 9
+//     noise   sends 3 bytes of it
 //
 // Otherwise a fragment's payload is its counter and index, as in "<5.0>". The first word is the
 // station's id. If the receiver is restarted, "|" comes between its runs, as in "1 5 exit=3 | 1 6".
@@ -65,6 +66,7 @@ fn count_start(station: Str) -> Int {
 fn number(digits: Str) -> u16 { u16(digits.to_int() else panic("not a number: {digits}")) }
 
 fn frame_for(station: u16, word: Str) -> List<u8> {
+  if word == "noise" { return copy "???".bytes }
   if word == "cut" {
     return copy encode(station, 0, 0, 1, List.filled(1000, u8(0)))[..20]
   }
@@ -271,6 +273,28 @@ test "frames that take the place of a long frame's end are merged, even if they 
   on_machine(() => {
     expect packets_from("'1 0=a 1=L*2000^1976 2=c 3=d 4=e 5=L*2000^1990 6=g 7=h 8=i'")
       == "0=a 2=c 3=d 4=e 6=g 7=h 8=i"
+  })
+}
+
+test "a station isn't timed out while its good frames wait behind one that lost its end"
+    with scenarios {
+  // The second sends only 100 bytes of packet 1, and is the only one with packet 5.
+  (count, timeout, filler) = each((60, "5s", "x*18"), (16, "2s", "x"))
+  words = List.filled_by(count, packet => "{packet}={if packet == 1 { "L*2000" } else { filler }}")
+  one = words.filter(word => not word.starts_with("5=")).join(" 250ms ")
+  two = words.join(" 250ms ").replace("L*2000", "L*2000^100")
+  on_machine(() => {
+    result = reassemble("--timeout {timeout} '1 {one}' '2 {two}'")
+    expect result.exit_code == 0 and payloads(result.stdout).size == count
+    expect saved_report().stations.map(station => station.timeouts) == [0, 0]
+  })
+}
+
+test "noise and corrupt frames behind one that lost its end restart no timeout" with scenarios {
+  on_machine(() => {
+    junk = "250ms noise 250ms 1=b! ".repeat(7)
+    result = reassemble("--timeout 1s '1 0=a 2=c 3=d' '2 0=a 1=L*2000^100 {junk} 1=b 2=c 3=d'")
+    expect result.exit_code == 0 and payloads(result.stdout) == ["a", "c", "d"]
   })
 }
 
