@@ -89,6 +89,9 @@ above take the choice of lap as given, and README.md's "Limits" says when it can
   Packets lost before it, or after the newest, can't be seen and aren't reported.
 - A station's timeout runs only while it's behind the newest packet, so not before the pass, nor in
   a pause once it has caught up. A good frame restarts it, and makes a timed-out station live again.
+- So does a good frame of the station that arrives inside an unfinished frame: on arrival, and again
+  if it's merged. Until then, the station has got no further. If the receiver has no id yet, the
+  frame has to have the unfinished one's.
 - A timed-out receiver is left running. When a receiver's shell exits, anything that it left running
   in the background is killed.
 - A line that a receiver prints as an error is logged once it's complete. Only its first 1000 bytes

@@ -83,6 +83,9 @@ comes right after its stated length, and no good frame ends exactly there. Nothi
 used. After any other damage, bytes may have been lost, so the next frame is looked for from the
 damaged one's second byte.
 
+Good frames that arrive within an unfinished frame's stated length wait to be merged, since they
+could be its payload. Each one with the station's id restarts its timeout meanwhile.
+
 ## What it writes
 **Packets** go to standard output, one to a line, with the payload in hex. `sequence` numbers the
 pass's packets from 0, gaps included, and doesn't wrap.
@@ -170,6 +173,11 @@ twice isn't one, and nor is one that's dropped where the old lap has a gap or th
 - **Good frames are lost** if they follow a frame that lost its end, and its stated length happens to
   end where a damaged frame or noise does, just before a marker or the end of the run. It then looks
   complete.
+- **A frame that loses its end delays its station's next ones,** until its stated length of up to
+  65,535 bytes has come, or the run ends. While they keep coming, the output waits behind any hole,
+  which on a slow link can take minutes. If they pause for the timeout, the station times out, and
+  **packets that only it had are gaps,** though they had arrived. If the other stations get over 8192
+  packets ahead meanwhile, it's a station that's further behind.
 
 **A slow reader** has at most two minutes after a signal to take what's waiting, or the output is
 lost. And give the log a stream of its own: if it shares the output's, a record can land inside a
@@ -211,7 +219,8 @@ rule out that a packet in the wrong lap is written again under another number.
   difference, and adding up the report's counts, is only tested.
 - A station's time runs exactly while it's behind, and only its own good frames restart it. It times
   out at the first check after its full time, and the next check is due at the earliest deadline.
-  Reading the clock, and making that check on time, is only tested.
+  Finding the good frames that wait inside an unfinished one, reading the clock, and making that
+  check on time, is only tested.
 
 **The output and the report.**
 - Each line reads back as the packet that was merged, with its whole payload unchanged. The lines
@@ -266,6 +275,7 @@ log, and each station's part of the report.
   in one of the two outputs. The tests named "known limit" record what "Limits" describes.
 - src/stream.tests compares the reader with a plain one, on damaged streams in drawn chunks, and
   with what was sent, when payloads hold frames.
+- src/pass.tests checks a station's deadline while its frames wait behind one that lost its end.
 - src/main.tests runs the command on a simulated machine. Its passes with faults check at every step
   that no packet is printed twice, and drawn passes have to come out the same if the reader stalls.
 - test/run.py uses real processes, pipes and signals, and a pass of 200,000 packets.

@@ -35,8 +35,9 @@ spec fn starts_with_frame(bytes: [u8]) -> Bool {
     and bytes.be32(length - 4) == crc.crc32(0, bytes[..length - 4])
 }
 
-// The length that the frame at the start of `bytes` gives for itself, which may be damaged.
+// What the frame at the start of `bytes` says of itself, which may be damaged.
 pub fn stated_length(bytes: [u8]) -> u16? { bytes.be16(4) }
+pub fn stated_station(bytes: [u8]) -> u16? { bytes.be16(6) }
 
 // Decodes the frame at the start of `bytes`, which may go on past its end.
 pub fn decode(bytes: [u8]) -> Decoded {

@@ -515,6 +515,22 @@ fn Merger.was_written(self, place: Int) -> Bool {
   sequence >= if earlier_gaps.last() is some(gap) { gap.sequence + gap.packets } else { 0 }
 }
 
+// Notes that a station has sent a good frame which can't be taken yet.
+pub fn Merger.hear(edit self, sender: Size, now: Duration) {
+  require sender < @stations.size
+  claim identical(self, Merger { ..old self, stations: @stations })
+
+  // It's live, with its full time again, but has got no further.
+  spec was = (old @stations)[sender]
+  spec awaited_since = if was.awaited_since is none { none } else { some(now) }
+  claim @stations
+    == (old @stations).with_item_at(sender, Station { ..was, state: :live, awaited_since })
+
+  edit station = @stations[sender]
+  station.state = :live
+  if station.awaited_since is not none { station.awaited_since = now }
+}
+
 // Notes that a station's next frames are from a new run of its receiver.
 pub fn Merger.restart(edit self, sender: Size) {
   require sender < @stations.size

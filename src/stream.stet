@@ -1,7 +1,9 @@
 // Cuts one receiver's output into frames, however it's split into chunks.
 import ./frame { Damage, Frame }
 
-pub type Item = good(Frame) | corrupt(Damage)
+// `held` says that a good frame of the station has just come, but has to wait, since it could be
+// the payload of an unfinished one.
+pub type Item = good(Frame) | corrupt(Damage) | held
 
 type State =
   | at_frame
@@ -23,7 +25,19 @@ pub fn Reader.new() -> Reader { Reader {} }
 // Returns the frames that this chunk completes.
 pub fn Reader.add(edit self, chunk: [u8]) -> List<Item> {
   @unread.extend(chunk)
-  @take_frames(has_ended: false)
+  var items = @take_frames(has_ended: false)
+  if @has_just_held_a_frame(new_bytes: chunk.size) { items.push(:held) }
+  items
+}
+
+fn Reader.has_just_held_a_frame(self, new_bytes: Size) -> Bool {
+  old_bytes = @unread.size - new_bytes
+  was_ever_unfinished = @state is :at_frame or old_bytes > 0
+
+  // Until the receiver has an id, it's taken from the unfinished frame's header, which is sound.
+  stated = frame.stated_station(@unread) else return false
+  station = @station else stated
+  was_ever_unfinished and holds_good_frame(@unread, old_bytes, found => found.station == station)
 }
 
 // Returns what's left at the end of the stream. A frame that was cut short may hide whole ones.
@@ -87,18 +101,20 @@ fn is_complete(bytes: [u8], length: Size, has_ended: Bool) -> Bool? {
   if not frame.marker.starts_with(next) { return false }
 
   // A frame in the payload would end before the check value. So this one took the place of its end.
-  if holds_good_frame(bytes[..length], ending_after: length - 1) { return false }
+  if holds_good_frame(bytes[..length], length - 1, _ => true) { return false }
 
   if next == frame.marker { true } else if has_ended { next.is_empty() } else { none }
 }
 
-// Whether a good frame begins after the first byte, and ends beyond this offset.
-fn holds_good_frame(bytes: [u8], ending_after: Int) -> Bool {
+// Whether a wanted good frame begins after the first byte, and ends beyond this offset.
+fn holds_good_frame(bytes: [u8], ending_after: Int, is_wanted: fn(Frame) -> Bool) -> Bool {
   var at = 0
   while bytes[at + 1..].find_bytes(frame.marker) is some(skipped) {
     at += 1 + skipped
     ends_there = frame.stated_length(bytes[at..]) is some(length) and at + length > ending_after
-    if ends_there and frame.decode(bytes[at..]) is :good(_, _) { return true }
+    if ends_there and frame.decode(bytes[at..]) is :good(found, _) and is_wanted(found) {
+      return true
+    }
   }
 
   false
