@@ -17,7 +17,8 @@
 6. Decoding a frame never reads beyond its stated length, and a damaged frame is never used.
 7. A copy from the lap before, as defined below, never moves the newest packet on, and is never
    written again.
-8. A station that keeps up with the pass loses no packet because its payloads repeat.
+8. A station that keeps up with the pass loses no packet because its payloads repeat, unless a new
+   run of its receiver is taken for a replay.
 9. The report says `suspect` exactly when its conflicts add up to 100 or more.
 10. With `--recovered`, until the pass is suspect or a write fails, no packet is lost whose
     fragments have all come and agree on the count. No other is ever recovered.
@@ -112,8 +113,8 @@ above take the choice of lap as given, and README.md's "Limits" says when it can
 - The report is saved as `unfinished` before the receivers start, replacing any earlier file. After
   `output_lost`, its `packets` includes some that didn't get out, and those that were still held
   are neither counted nor reported as gaps.
-- Each write to the output takes all the lines that are waiting. The pass is held up while over
-  64 MiB more wait behind it, or while the log or the `--recovered` file is blocked. Receivers aren't
+- Each write to the output takes all the lines that are waiting. The pass is held up while over 64
+  MiB more wait behind it, or while the log or the `--recovered` file is blocked. Receivers aren't
   read then, and however long that lasts, it counts as at most 100 ms of a station's timeout.
 - The last report is saved once the output has taken every line, or is lost.
 - At SIGINT, SIGTERM or SIGHUP, receivers get 2 s to exit, and a write that has begun gets 60 s.

@@ -93,14 +93,14 @@ pass's packets from 0, gaps included, and doesn't wrap.
     {"sequence":11,"counter":1,"payload":"7061636b6574203136333835"}
 
 If their reader stalls, the lines wait in memory and the pass goes on. Beyond 64 MiB of them, the
-pass may wait too.
+pass may wait too. Waiting lines can take about twice that much memory.
 
 **The log** goes to standard error as JSON lines: gaps, timeouts, frames that were corrupt,
 conflicting or too late, each `packet recovered`, and what the receivers print as errors. The error
 `pass is suspect` is logged once, at the 100th conflict.
 
-**The report** is JSON. Its `ending` is `finished`, `interrupted`, `output_lost`, or `unfinished`
-if the program is still running or was killed. `suspect` is true or false. `packets` counts the lines
+**The report** is JSON. Its `ending` is `finished`, `interrupted`, `output_lost`, or `unfinished` if
+the program is still running or was killed. `suspect` is true or false. `packets` counts the lines
 of standard output, and `recovered_packets` those of FILE. `gaps` and `lost_packets` give what's
 still lost at the end. Each gap has its first `sequence` and `counter`, its number of `packets`, and
 a `reason`: `missing`, `incomplete`, or `disputed` if its fragments disagreed on the count. A lost
@@ -140,9 +140,9 @@ Beyond them the program has to guess the lap, by the rules in NOTES.md, and it c
   it stopped. Or else it has to be less than 16,368 behind, and begin with a fragment that another
   station has brought in time. If it doesn't, or its payloads keep conflicting, **its packets can be
   written twice,** the second time a lap later, and the real packets with those numbers are lost.
-- **A replay** is followed from its first frame as a station that's further behind is, so it too can
-  lose its lap if its payloads keep conflicting, or if it skips over 8190 packets, or over 16 after a
-  stall.
+- **A replay** is followed from its first frame as a station that's further behind is, so **its
+  packets can be written twice** if its payloads keep conflicting, even in an unbroken recording, or
+  if it skips over 8190 packets, or over 16 after a stall.
 - **Any other restarted receiver** is the same station after a stall. If it sends again what an
   earlier run sent, from more than 8192 packets behind the newest, **those packets can be written
   twice** too. That includes a replay whose first frame is lost or damaged in only one of its runs.
@@ -160,8 +160,8 @@ of an old gap,** or a negative one, and be joined to that packet's fragments.
 
 **Recordings that are replayed at full speed can exceed these limits,** as with `cat`, since one
 station can get half a lap ahead of another in a few milliseconds. Play them at the downlink's pace.
-So can the receivers' backlogs after the pass has had to wait, for over 64 MiB of output, for the log
-or for the `--recovered` file.
+The receivers' backlogs can do the same after the pass has had to wait, for over 64 MiB of output,
+for the log or for the `--recovered` file.
 
 **Not every such pass is marked suspect.** Only conflicts count toward that. A packet that's written
 twice isn't one, and nor is one that's dropped where the old lap has a gap or the same payload.
@@ -170,14 +170,14 @@ twice isn't one, and nor is one that's dropped where the old lap has a gap or th
 - **A frame inside a payload is taken as real** if the frame around it has a damaged header, has
   lost or gained bytes, or is followed by noise or a damaged marker. It can be written as a packet,
   make the real ones too late, or give its receiver the wrong station id.
-- **Good frames are lost** if they follow a frame that lost its end, and its stated length happens to
-  end where a damaged frame or noise does, just before a marker or the end of the run. It then looks
-  complete.
+- **Good frames are lost** if they follow a frame that lost its end, and its stated length happens
+  to end where a damaged frame or noise does, just before a marker or the end of the run. It then
+  looks complete.
 - **A frame that loses its end delays its station's next ones,** until its stated length of up to
   65,535 bytes has come, or the run ends. While they keep coming, the output waits behind any hole,
   which on a slow link can take minutes. If they pause for the timeout, the station times out, and
-  **packets that only it had are gaps,** though they had arrived. If the other stations get over 8192
-  packets ahead meanwhile, it's a station that's further behind.
+  **packets that only it had are gaps,** though they had arrived. If the other stations get over
+  8192 packets ahead meanwhile, it's a station that's further behind.
 
 **A slow reader** has at most two minutes after a signal to take what's waiting, or the output is
 lost. And give the log a stream of its own: if it shares the output's, a record can land inside a
