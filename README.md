@@ -124,9 +124,9 @@ and these `frames`:
 The counter starts again every 16,384 packets, which is a *lap*, and nothing in a frame says which
 lap it's from. While every station keeps within these limits, each packet gets its right number,
 even if payloads repeat. The one exception is a live run that happens to begin on a later lap's
-repeat of its receiver's very first frame, such as an idle packet. It's taken for a replay, and until
-its payloads differ from that lap's, **its packets are dropped, or are written under the numbers of
-old holes.**
+repeat of its receiver's very first frame, such as an idle packet. It's taken for a replay, and
+until its payloads differ from that lap's, **its packets are dropped, or are written under the
+numbers of old holes.**
 
 | | At most |
 |-|-|

@@ -10,14 +10,14 @@ from helpers import COMMAND, finish, frame, record, start_blocked
 
 LARGEST = bytes(65513)
 
-# Writes a file of 40-byte frames, one for each packet from 0 up, by the clock at 2000 a second. A
-# packet that the station missed is 40 zeros.
+# Writes a file of 40-byte frames, one for each packet from 0 up, at 2000 a second from the given
+# time on. A packet that the station missed is 40 zeros.
 PLAYER = """
 import os, sys, time
-began = time.monotonic()
+began = float(sys.argv[2])
 with open(sys.argv[1], "rb") as file:
     for number, data in enumerate(iter(lambda: file.read(40), b"")):
-        time.sleep(max(began + number / 2000 - time.monotonic(), 0))
+        time.sleep(max(began + number / 2000 - time.time(), 0))
         if any(data):
             os.write(1, data)
 """
@@ -30,9 +30,13 @@ def test_a_stalled_reader_costs_no_packet_in_an_outage():
         frames = (frame(station, n, b"%018d" % n) for n in range(20_000))
         heard = (bytes(40) if n in missed[station - 1] else each for n, each in enumerate(frames))
         record(f"station{station}", heard)
-    receivers = [f"exec {sys.executable} player station{station}" for station in (1, 2)]
+
+    # Station 1 times out in its outage, so it has to be back before station 2 passes packet 13,050.
+    # That's only 25 ms later, and a lead keeps it so on a busy machine.
+    play, began = f"exec {sys.executable} player", time.time() + 0.5
+    receivers = [f"{play} station1 {began}", f"{play} station2 {began + 0.3}"]
     process = start_blocked("--recovered", "late", *receivers)
-    time.sleep(7.5)
+    time.sleep(began + 7.5 - time.time())
     packets, report = finish(process)
     lost = missed[0] & missed[1]
     assert packets == [(n, b"%018d" % n) for n in range(20_000) if n not in lost], len(packets)
@@ -52,11 +56,14 @@ def test_the_pass_goes_on_while_64_mib_are_waiting():
 
 
 def test_beyond_64_mib_the_pass_waits_and_times_nobody_out():
-    record("fast", (frame(1, number, LARGEST) for number in range(602) if number != 600))
+    # The rest comes once packet 0's write has begun, so that it all waits behind that.
+    record("first", [frame(1, 0, LARGEST)])
+    record("fast", (frame(1, number, LARGEST) for number in range(1, 602) if number != 600))
     record("slow", [frame(2, 0, LARGEST)])
     record("rest", [frame(2, 600, LARGEST), frame(2, 601, LARGEST)])
-    process = start_blocked("--timeout", "2s", "cat fast; touch all", "cat slow; sleep 1; cat rest")
-    time.sleep(3.5)
+    fast = "cat first; until [ -e begun ]; do sleep 0.05; done; sleep 0.5; cat fast; touch all"
+    process = start_blocked("--timeout", "2s", fast, "cat slow; touch begun; sleep 1.5; cat rest")
+    time.sleep(4)
     assert not os.path.exists("all")
     packets, report = finish(process)
     assert packets == [(number, LARGEST) for number in range(602)]
