@@ -1,11 +1,5 @@
 # Notes
 
-## Open questions
-- Should a replay stay in its lap even if its payloads conflict? It goes on as a far-behind station
-  does, so two conflicting packets close together move it to the newest lap, and its packets can
-  then be written twice, against rule 15. Holding it there would instead lose the rest of a live run
-  that was wrongly taken for a replay. For now it moves, and README.md warns of it.
-
 ## Rules that always hold
 1. No packet is written twice, and standard output is in counter order.
 2. A packet is written only when all of its fragments are present and agree on the count.
@@ -27,7 +21,8 @@
     with 0.
 13. A receiver never has two runs at once, and none is left running when the pass ends.
 14. Once the program has had a signal or has lost its output, nothing is started again.
-15. A receiver that replays an unbroken recording from its start has no packet written twice.
+15. A receiver that replays an unbroken recording from its start has no packet written twice, unless
+    its payloads keep conflicting. The replay then leaves its lap, as any station's stream would.
 16. While up to 64 MiB of output is waiting, a slow reader only delays the lines. It gets the same
     packets as a prompt one.
 17. Nothing inside a good frame, or a complete corrupt one, is merged as a frame.
@@ -76,8 +71,8 @@ above take the choice of lap as given, and README.md's "Limits" says when it can
 - The second before a restart begins when the failure is noticed. While the pass is held up, as
   below, no failure is noticed and nothing is started.
 - No frame and no line of errors spans two runs.
-- `exit` is null for a run that was still going when the output was lost, even if an earlier run
-  failed.
+- The report leaves out `exit` for a run that was still going when the output was lost, even if an
+  earlier run failed.
 - An N that doesn't fit in 63 bits is refused.
 
 ## Other rules
