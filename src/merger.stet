@@ -35,7 +35,7 @@ const small_step = 16
 type State = live | timed_out | ended
 
 // A receiver's current run. Once it's restarted, its next good frame decides between the other two.
-type Run = ordinary | restarted | replay(reached: Int)
+type Run = ordinary | restarted | replay(position: Int)
 
 // A receiver's very first good frame, by which a replay is known.
 data Opening { place: Int, fragment: Fragment }
@@ -43,7 +43,7 @@ data Opening { place: Int, fragment: Fragment }
 // Times are measured from the start of the run.
 data Station {
   state: State = :live,
-  reached: Int? = none,            // The furthest place that it has sent a good frame of.
+  furthest: Int? = none,           // The furthest place that it has sent a good frame of.
   newest_when_heard: Int? = none,  // The newest place, as of its last good frame.
   last_conflict: Int? = none,      // The place of its latest frame that was a conflict.
   // Since when it has been both silent and behind the newest packet. Silence alone doesn't count,
@@ -53,9 +53,9 @@ data Station {
   run: Run = :ordinary,
 }
 
-// Where its stream has got to, for choosing a lap. Gaps and timeouts go by `reached`.
+// Where its stream has got to, for choosing a lap. Gaps and timeouts go by `furthest`.
 fn Station.position(self) -> Int? {
-  if @run is :replay(reached) { reached } else { @reached }
+  if @run is :replay(position) { position } else { @furthest }
 }
 
 // If this frame begins a replay, returns the place that it had the first time.
@@ -70,14 +70,14 @@ fn Station.advance(edit self, frame: Frame, place: Int) {
   @run = match @run {
     :ordinary => :ordinary
     :restarted => if @replay_start(frame) is none { :ordinary } else { :replay(place) }
-    :replay(reached) => :replay(max(reached, place))
+    :replay(position) => :replay(max(position, place))
   }
 
-  @reached = max(@reached else place, place)
+  @furthest = max(@furthest else place, place)
   if @opening is none { @opening = Opening { place, fragment: frame.fragment } }
 }
 
-fn Station.is_behind(self, newest: Int) -> Bool { not (@reached is some(at) and at >= newest) }
+fn Station.is_behind(self, newest: Int) -> Bool { not (@furthest is some(at) and at >= newest) }
 
 fn Station.was_heard_lately(self, newest: Int) -> Bool {
   @newest_when_heard is some(heard) and newest - heard < long_silence
@@ -116,7 +116,7 @@ fn Station.deadline(self, timeout: Duration) -> Duration? {
 
 // Whether the station can't be expected to send anything more for this place.
 fn Station.is_done_with(self, place: Int) -> Bool {
-  @state is not :live or (@reached is some(reached) and reached > place)
+  @state is not :live or (@furthest is some(furthest) and furthest > place)
 }
 
 // Covers the count and the payload. It isn't a CRC, since a payload may end with its own, and all
@@ -162,26 +162,28 @@ pub type Merger {
   }
 
   claim every station in @stations {
-    if station.reached is some(reached) {
-      @newest is some(newest) and reached <= newest and (@first < @next or @first <= reached)
+    if station.furthest is some(furthest) {
+      @newest is some(newest) and furthest <= newest and (@first < @next or @first <= furthest)
     }
   }
 
   // A replay goes back, and never ahead of where its station has been.
   claim every station in @stations {
     if station.opening is some(opening) {
-      station.reached is some(reached) and opening.place <= reached
+      station.furthest is some(furthest) and opening.place <= furthest
     }
   }
 
   claim every station in @stations {
-    if station.run is :replay(position) { station.reached is some(reached) and position <= reached }
+    if station.run is :replay(position) {
+      station.furthest is some(furthest) and position <= furthest
+    }
   }
 
   // No station that's behind is waited for without a time limit, and no other has its time run.
   claim every station in @stations {
     (station.awaited_since is not none)
-      == (@newest is some(newest) and (station.reached is none or station.reached != newest))
+      == (@newest is some(newest) and (station.furthest is none or station.furthest != newest))
   }
 
 pub fn Merger.new(station_count: Size, timeout: Duration) -> Merger {
@@ -228,7 +230,7 @@ pub fn Merger.accept(edit self, sender: Size, take frame: Frame, now: Duration) 
   // The frame goes where `place_of` says. That may move its station and the newest packet on.
   spec target = old @place_of(@stations[sender], frame)
   claim @newest == max((old @newest) else target, target)
-  claim @stations[sender].reached == max((old @stations)[sender].reached else target, target)
+  claim @stations[sender].furthest == max((old @stations)[sender].furthest else target, target)
   claim @stations[sender].newest_when_heard == @newest
   claim @stations[sender].last_conflict
     == if result.arrival is :conflict {
@@ -288,7 +290,7 @@ pub fn Merger.accept(edit self, sender: Size, take frame: Frame, now: Duration) 
   // unless its station has been past it.
   claim if old @newest is some(before) and @newest is some(after) and after > before + 16 {
     (old @checksums).get((after - 16384, old frame.fragment.index)) != old checksum(frame.fragment)
-      or (was.position() is some(furthest) and furthest > after - 16384)
+      or (was.position() is some(position) and position > after - 16384)
   }
 
   // A frame that goes where its fragment was already taken adds nothing, so it isn't written again.
@@ -360,8 +362,8 @@ pub fn Merger.accept(edit self, sender: Size, take frame: Frame, now: Duration) 
   }
 
   // A station gets no further than a counter that it sent.
-  claim @stations[sender].reached == (old @stations)[sender].reached
-    or (@stations[sender].reached is some(place) and place.floor_mod(16384) == old frame.counter)
+  claim @stations[sender].furthest == (old @stations)[sender].furthest
+    or (@stations[sender].furthest is some(place) and place.floor_mod(16384) == old frame.counter)
 
   // The sender is live, with its full time again. No other station is moved on. Its timer may start
   // now, but one that's running is left alone.
@@ -601,7 +603,7 @@ spec fn Merger.has_whole(self, place: Int) -> Bool {
 
 spec fn Merger.could_still_get(self, place: Int) -> Bool {
   any station in @stations {
-    station.state is :live and not (station.reached is some(reached) and reached > place)
+    station.state is :live and not (station.furthest is some(furthest) and furthest > place)
   }
 }
 
@@ -610,7 +612,7 @@ spec fn Merger.is_all_settled(self) -> Bool { @newest is none or @newest == @nex
 // The only reasons to hold a packet or a gap back.
 pub spec fn Merger.has_to_wait(self) -> Bool {
   awaits_a_first_frame = any station in @stations {
-    station.state is :live and station.reached is none
+    station.state is :live and station.furthest is none
   }
 
   @is_all_settled()
@@ -659,7 +661,7 @@ pub fn Merger.settle_next(edit self) -> Settled? {
 
   claim if result is some(:gap(_, _)) {
     every station in @stations {
-      station.state is not :live or (station.reached is some(reached) and reached >= @next)
+      station.state is not :live or (station.furthest is some(furthest) and furthest >= @next)
     }
   }
 

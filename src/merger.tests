@@ -222,13 +222,13 @@ test "a live station can follow another over a long gap" {
   expect merger.send(0, [8000]) == "" and merger.send(1, [8300]) == "missing:1+7999 8000"
 }
 
-// A station has got to `reached`, and was last heard when the newest packet was `heard`. Returns by
-// how many laps its next frame, of `packet`, is misplaced.
-fn laps_off(reached: Int, heard: Int, newest: Int, packet: Int) -> Int {
+// A station has got to `furthest`, and was last heard when the newest packet was `heard`. Returns
+// by how many laps its next frame, of `packet`, is misplaced.
+fn laps_off(furthest: Int, heard: Int, newest: Int, packet: Int) -> Int {
   merger = Merger { timeout: 5s, stations: [], newest }
   fragment = Fragment { index: 0, count: 1, payload: [] }
   frame = Frame { station: 0, counter: counter.at(packet), fragment }
-  place = merger.place_of(Station { reached, newest_when_heard: heard }, frame)
+  place = merger.place_of(Station { furthest, newest_when_heard: heard }, frame)
   (place - packet) / 16384
 }
 
