@@ -1,5 +1,9 @@
 // Merges the stations' frames, and settles each packet in turn as whole or as a gap. It uses no
 // ports, so its rules can be proved. Packets are kept by their place (see counter.stet).
+//
+// One part chooses each frame's place, and the other says which stations a gap has to wait for.
+part merger/laps, merger/timeouts
+
 import xxh
 import ./assembly { Assembly }
 import ./counter { Counter }
@@ -27,96 +31,20 @@ pub table Arrival | is_late: Bool {
 pub data Receipt { arrival: Arrival, late: LateFragment? = none }
 pub data LateFragment { sequence: Int, counter: Counter, fragment: Fragment }
 
-// These are numbers of packets, for choosing a station's lap.
-const long_silence = 4096
-const max_step_back = 1024
-const small_step = 16
-
-type State = live | timed_out | ended
-
-// A receiver's current run. Once it's restarted, its next good frame decides between the other two.
-type Run = ordinary | restarted | replay(position: Int)
-
-// A receiver's very first good frame, by which a replay is known.
-data Opening { place: Int, fragment: Fragment }
-
-// Times are measured from the start of the run.
 data Station {
-  state: State = :live,
-  furthest: Int? = none,           // The furthest place that it has sent a good frame of.
+  furthest: Int? = none,  // The furthest place that it has sent a good frame of.
+
+  // These are for choosing its lap.
+  run: Run = :ordinary,
+  opening: Opening? = none,
   newest_when_heard: Int? = none,  // The newest place, as of its last good frame.
   last_conflict: Int? = none,      // The place of its latest frame that was a conflict.
+
+  // These are for timing it.
+  state: State = :live,
   // Since when it has been both silent and behind the newest packet. Silence alone doesn't count,
   // or a pause in the downlink would time out the slower stations just before they're needed.
   awaited_since: Duration? = none,
-  opening: Opening? = none,
-  run: Run = :ordinary,
-}
-
-// Where its stream has got to, for choosing a lap. Gaps and timeouts go by `furthest`.
-fn Station.position(self) -> Int? {
-  if @run is :replay(position) { position } else { @furthest }
-}
-
-// If this frame begins a replay, returns the place that it had the first time.
-fn Station.replay_start(self, frame: Frame) -> Int? {
-  opening = try @opening
-  is_same = counter.at(opening.place) == frame.counter and opening.fragment == frame.fragment
-  if @run is :restarted and is_same { opening.place } else { none }
-}
-
-// Notes a good frame, and where it was put.
-fn Station.advance(edit self, frame: Frame, place: Int) {
-  @run = match @run {
-    :ordinary => :ordinary
-    :restarted => if @replay_start(frame) is none { :ordinary } else { :replay(place) }
-    :replay(position) => :replay(max(position, place))
-  }
-
-  @furthest = max(@furthest else place, place)
-  if @opening is none { @opening = Opening { place, fragment: frame.fragment } }
-}
-
-fn Station.is_behind(self, newest: Int) -> Bool { not (@furthest is some(at) and at >= newest) }
-
-fn Station.was_heard_lately(self, newest: Int) -> Bool {
-  @newest_when_heard is some(heard) and newest - heard < long_silence
-}
-
-// Whether a step of this many packets continues the station's stream. After a long silence it may
-// have missed a lap, so it has to resume about where it stopped, as it does when a stalled link
-// delivers its backlog.
-fn Station.carries_on(self, step: Int, newest: Int) -> Bool {
-  if @was_heard_lately(newest) { step >= -max_step_back } else { step.abs() <= small_step }
-}
-
-// Whether a conflict at this place would be one odd packet in an unbroken stream. Any other shows
-// that the station isn't in this lap.
-fn Station.is_lone_conflict(self, place: Int, step: Int, newest: Int) -> Bool {
-  follows_another = @last_conflict is some(other) and 0 < (place - other).abs() <= small_step
-  @was_heard_lately(newest) and step.abs() <= small_step and not follows_another
-}
-
-// The same two rules for claims, in the numbers that NOTES.md gives.
-spec fn Station.may_step(self, step: Int, newest: Int) -> Bool {
-  was_heard_lately = @newest_when_heard is some(heard) and newest - heard < 4096
-  -16 <= step <= 16 or (was_heard_lately and -1024 <= step < 8192)
-}
-
-spec fn Station.may_conflict(self, place: Int, step: Int, newest: Int) -> Bool {
-  @newest_when_heard is some(heard)
-    and newest - heard < 4096
-    and -16 <= step <= 16
-    and not (@last_conflict is some(other) and other != place and -16 <= place - other <= 16)
-}
-
-fn Station.deadline(self, timeout: Duration) -> Duration? {
-  if @state is :live { (try @awaited_since) + timeout } else { none }
-}
-
-// Whether the station can't be expected to send anything more for this place.
-fn Station.is_done_with(self, place: Int) -> Bool {
-  @state is not :live or (@furthest is some(furthest) and furthest > place)
 }
 
 // Covers the count and the payload. It isn't a CRC, since a payload may end with its own, and all
@@ -386,16 +314,9 @@ pub fn Merger.accept(edit self, sender: Size, take frame: Frame, now: Duration) 
 
   newest_place = max(@newest else place, place)
   @newest = newest_place
-  edit heard = @stations[sender]
-  heard.advance(frame, place)
-  heard.newest_when_heard = newest_place
-  heard.state = :live
-  heard.awaited_since = none
-  for edit station in @stations {
-    if station.awaited_since is none and station.is_behind(newest_place) {
-      station.awaited_since = now
-    }
-  }
+  @stations[sender].advance(frame, place, newest_place)
+  @stations[sender].reset_timer()
+  for edit station in @stations { station.start_timer_if_behind(newest_place, now) }
 
   key = (place, frame.fragment.index)
   sum = checksum(frame.fragment)
@@ -425,176 +346,12 @@ pub fn Merger.accept(edit self, sender: Size, take frame: Frame, now: Duration) 
   Receipt { arrival }
 }
 
-// Whether something else was taken as this fragment of the packet at `place`.
-fn Merger.differs(self, place: Int, fragment: Fragment) -> Bool {
-  claim result
-    == (@checksums.has((place, fragment.index))
-      and @checksums.get((place, fragment.index)) != checksum(fragment))
-
-  @checksums.get((place, fragment.index)) is some(taken) and taken != checksum(fragment)
-}
-
-// A frame goes to its usual place, unless it begins a replay, or that's a jump ahead and it's a
-// copy from the lap before, which its station hasn't got past. The packet may really be a new one:
-// see README.md.
-fn Merger.place_of(self, station: Station, frame: Frame) -> Int {
-  claim result.floor_mod(16384) == frame.counter
-
-  // Whatever its payload, a packet within half the range of the newest is put where it belongs,
-  // however often the counter has wrapped, if it's less than 15,360 past its station's position.
-  // That's always so for a station that's at most 7168 behind.
-  claim if @newest is some(newest) and station.replay_start(frame) is none {
-    every packet in newest - 8192..min(newest + 8192, (station.position() else @first) + 15_360) {
-      if packet.floor_mod(16384) == frame.counter { result == packet }
-    }
-  }
-
-  spec usual = @usual_place(station, frame)
-  spec is_from_lap_before = @newest is some(newest)
-    and usual > newest + 16
-    and @checksums.get((usual - 16384, frame.fragment.index)) == checksum(frame.fragment)
-    and not (station.position() is some(position) and position > usual - 16384)
-  claim result
-    == (station.replay_start(frame) else if is_from_lap_before { usual - 16384 } else { usual })
-
-  if station.replay_start(frame) is some(start) { return start }
-
-  place = @usual_place(station, frame)
-  lap_before = place - counter.range
-  is_old_copy = place - (@newest else place) > small_step
-    and (station.position() else lap_before) <= lap_before
-    and @checksums.get((lap_before, frame.fragment.index)) == checksum(frame.fragment)
-
-  if is_old_copy { lap_before } else { place }
-}
-
-// A counter is compared with the newest one. But the packets of a station that has fallen out of
-// the window would then look new, and be written again, so it's compared with its own last one.
-// The counters of a station that has missed a lap look the same, and only its payloads tell.
-fn Merger.usual_place(self, station: Station, frame: Frame) -> Int {
-  claim result.floor_mod(16384) == frame.counter
-
-  // The comparison with the newest is overruled only when an earlier lap carries on from the
-  // station's own stream. The packet may really be a new one: see README.md.
-  spec previous = station.position() else @first
-  claim if @newest is some(newest) {
-    newest - 8192 <= result < newest + 8192
-      or (result < newest - 8192 and station.may_step(result - previous, newest))
-  }
-
-  // Then it always is, unless the frame differs from what was heard in that lap.
-  claim if @newest is some(newest) {
-    every packet: Int {
-      is_candidate = packet < newest - 8192
-        and packet.floor_mod(16384) == frame.counter
-        and station.may_step(packet - previous, newest)
-
-      if is_candidate {
-        (result == packet)
-          == (not @differs(packet, frame.fragment)
-            or station.may_conflict(packet, packet - previous, newest))
-      }
-    }
-  }
-
-  newest = @newest else return frame.counter
-  last = station.position() else @first
-  own_place = counter.place_near(last, frame.counter)
-  step = own_place - last
-  stays_behind = own_place < newest - counter.window
-    and station.carries_on(step, newest)
-    and (not @differs(own_place, frame.fragment)
-      or station.is_lone_conflict(own_place, step, newest))
-
-  if stays_behind { own_place } else { counter.place_near(newest, frame.counter) }
-}
-
 fn Merger.was_written(self, place: Int) -> Bool {
   claim result == (place >= @first and not is_in_gap(@gaps, place - @first))
 
   sequence = place - @first
   earlier_gaps = @gaps[..@gaps.partition_point(gap => gap.sequence <= sequence)]
   sequence >= if earlier_gaps.last() is some(gap) { gap.sequence + gap.packets } else { 0 }
-}
-
-// Notes that a station has sent a good frame which can't be taken yet.
-pub fn Merger.hear(edit self, sender: Size, now: Duration) {
-  require sender < @stations.size
-  claim identical(self, Merger { ..old self, stations: @stations })
-
-  // It's live, with its full time again, but has got no further.
-  spec was = (old @stations)[sender]
-  spec awaited_since = if was.awaited_since is none { none } else { some(now) }
-  claim @stations
-    == (old @stations).with_item_at(sender, Station { ..was, state: :live, awaited_since })
-
-  edit station = @stations[sender]
-  station.state = :live
-  if station.awaited_since is not none { station.awaited_since = now }
-}
-
-// Notes that a station's next frames are from a new run of its receiver.
-pub fn Merger.restart(edit self, sender: Size) {
-  require sender < @stations.size
-  claim identical(self, Merger { ..old self, stations: @stations })
-  claim @stations
-    == (old @stations).with_item_at(sender, Station { ..(old @stations)[sender], run: :restarted })
-
-  @stations[sender].run = :restarted
-}
-
-// Notes that a station will send no more.
-pub fn Merger.end(edit self, sender: Size) {
-  require sender < @stations.size
-  claim identical(self, Merger { ..old self, stations: @stations })
-  claim @stations
-    == (old @stations).with_item_at(sender, Station { ..(old @stations)[sender], state: :ended })
-
-  @stations[sender].state = :ended
-}
-
-spec fn Merger.is_due(self, station: Station, now: Duration) -> Bool {
-  station.state is :live and station.awaited_since is some(since) and since + @timeout <= now
-}
-
-// Returns when the next station will time out, if nothing comes from it first.
-pub fn Merger.next_deadline(self) -> Duration? {
-  // To sleep until then is neither too long nor too short.
-  claim every now: Duration {
-    (result is some(deadline) and deadline <= now)
-      == any station in @stations { @is_due(station, now) }
-  }
-
-  @stations.filter_map(station => station.deadline(@timeout)).min()
-}
-
-// Stops waiting for the stations whose time is up, and returns their indexes.
-pub fn Merger.time_out(edit self, now: Duration) -> List<Size> {
-  claim identical(self, Merger { ..old self, stations: @stations })
-  claim @stations.size == old @stations.size
-  claim every index, before in old @stations {
-    is_due = @is_due(before, now)
-    @stations[index] == if is_due { Station { ..before, state: :timed_out } } else { before }
-  }
-
-  claim every index: Size {
-    is_due = (old @stations).get(index) is some(before) and @is_due(before, now)
-    result.count_of(index) == if is_due { 1 } else { 0 }
-  }
-
-  var timed_out = List<Size>()
-  for index, edit station in @stations {
-    if station.deadline(@timeout) is some(deadline) and deadline <= now {
-      station.state = :timed_out
-      timed_out.push(index)
-    }
-  }
-
-  timed_out
-}
-
-fn Merger.all_are_done_with(self, place: Int) -> Bool {
-  @stations.all(station => station.is_done_with(place))
 }
 
 spec fn Merger.has_whole(self, place: Int) -> Bool {
