@@ -155,46 +155,33 @@ pub spec fn Merger.has_given_up_on(self, sequence: Int) -> Bool {
 pub fn Merger.accept(edit self, sender: Size, take frame: Frame, now: Duration) -> Receipt {
   require sender < @stations.size
 
-  // The frame goes where `place_of` says. That may move its station and the newest packet on.
-  spec target = old @place_of(@stations[sender], frame)
-  claim @newest == max((old @newest) else target, target)
-  claim @stations[sender].furthest == max((old @stations)[sender].furthest else target, target)
-  claim @stations[sender].newest_when_heard == @newest
-  claim @stations[sender].last_conflict
-    == if result.arrival is :conflict {
-      some(target)
-    } else {
-      (old @stations)[sender].last_conflict
-    }
-
-  // A receiver's very first frame is kept. A new run that begins with it is a replay, and goes back
-  // to its place. Any other run's position is its station's furthest place.
   spec was = (old @stations)[sender]
+  spec sent = old frame.fragment
+
+  // The frame's place. It goes where `place_of` says, which is never another counter's packet.
+  spec target = old @place_of(@stations[sender], frame)
   spec begins_replay = was.run is :restarted
     and was.opening is some(opening)
     and opening.place.floor_mod(16384) == old frame.counter
-    and opening.fragment == old frame.fragment
-  claim @stations[sender].opening
-    == (was.opening else Opening { place: target, fragment: old frame.fragment })
+    and opening.fragment == sent
+  claim target.floor_mod(16384) == old frame.counter
   claim if begins_replay { was.opening?.place == target and @newest == old @newest }
-  claim @stations[sender].run is not :restarted
-  claim (@stations[sender].run is :replay(_)) == (begins_replay or was.run is :replay(_))
-  claim @stations[sender].position()
-    == if begins_replay { target } else { max(was.position() else target, target) }
 
-  // What's settled stays settled.
-  claim @settled_count() == old @settled_count() and @gaps == old @gaps
-  claim @packets == old @packets
-  claim if old @settled_count() > 0 { @next == old @next }
-
-  // Until then, the pass begins at the earliest packet of any station.
-  claim if old @settled_count() == 0 {
-    @first == if (old @newest) is none { target } else { min(old @first, target) }
+  // However far behind a station is, its next packets aren't taken for those of a later lap, unless
+  // they differ from what was heard in its own.
+  claim if was.position() is some(before) and old @newest is some(newest) and not begins_replay {
+    forward = (old frame.counter - before).floor_mod(16384)
+    was_heard_lately = was.newest_when_heard is some(heard) and newest - heard < 4096
+    fits = before + forward <= newest and not old @differs(before + forward, frame.fragment)
+    if (forward <= 16 or (was_heard_lately and forward < 8192)) and fits {
+      @stations[sender].position() == before + forward and @newest == newest
+    }
   }
 
-  // The newest packet moves only for a counter that's less than half the range ahead of it. Then it
-  // always does, unless that counter carries on from where a station that's far behind had got to,
-  // or begins a replay.
+  // The newest packet. It moves only for a counter that's less than half the range ahead of it.
+  // Then it always does, unless that counter carries on from where a station that's far behind had
+  // got to, or begins a replay.
+  claim @newest == max((old @newest) else target, target)
   claim if old @newest is some(before) {
     forward = (old frame.counter - before).floor_mod(16384)
     is_far_behind = (was.position() else old @first) < before - 7168
@@ -202,55 +189,60 @@ pub fn Merger.accept(edit self, sender: Size, take frame: Frame, now: Duration) 
       or ((is_far_behind or begins_replay) and @newest == before)
   }
 
-  // However far behind a station is, its next packets aren't taken for those of a later lap, unless
-  // they differ from what was heard in its own.
-  claim if was.position() is some(before) and old @newest is some(newest) and not begins_replay {
-    forward = (old frame.counter - before).floor_mod(16384)
-    was_heard_lately =
-      (old @stations)[sender].newest_when_heard is some(heard) and newest - heard < 4096
-    fits = before + forward <= newest and not old @differs(before + forward, frame.fragment)
-    if (forward <= 16 or (was_heard_lately and forward < 8192)) and fits {
-      @stations[sender].position() == before + forward and @newest == newest
-    }
-  }
-
-  // A copy of a fragment never moves the newest packet on by more than 16, to the next lap's,
-  // unless its station has been past it.
+  // A copy of a fragment never moves it on by more than 16, to the next lap's, unless its station
+  // has been past it.
   claim if old @newest is some(before) and @newest is some(after) and after > before + 16 {
-    (old @checksums).get((after - 16384, old frame.fragment.index)) != old checksum(frame.fragment)
+    (old @checksums).get((after - 16384, sent.index)) != checksum(sent)
       or (was.position() is some(position) and position > after - 16384)
   }
 
-  // A frame that goes where its fragment was already taken adds nothing, so it isn't written again.
-  claim if (old @checksums).has((target, old frame.fragment.index)) {
-    @newest == old @newest and result.arrival is not :first | :fill_in
+  // The sender's record, for choosing its next lap. Its receiver's very first frame is kept. A
+  // replay goes back to that, and any other run's position is its station's furthest place.
+  claim @stations[sender].furthest == max(was.furthest else target, target)
+  claim @stations[sender].opening == (was.opening else Opening { place: target, fragment: sent })
+  claim @stations[sender].run is not :restarted
+  claim (@stations[sender].run is :replay(_)) == (begins_replay or was.run is :replay(_))
+  claim @stations[sender].position()
+    == if begins_replay { target } else { max(was.position() else target, target) }
+  claim @stations[sender].newest_when_heard == @newest
+  claim @stations[sender].last_conflict
+    == if result.arrival is :conflict { some(target) } else { was.last_conflict }
+
+  // The timers. The sender is live, with its full time again. No other station is moved on. Its
+  // timer may start now, but one that's running is left alone.
+  claim @timeout == old @timeout
+  claim @stations.size == old @stations.size and @stations[sender].state is :live
+  claim @stations[sender].awaited_since is none or @stations[sender].awaited_since == now
+  claim every index, station in @stations {
+    before = (old @stations)[index]
+    index == sender
+      or station == before
+      or (before.awaited_since is none and station == Station { ..before, awaited_since: now })
   }
 
-  // A fragment never joins another packet.
-  claim target.floor_mod(16384) == old frame.counter
-  claim every place: Int {
-    place == target or identical(@pending.get(place), (old @pending).get(place))
+  // What's settled. It stays so, and until there's any, the pass begins at the earliest packet of
+  // any station.
+  claim @settled_count() == old @settled_count() and @gaps == old @gaps
+  claim @packets == old @packets
+  claim if old @settled_count() > 0 { @next == old @next }
+  claim if old @settled_count() == 0 {
+    @first == if (old @newest) is none { target } else { min(old @first, target) }
   }
 
-  // A new fragment of an unsettled packet is always taken, unless its count differs.
-  spec sent = old frame.fragment
+  // The receipt. A new fragment of an unsettled packet is always taken, unless its count differs.
   spec had = (old @pending).get(target)
   spec is_settled = old (@settled_count() > 0 and target < @next)
   spec has_other_count = had is some(held) and held.count != sent.count
   spec earlier = if had is some(held) { held.fragments.get(sent.index) } else { none }
   claim (result.arrival is :first | :fill_in)
     == not (is_settled or has_other_count or earlier is not none)
-  claim if result.arrival is :first | :fill_in {
-    @pending.get(target) is some(held) and held.fragments.get(sent.index) == sent
+
+  // A frame that goes where its fragment was already taken adds nothing, so it isn't written again.
+  claim if (old @checksums).has((target, sent.index)) {
+    @newest == old @newest and result.arrival is not :first | :fill_in
   }
 
-  // Its checksum is kept, and no other is touched.
-  claim every key: (Int, u16) {
-    is_new = result.arrival is :first | :fill_in and key == (target, sent.index)
-    @checksums.get(key) == if is_new { some(checksum(sent)) } else { (old @checksums).get(key) }
-  }
-
-  // Any other frame is too late, a conflict or a copy, for the reasons that README.md gives.
+  // One that isn't taken is too late, a conflict or a copy, for the reasons that README.md gives.
   claim (result.arrival is :too_late)
     == (is_settled and (target < @first or is_in_gap(@gaps, target - @first)))
   claim (result.arrival is :conflict)
@@ -270,6 +262,21 @@ pub fn Merger.accept(edit self, sender: Size, take frame: Frame, now: Duration) 
     late.sequence == target - @first and late.counter == old frame.counter and late.fragment == sent
   }
 
+  // What's held. A fragment that's taken joins its own packet, and no other.
+  claim if result.arrival is :first | :fill_in {
+    @pending.get(target) is some(held) and held.fragments.get(sent.index) == sent
+  }
+
+  claim every place: Int {
+    place == target or identical(@pending.get(place), (old @pending).get(place))
+  }
+
+  // Its checksum is kept, and no other is touched.
+  claim every key: (Int, u16) {
+    is_new = result.arrival is :first | :fill_in and key == (target, sent.index)
+    @checksums.get(key) == if is_new { some(checksum(sent)) } else { (old @checksums).get(key) }
+  }
+
   // Only another count puts a packet in dispute, and only before the packet is whole.
   claim if @pending.get(target) is some(held) {
     held.is_disputed
@@ -287,22 +294,6 @@ pub fn Merger.accept(edit self, sender: Size, take frame: Frame, now: Duration) 
   claim every place, before in old @pending {
     @pending.get(place) is some(held)
       and every index, fragment in before.fragments { held.fragments.get(index) == fragment }
-  }
-
-  // A station gets no further than a counter that it sent.
-  claim @stations[sender].furthest == (old @stations)[sender].furthest
-    or (@stations[sender].furthest is some(place) and place.floor_mod(16384) == old frame.counter)
-
-  // The sender is live, with its full time again. No other station is moved on. Its timer may start
-  // now, but one that's running is left alone.
-  claim @timeout == old @timeout
-  claim @stations.size == old @stations.size and @stations[sender].state is :live
-  claim @stations[sender].awaited_since is none or @stations[sender].awaited_since == now
-  claim every index, station in @stations {
-    before = (old @stations)[index]
-    index == sender
-      or station == before
-      or (before.awaited_since is none and station == Station { ..before, awaited_since: now })
   }
 
   place = @place_of(@stations[sender], frame)
