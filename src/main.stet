@@ -32,8 +32,9 @@ Options is cli.Cli {
 type Commands = List<Text> where it.size > 0
 type Timeout = Duration where it > 0s, "must be more than 0s"
 
-// After a signal, how long until the program is killed. This has to outlast the grace periods in
-// receivers.stet: for a write that had begun, then for the receivers, and then for the last write.
+// After a signal, how long until the program is killed. This has to outlast output.stet's grace
+// period twice over: for a write that had begun, and then for the last write. The receivers' grace
+// period runs alongside the first.
 const shutdown_time = 3m
 
 fn save(contents: Report, path: Path) -> Bool {

@@ -1,10 +1,11 @@
-// Runs the receivers, feeds what they write to a Pass, and prints its packets.
+// Runs the receivers, feeds what they write to a Pass, and hands its lines to the output.
 import children { Children }
 import exec
 import io
 import logging
 import streams { LineReader }
 import tasks
+import ./output
 import ./pass { Pass }
 import ./report { Ending }
 import ./runs { Restarts, Runs }
@@ -12,14 +13,8 @@ import ./runs { Restarts, Runs }
 // How long a receiver has to finish, between SIGTERM and SIGKILL.
 const grace = 2s
 
-// After a signal, how long the reader of the output has to take each write.
-const reader_grace = 60s
-
 // With more output than this waiting behind a print, the receivers aren't read.
 const max_waiting_bytes = 64 << 20
-
-// A pipe takes a write of up to this size whole or not at all. It's Linux's PIPE_BUF.
-const atomic_write_bytes = 4096
 
 // The most that the stations' time moves on between two rounds of reading. Any longer, and the
 // program was held up, as by a blocked log, and the receivers may have been waiting for it.
@@ -66,7 +61,7 @@ pub fn Receivers.run(edit self, edit pass: Pass) -> Ending {
   {
     @merge(edit pass)
     @stop(edit pass)
-    print(pass.take_output())
+    output.print(pass.take_output())
     if @were_stopped { :interrupted } else { :finished }
   } catch e {
     logging.error("packets were lost", [("cause", "{e}")])
@@ -87,43 +82,22 @@ fn Receivers.merge(edit self, edit pass: Pass) {
   }
 }
 
-// The pass goes on during the print, since receivers that were left unread would drift apart. The
-// end of the print cancels the merging, and so does a signal.
+// The pass goes on during the print, since receivers that were left unread would drift apart.
 fn Receivers.merge_while_printing(edit self, edit pass: Pass, lines: Str) {
   claim if succeeds { io.printed() == lines.bytes }
   claim pass.taken == old pass.taken
 
-  printing_ended = tasks.Notify.new()
-  (_, failure) = printing_ended.watch(
-    watch => tasks.race(
-      () => {
-        @merge_until_canceled(edit pass)
-        is_signal = not watch.was_woken()
-        if is_signal { @stop(edit pass) }
-      },
-      () => {
-        failure = failure_of_print(lines)
-        printing_ended.wake_all()
-        failure
-      },
-    )
-  )
-
-  if failure is some(e) { fail e }
+  output.print_during(lines, stage => match stage {
+    :printing => @merge_while_there_is_room(edit pass)
+    :after_signal => @stop(edit pass)
+  })
 }
 
-fn failure_of_print(lines: Str) -> io.Error? {
-  print(lines) catch e { return e }
-  none
-}
-
-fn Receivers.merge_until_canceled(edit self, edit pass: Pass) {
+fn Receivers.merge_while_there_is_room(edit self, edit pass: Pass) {
   while not tasks.is_canceled() and not @have_ended() and pass.output_size() <= max_waiting_bytes {
     @wait_for_round(edit pass)
     @restart_due(edit pass)
   }
-
-  _ = tasks.sleep(forever)  // To return sooner would cancel the print.
 }
 
 fn Receivers.next_restart(self) -> MonotonicTime? { @runs.filter_map(each => each.due()).min() }
@@ -162,45 +136,6 @@ fn Receivers.stop(edit self, edit pass: Pass) {
   }
 
   tasks.uncanceled(forever, () => while not @running.is_empty() { @wait_for_round(edit pass) })
-}
-
-// A signal mustn't cut a line short, or drop packets that count as written. But a reader that's
-// stuck mustn't cost the report.
-fn print(lines: Str) {
-  claim if succeeds { io.printed() == lines.bytes }
-
-  delay_cancel(reader_grace, () => {
-    var at = 0
-    while at < lines.size {
-      end = at + piece_size(lines.bytes[at..])
-      io.write_stdout(lines.bytes[at..end])
-      at = end
-    }
-  })
-}
-
-// The log may share the output's pipe, and be written while a print waits. So that a record can't
-// land inside a line, each piece is as many whole lines as a pipe takes at once, or one longer
-// line.
-fn piece_size(lines: [u8]) -> Size {
-  last_newline = lines.first_items(atomic_write_bytes).find_last('\n') else lines.find_or_end('\n')
-  min(last_newline + 1, lines.size)
-}
-
-// Runs `work`, which is canceled only once it has run for `delay` in a canceled task.
-fn delay_cancel<E>(delay: Duration, work: fn() fails E) fails E {
-  if tasks.is_canceled() { return tasks.uncanceled(delay, work) }
-
-  canceled = tasks.Notify.new()
-  tasks.cancel_when(
-    () => tasks.uncanceled(forever, () => tasks.cancel_when(work, () => {
-      if canceled.wait() is :woke { _ = tasks.sleep(delay) }
-    })),
-    () => {
-      _ = tasks.sleep(forever)
-      canceled.wake_all()
-    },
-  )
 }
 
 fn Receivers.wait_for_round(edit self, edit pass: Pass) {
