@@ -11,15 +11,17 @@ const min_length = header_size + check_size
 pub data Fragment { index: u16, count: u16, payload: List<u8> } where index < count
 pub data Frame { station: u16, counter: Counter, fragment: Fragment }
 
-pub type Damage =
-  | no_marker
-  | bad_length
-  | bad_header_check
-  | bad_check
-  | bad_counter
-  | bad_index
-  | cut_short
-  | other_station  // Only a stream.Reader can tell.
+// A frame has a sound length if its header's check value matches, and that many bytes have come.
+pub table Damage   | has_sound_length: Bool {
+  no_marker        | false
+  bad_length       | false
+  bad_header_check | false
+  bad_check        | true
+  bad_counter      | true
+  bad_index        | true
+  cut_short        | false
+  other_station    | true  // Only a stream.Reader can tell.
+}
 
 // `corrupt(:cut_short)` means that the bytes are right so far, and more of them may mend it.
 pub type Decoded = good(Frame, length: Size) | corrupt(Damage)

@@ -315,7 +315,7 @@ fn Pass.handle(edit self, index: Size, take items: List<stream.Item>, now: Durat
     match take item {
       :good(found) => @handle_good(index, found, now)
       :corrupt(damage) => @handle_corrupt(index, damage)
-      :held => @merger.hear(index, now)
+      :waiting => @merger.hear(index, now)
     }
   }
 }

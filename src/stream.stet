@@ -1,9 +1,9 @@
 // Cuts one receiver's output into frames, however it's split into chunks.
 import ./frame { Damage, Frame }
 
-// `held` says that a good frame of the station has just come, but has to wait, since it could be
+// `waiting` says that a good frame of the station has just come, but has to wait, since it could be
 // the payload of an unfinished one.
-pub type Item = good(Frame) | corrupt(Damage) | held
+pub type Item = good(Frame) | corrupt(Damage) | waiting
 
 type State =
   | at_frame
@@ -26,18 +26,22 @@ pub fn Reader.new() -> Reader { Reader {} }
 pub fn Reader.add(edit self, chunk: [u8]) -> List<Item> {
   @unread.extend(chunk)
   var items = @take_frames(has_ended: false)
-  if @has_just_held_a_frame(new_bytes: chunk.size) { items.push(:held) }
+  if @has_new_waiting_frame(chunk.size) { items.push(:waiting) }
   items
 }
 
-fn Reader.has_just_held_a_frame(self, new_bytes: Size) -> Bool {
-  old_bytes = @unread.size - new_bytes
-  was_ever_unfinished = @state is :at_frame or old_bytes > 0
+// Whether the latest chunk brought the end of a good frame of the station, inside an unfinished
+// one.
+fn Reader.has_new_waiting_frame(self, chunk_size: Size) -> Bool {
+  // The chunk ends the unread bytes, and is all of them if its own start has been read.
+  chunk_start = @unread.size - min(chunk_size, @unread.size)
+
+  // A corrupt frame that came whole in this chunk was never unfinished, so nothing waited in it.
+  if @state is :at_corrupt(_) and chunk_start == 0 { return false }
 
   // Until the receiver has an id, it's taken from the unfinished frame's header, which is sound.
   stated = frame.stated_station(@unread) else return false
-  station = @station else stated
-  was_ever_unfinished and holds_good_frame(@unread, old_bytes, found => found.station == station)
+  has_good_frame_of(@station else stated, @unread, ending_after: chunk_start)
 }
 
 // Returns what's left at the end of the stream. A frame that was cut short may hide whole ones.
@@ -52,8 +56,10 @@ fn Reader.take_frames(edit self, has_ended: Bool) -> List<Item> {
   var items = List<Item>(), at = 0
   while at < @unread.size {
     if @state is :at_corrupt(length) {
-      // Unless it's complete, bytes may have been lost, so the next frame can begin inside it.
-      at += if (is_complete(@unread[at..], length, has_ended) else break) { length } else { 1 }
+      kept_its_length = is_complete(@unread[at..], length, has_ended) else break
+
+      // If bytes may have been lost, the next frame can begin inside it.
+      at += if kept_its_length { length } else { 1 }
       @state = :searching
     }
 
@@ -75,7 +81,7 @@ fn Reader.take_frames(edit self, has_ended: Bool) -> List<Item> {
       :corrupt(:cut_short) if not has_ended => break
       :corrupt(damage) => {
         items.push(:corrupt(damage))
-        if damage is :bad_check | :bad_counter | :bad_index {  // Its header's check value matches.
+        if damage.has_sound_length {
           @state = :at_corrupt(frame.stated_length(@unread[at..]) else panic("it has a header"))
         } else {
           at += 1
@@ -101,21 +107,41 @@ fn is_complete(bytes: [u8], length: Size, has_ended: Bool) -> Bool? {
   if not frame.marker.starts_with(next) { return false }
 
   // A frame in the payload would end before the check value. So this one took the place of its end.
-  if holds_good_frame(bytes[..length], length - 1, _ => true) { return false }
+  if ends_with_good_frame(bytes[..length]) { return false }
 
   if next == frame.marker { true } else if has_ended { next.is_empty() } else { none }
 }
 
-// Whether a wanted good frame begins after the first byte, and ends beyond this offset.
-fn holds_good_frame(bytes: [u8], ending_after: Int, is_wanted: fn(Frame) -> Bool) -> Bool {
+// Whether a good frame of any station begins after the first byte, and ends with the last.
+fn ends_with_good_frame(bytes: [u8]) -> Bool {
   var at = 0
-  while bytes[at + 1..].find_bytes(frame.marker) is some(skipped) {
-    at += 1 + skipped
-    ends_there = frame.stated_length(bytes[at..]) is some(length) and at + length > ending_after
-    if ends_there and frame.decode(bytes[at..]) is :good(found, _) and is_wanted(found) {
+  loop {
+    at = next_marker(bytes, after: at) else return false
+    if stated_end(bytes, at) == bytes.size and frame.decode(bytes[at..]) is :good(_, _) {
       return true
     }
   }
+}
 
-  false
+// Whether a good frame of this station begins after the first byte, and ends beyond that offset.
+fn has_good_frame_of(station: u16, bytes: [u8], ending_after: Size) -> Bool {
+  var at = 0
+  loop {
+    at = next_marker(bytes, after: at) else return false
+    is_new = stated_end(bytes, at) is some(end) and end > ending_after
+    if is_new and frame.decode(bytes[at..]) is :good(found, _) and found.station == station {
+      return true
+    }
+  }
+}
+
+fn next_marker(bytes: [u8], after: Size) -> Size? {
+  skipped = try bytes[after + 1..].find_bytes(frame.marker)
+  after + 1 + skipped
+}
+
+// This is much cheaper than decoding the frame, so it's looked at first.
+fn stated_end(bytes: [u8], start: Size) -> Int? {
+  length = try frame.stated_length(bytes[start..])
+  start + length
 }

@@ -11,7 +11,7 @@ fn read_runs(runs: [List<u8>], chunk_size: Int) -> Text {
   }
 
   // Whether a frame has to wait depends on the chunks.
-  items.filter(item => item is not :held).map(describe).join(" ")
+  items.filter(item => item is not :waiting).map(describe).join(" ")
 }
 
 fn read_all(bytes: [u8], chunk_size: Int) -> Text { read_runs([copy bytes], chunk_size) }
@@ -20,7 +20,7 @@ fn describe(item: Item) -> Text {
   match item {
     :good(found) => "{found.counter}"
     :corrupt(damage) => damage.name
-    :held => "held"
+    :waiting => "waiting"
   }
 }
 
@@ -63,18 +63,18 @@ test "a good frame that ends at a corrupt one's stated length doesn't wait for w
   expect reader.add(bytes_of(:head_before(1)) + sample(2)).map(describe) == ["bad_check", "2"]
 }
 
-test "a good frame is held once, even if it outlasts the frame that it was first behind" {
+test "a good frame is said to be waiting once, even if it outlasts the frame that it was first behind" {
   var reader = Reader.new()
   bytes = concat([bytes_of(:head_before(2)), bytes_of(:long_head), sample(2)])
-  expect reader.add(bytes).map(describe) == ["held"]
+  expect reader.add(bytes).map(describe) == ["waiting"]
   expect reader.add("over 9 bytes of noise").map(describe) == ["bad_check"]
   expect reader.finish().map(describe) == ["cut_short", "2", "no_marker"]
 }
 
-test "a good frame is held if it comes with the last bytes of an unfinished one" {
+test "a good frame is waiting if it comes with the last bytes of an unfinished one" {
   var reader = Reader.new()
   expect reader.add(damaged_holder()[..18]).is_empty()
-  expect reader.add(damaged_holder()[18..]).map(describe) == ["bad_check", "held"]
+  expect reader.add(damaged_holder()[18..]).map(describe) == ["bad_check", "waiting"]
 }
 
 test "known limit: a frame in the payload is taken if the damage goes beyond its holder's bytes" {
