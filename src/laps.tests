@@ -43,7 +43,7 @@ test "however far apart the stations are, each packet that was heard is written 
     }
   }
 
-  for sender in 0..3 { pass.end_receiver(sender, :exited(0), 0s) }
+  for sender in 0..3 { pass.end_receiver(sender, :exited(0), 0s, Clock.monotonic()) }
 
   output = pass.take_output()
   expect output.lines().map(number_in) == heard.keys().sorted()
@@ -73,7 +73,7 @@ test "a station whose buffered frames come after a long outage is back in the ne
   pass.time_out(5s)
   pass.send(1, [8, 9] + numbers_in(20_000, 20_003))
   pass.send(0, [20_000, 20_002])
-  for sender in 0..2 { pass.end_receiver(sender, :exited(0), 5s) }
+  for sender in 0..2 { pass.end_receiver(sender, :exited(0), 5s, Clock.monotonic()) }
 
   output = pass.take_output()
   expect output.lines().map(number_in).last_items(3) == [20_000, 20_001, 20_002]
@@ -116,7 +116,7 @@ test "after an outage of any length, a station's packets are written once, as th
   if not is_ahead { pass.send(0, afterward) }
   pass.send(1, numbers_in(back, back + 4))
   if is_ahead { pass.send(0, afterward) }
-  for sender in 0..2 { pass.end_receiver(sender, :exited(0), 5s) }
+  for sender in 0..2 { pass.end_receiver(sender, :exited(0), 5s, Clock.monotonic()) }
 
   output = pass.take_output()
   heard = Set.of([1998] + meanwhile + numbers_in(back, back + 4))
@@ -151,7 +151,7 @@ test "a slow station that rises late or skips has its packets written once, as t
   pass.send(0, fast)
   if is_written { pass.time_out(5s) }
   pass.send(1, slow)
-  for sender in 0..2 { pass.end_receiver(sender, :exited(0), 5s) }
+  for sender in 0..2 { pass.end_receiver(sender, :exited(0), 5s, Clock.monotonic()) }
 
   // After a timeout, what the other had gone past comes too late.
   in_time = slow.filter(number => not is_written or number > back + behind)
@@ -183,7 +183,7 @@ test "a station that keeps up loses no packet, though every payload is the same"
     }
   }
 
-  for sender in 0..3 { pass.end_receiver(sender, :exited(0), 0s) }
+  for sender in 0..3 { pass.end_receiver(sender, :exited(0), 0s, Clock.monotonic()) }
 
   output = pass.take_output()
   expect output.lines().map(line => json.parse(line).at("sequence").int()) == numbers
@@ -204,7 +204,7 @@ test "however far each replay of a recording gets, each packet is written once, 
 
   is_idle = each(false, true)
   timeout_between_runs = each(false, true)
-  var pass = Pass.new(["a", "b", "c"], 5s), heard = 0, now = 0s
+  var pass = Pass.new(["a", "b", "c"], 5s, max_restarts: replays.size), heard = 0, now = 0s
   for Replay { sender, frames } in replays {
     sent = recording[..Int(frames) % (recording.size + 1)]
     for number in sent {
@@ -214,13 +214,15 @@ test "however far each replay of a recording gets, each packet is written once, 
     }
 
     heard = max(heard, sent.size)
-    pass.end_receiver(sender, :exited(7), now, will_restart: true)
+    pass.end_receiver(sender, :exited(7), now, Clock.monotonic())
     if timeout_between_runs { now += 5s }
     pass.time_out(now)
-    pass.restart_receiver(sender)
+    pass.restart_receiver(sender, Clock.monotonic() + 1s)
   }
 
-  for sender in 0..3 { pass.end_receiver(sender, :exited(0), now) }
+  for sender in 0..3 {
+    pass.end_receiver(sender, :exited(0), now, Clock.monotonic())
+  }
 
   output = pass.take_output()
   expect output.lines().map(line => json.parse(line).at("sequence").int()) == recording[..heard]
@@ -268,8 +270,8 @@ test "each packet that was heard whole is in one output, and the rest are gaps" 
   }
 
   for sender in 0..3 {
-    plain.end_receiver(sender, :exited(0), now)
-    pass.end_receiver(sender, :exited(0), now)
+    plain.end_receiver(sender, :exited(0), now, Clock.monotonic())
+    pass.end_receiver(sender, :exited(0), now, Clock.monotonic())
   }
 
   output = pass.take_output()

@@ -84,7 +84,7 @@ fn run(options: Options) -> u8 {
     return refuse_output("it's the file for recovered packets")
   }
 
-  var pass = Pass.new(options.receivers, options.timeout)
+  var pass = Pass.new(options.receivers, options.timeout, options.restarts)
 
   // A pass can't be repeated, so find out now if its report can't be saved.
   if not save(pass.report(:unfinished), report_path) { return 2 }
@@ -92,7 +92,7 @@ fn run(options: Options) -> u8 {
     pass.recover_into(create_recovered(file.path(), report_path) else return 2)
   }
 
-  var receivers = Receivers.start(options.receivers, options.restarts)
+  var receivers = Receivers.start(options.receivers)
   ending = receivers.run(edit pass)
   pass.sync_recovered()
   if not save(pass.report(ending), report_path) { return 3 }

@@ -286,7 +286,10 @@ fn Model.frame_counts(self, sender: Sender) -> FrameCounts {
 }
 
 // Takes each step in both a Pass and the model, and compares all that can be seen of them.
-data Trial { real: Pass = Pass.new(["a", "b", "c"], timeout), model: Model = Model {} }
+data Trial {
+  real: Pass = Pass.new(["a", "b", "c"], timeout, max_restarts: Int.max_value()),
+  model: Model = Model {},
+}
 
 fn Trial.new(has_option: Bool) -> Trial {
   var trial = Trial { model: Model { has_option } }
@@ -324,13 +327,13 @@ fn Trial.wait(edit self) {
 }
 
 fn Trial.end(edit self, sender: Sender) {
-  @model.ended.push(sender)
-  if @model.is_down(sender) {
-    @real.end_station(sender)
+  if @model.is_running(sender) {
+    @real.end_receiver(sender, :exited(0), @model.now, Clock.monotonic())
   } else {
-    @real.end_receiver(sender, :exited(0), @model.now)
+    @real.stop_restarting(sender)
   }
 
+  @model.ended.push(sender)
   @compare()
 }
 
@@ -339,10 +342,10 @@ fn Trial.fail_or_restart(edit self, sender: Sender) {
   if @model.ended.has(sender) { return }
   if @model.is_down(sender) {
     @model.restarted.push(sender)
-    @real.restart_receiver(sender)
+    @real.restart_receiver(sender, Clock.monotonic() + 1s)
   } else {
     @model.failed.push(sender)
-    @real.end_receiver(sender, :exited(7), @model.now, will_restart: true)
+    @real.end_receiver(sender, :exited(7), @model.now, Clock.monotonic())
   }
 
   @compare()

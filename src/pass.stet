@@ -8,8 +8,8 @@ import ./frame { Damage, Frame }
 import ./merger { Arrival, Gap, LateFragment, Merger, Packet }
 import ./recovered_file { RecoveredFile }
 import ./recovery { Recovery }
-import ./report { Ending, Report, StationReport }
-import ./runs
+import ./report { Ending, FrameCounts, Report, StationReport }
+import ./runs { Restarts, Runs }
 import ./stream
 
 // With this many conflicts among its stations, a pass mustn't be archived unchecked.
@@ -19,9 +19,24 @@ data PacketLine is Json { sequence: Int, counter: Int, payload: Text }
 
 type Receiver {
   number: Int,  // Its position on the command line, from 1.
+  command: Text,
+  runs: Runs,
   reader: stream.Reader = stream.Reader.new(),
-  report: StationReport,
-  has_failed: Bool = false,  // In its latest run.
+  frames: FrameCounts = FrameCounts {},
+  timeouts: Int = 0,
+  recovered_fragments: Int = 0,
+}
+
+fn Receiver.report(self) -> StationReport {
+  StationReport {
+    receiver: @command,
+    station: @reader.station,
+    exit: @runs.exit().map(report.describe_exit),
+    timeouts: @timeouts,
+    restarts: @runs.restarts,
+    recovered_fragments: @recovered_fragments,
+    frames: @frames,
+  }
 }
 
 // Logs a record that says which receiver it's about, and which station once that's known.
@@ -49,7 +64,8 @@ table record_for(arrival: Arrival) -> (logging.Level, LogLine)? {
 
 data Line { packet: Packet, text: Text }
 
-// Receivers are known by their index, and times are measured from the start of the run.
+// Receivers are known by their index. `now` is the stations' time, which is measured from the start
+// of the pass and stops while that's held up. Restarts go by the real clock.
 pub type Pass {
   receivers: List<Receiver>,
   merger: Merger,
@@ -116,7 +132,7 @@ pub type Pass {
   claim every method except [take_output] { @taken == old @taken }
 
   // A station ends only when it's told to, so one that's waiting to restart still holds up gaps.
-  claim every method except [end_receiver, end_station] {
+  claim every method except [end_receiver, stop_restarting, end_station] {
     every index: Int {
       if @merger.has_ended(index) { (old @merger).has_ended(index) }
     }
@@ -147,12 +163,12 @@ spec fn is_line_for(text: [u8], packet: Packet) -> Bool {
   }
 }
 
-pub fn Pass.new(commands: [Text], timeout: Duration) -> Pass {
+pub fn Pass.new(commands: [Text], timeout: Duration, max_restarts: Restarts = 0) -> Pass {
   claim result.merger.has_to_wait() and result.taken.is_empty() and result.text().is_empty()
   claim result.recovered_file is none
 
   receivers = List.filled_by(commands.size, index => {
-    Receiver { number: index + 1, report: StationReport { receiver: commands[index] } }
+    Receiver { number: index + 1, command: commands[index], runs: Runs.new(max_restarts) }
   })
 
   Pass { receivers, merger: Merger.new(commands.size, timeout) }
@@ -188,57 +204,79 @@ pub fn Pass.relay_error(self, index: Size, line: Str) {
   @receivers[index].log(:info, "receiver said", [("text", "{line}")])
 }
 
+fn Pass.is_waiting_to_restart(self, index: Size) -> Bool {
+  @receivers[index].runs.due() is not none
+}
+
 // Ends a run. If there's to be another, it could still fill a hole, so the station doesn't end.
 pub fn Pass.end_receiver(
   edit self,
   index: Size,
   status: exec.ExitStatus,
   now: Duration,
-  will_restart: Bool = false,
+  clock: MonotonicTime,
 ) {
-  claim will_restart or @merger.has_ended(index)
+  claim @is_waiting_to_restart(index) or @merger.has_ended(index)
   claim every other: Int {
     if @merger.has_ended(other) {
-      (old @merger).has_ended(other) or (other == index and not will_restart)
+      (old @merger).has_ended(other) or (other == index and not @is_waiting_to_restart(index))
     }
   }
 
   @handle(index, @receivers[index].reader.finish(), now)
-  exit = report.describe_exit(status)
-  has_failed = runs.has_failed(status)
-  @receivers[index].log(if has_failed { :error } else { :info }, "receiver ended", [
-    ("exit", "{exit}"),
-  ])
-  @receivers[index].report.exit = exit
-  @receivers[index].has_failed = has_failed
+  edit receiver = @receivers[index]
+  receiver.runs.end(status, clock)
+  level: logging.Level = if receiver.runs.has_failed() { :error } else { :info }
+  receiver.log(level, "receiver ended", [("exit", "{report.describe_exit(status)}")])
 
-  if not will_restart { @end_station(index) }
+  if not @is_waiting_to_restart(index) { @end_station(index) }
+}
+
+// Calls off the receiver's restarts. If it was waiting for one, that ends its station.
+pub fn Pass.stop_restarting(edit self, index: Size) {
+  claim every other: Int {
+    @merger.has_ended(other)
+      == ((old @merger).has_ended(other) or (other == index and old @is_waiting_to_restart(index)))
+  }
+
+  was_waiting = @is_waiting_to_restart(index)
+  @receivers[index].runs.stop_restarting()
+  if was_waiting { @end_station(index) }
 }
 
 // Stops waiting for a station whose receiver won't run again.
-pub fn Pass.end_station(edit self, index: Size) {
+fn Pass.end_station(edit self, index: Size) {
   claim @merger.has_ended(index)
 
   @merger.end(index)
   @settle()
 }
 
-pub fn Pass.restart_receiver(edit self, index: Size) {
-  @merger.restart(index)
-  edit receiver = @receivers[index]
-  receiver.has_failed = false
-  receiver.report.exit = none
-  receiver.report.restarts += 1
-  receiver.log(:warn, "receiver restarted", numbers: [("restart", receiver.report.restarts)])
+pub fn Pass.next_restart(self) -> MonotonicTime? {
+  @receivers.filter_map(each => each.runs.due()).min()
 }
 
-pub fn Pass.has_failed_receiver(self) -> Bool { @receivers.any(each => each.has_failed) }
+pub fn Pass.is_restart_due(self, index: Size, clock: MonotonicTime) -> Bool {
+  @receivers[index].runs.is_due(clock)
+}
+
+pub fn Pass.restart_receiver(edit self, index: Size, clock: MonotonicTime) {
+  proved require @is_restart_due(index, clock)
+  claim @receivers[index].runs.restarts == (old @receivers)[index].runs.restarts + 1
+
+  @merger.restart(index)
+  edit receiver = @receivers[index]
+  receiver.runs.restart(clock)
+  receiver.log(:warn, "receiver restarted", numbers: [("restart", receiver.runs.restarts)])
+}
+
+pub fn Pass.has_failed_receiver(self) -> Bool { @receivers.any(each => each.runs.has_failed()) }
 
 pub fn Pass.next_deadline(self) -> Duration? { @merger.next_deadline() }
 
 pub fn Pass.time_out(edit self, now: Duration) {
   for index in @merger.time_out(now) {
-    @receivers[index].report.timeouts += 1
+    @receivers[index].timeouts += 1
     @receivers[index].log(:warn, "station timed out")
   }
 
@@ -255,7 +293,7 @@ pub fn Pass.take_output(edit self) -> Text {
   replace(edit @output, "")
 }
 
-fn Pass.conflicts(self) -> Int { @receivers.sum(each => each.report.frames.conflict) }
+fn Pass.conflicts(self) -> Int { @receivers.sum(each => each.frames.conflict) }
 
 pub fn Pass.is_suspect(self) -> Bool { @conflicts() >= suspect_conflicts }
 
@@ -306,7 +344,7 @@ pub fn Pass.report(self, ending: Ending) -> Report {
     recovered_packets: @recovered_packets,
     lost_packets: gaps.sum(gap => gap.packets),
     gaps,
-    stations: @receivers.map(each => StationReport { ..each.report, station: each.reader.station }),
+    stations: @receivers.map(each => each.report()),
   }
 }
 
@@ -324,7 +362,7 @@ fn Pass.handle_good(edit self, index: Size, take found: Frame, now: Duration) {
   counter = found.counter
   fragment = found.fragment.index
   merger.Receipt { arrival, late } = @merger.accept(index, found, now)
-  @receivers[index].report.frames.add_good(arrival)
+  @receivers[index].frames.add_good(arrival)
   if record_for(arrival) is some((level, message)) {
     @receivers[index].log(level, message, numbers: [("counter", counter), ("fragment", fragment)])
   }
@@ -352,9 +390,7 @@ fn Pass.recover(edit self, index: Size, take late: LateFragment) {
 
   @recovered_lines = proof_only(@recovered_lines + [Line { packet, text }])
   @recovered_packets += 1
-  for sender in @recovery.mark_recovered(packet) {
-    @receivers[sender].report.recovered_fragments += 1
-  }
+  for sender in @recovery.mark_recovered(packet) { @receivers[sender].recovered_fragments += 1 }
 
   logging.log(:info, "packet recovered", numbers: [
     ("sequence", packet.sequence),
@@ -363,7 +399,7 @@ fn Pass.recover(edit self, index: Size, take late: LateFragment) {
 }
 
 fn Pass.handle_corrupt(edit self, index: Size, damage: Damage) {
-  @receivers[index].report.frames.add_corrupt()
+  @receivers[index].frames.add_corrupt()
   @receivers[index].log(:warn, "corrupt frame", [("damage", "{damage.name}")])
 }
 

@@ -3,8 +3,8 @@ import ./samples { encode }
 // Ends one of two receivers with this status, and the other well.
 fn after_ending(status: exec.ExitStatus) -> (Bool, Text?) {
   var pass = Pass.new(["one", "two"], 5s)
-  pass.end_receiver(0, status, 0s)
-  pass.end_receiver(1, :exited(0), 0s)
+  pass.end_receiver(0, status, 0s, Clock.monotonic())
+  pass.end_receiver(1, :exited(0), 0s, Clock.monotonic())
   (pass.has_failed_receiver(), pass.report(:finished).stations[0].exit)
 }
 

@@ -8,7 +8,6 @@ import tasks
 import ./output
 import ./pass { Pass }
 import ./report { Ending }
-import ./runs { Restarts, Runs }
 
 // How long a receiver has to finish, between SIGTERM and SIGKILL.
 const grace = 2s
@@ -26,7 +25,6 @@ const max_error_line_bytes = 1 << 20
 pub type Receivers {
   running: Children<Size>,
   commands: List<Text>,
-  runs: List<Runs>,
   errors: List<LineReader>,
   last_read: MonotonicTime,
   elapsed: Duration = 0s,  // The stations' time, as of `last_read`.
@@ -34,13 +32,12 @@ pub type Receivers {
 }
 
 // Each command is a shell line from the operator.
-pub fn Receivers.start(commands: [Text], max_restarts: Restarts) -> Receivers {
+pub fn Receivers.start(commands: [Text]) -> Receivers {
   var running = Children<Size>.new(max_queued_bytes: 0)  // They're sent no input.
   for index, command in commands { start_run(edit running, index, command) }
 
-  runs = List.filled(commands.size, Runs.new(max_restarts))
   errors = List.filled_by(commands.size, _ => LineReader.new(max_error_line_bytes))
-  Receivers { running, commands, runs, errors, last_read: Clock.monotonic() }
+  Receivers { running, commands, errors, last_read: Clock.monotonic() }
 }
 
 // A run is a tree, so it has ended only once all of its processes are gone.
@@ -75,7 +72,7 @@ fn Receivers.merge(edit self, edit pass: Pass) {
     io.printed() is some(printed) and pass.taken == old pass.taken + printed
   }
 
-  while not @have_ended() and not tasks.is_canceled() {
+  while not @have_ended(pass) and not tasks.is_canceled() {
     if pass.output_size() == 0 { @wait_for_round(edit pass) }
     if pass.output_size() > 0 { @merge_while_printing(edit pass, pass.take_output()) }
     @restart_due(edit pass)
@@ -94,46 +91,44 @@ fn Receivers.merge_while_printing(edit self, edit pass: Pass, lines: Str) {
 }
 
 fn Receivers.merge_while_there_is_room(edit self, edit pass: Pass) {
-  while not tasks.is_canceled() and not @have_ended() and pass.output_size() <= max_waiting_bytes {
+  while not tasks.is_canceled()
+      and not @have_ended(pass)
+      and pass.output_size() <= max_waiting_bytes {
     @wait_for_round(edit pass)
     @restart_due(edit pass)
   }
 }
 
-fn Receivers.next_restart(self) -> MonotonicTime? { @runs.filter_map(each => each.due()).min() }
-
-fn Receivers.have_ended(self) -> Bool { @running.is_empty() and @next_restart() is none }
+fn Receivers.have_ended(self, pass: Pass) -> Bool {
+  @running.is_empty() and pass.next_restart() is none
+}
 
 fn Receivers.restart_due(edit self, edit pass: Pass) {
   // Nothing is started without being counted.
-  claim start_run.calls.size == Runs.restart.calls.size
+  claim start_run.calls.size == Pass.restart_receiver.calls.size
 
-  for index, edit each in @runs {
-    now = Clock.monotonic()
-    if not each.is_due(now) { continue }
+  for index, command in @commands {
+    clock = Clock.monotonic()
+    if not pass.is_restart_due(index, clock) { continue }
 
     // A signal is only noticed at a wait, and one may have come while the log was blocked. A sleep
     // of 0s doesn't look for one.
     if tasks.sleep(1ms) is not :woke { return }
-    each.restart(now)
 
     // If a signal comes meanwhile, the run is stopped like any other, and hasn't failed to start.
-    tasks.uncanceled(forever, () => start_run(edit @running, index, @commands[index]))
+    tasks.uncanceled(forever, () => start_run(edit @running, index, command))
     @errors[index] = LineReader.new(max_error_line_bytes)
-    pass.restart_receiver(index)
+    pass.restart_receiver(index, clock)
   }
 }
 
 // Stops any receivers that are running, and gives up on those that are waiting to restart. They're
 // read however much output is waiting, or a slow reader would use up their grace period.
 fn Receivers.stop(edit self, edit pass: Pass) {
-  if @have_ended() { return }
+  if @have_ended(pass) { return }
   @were_stopped = true
-  for index in 0..@runs.size { @running.stop(index) }
-  for index, edit each in @runs {
-    if each.due() is not none { pass.end_station(index) }
-    each.stop_restarting()
-  }
+  for index in 0..@commands.size { @running.stop(index) }
+  for index in 0..@commands.size { pass.stop_restarting(index) }
 
   tasks.uncanceled(forever, () => while not @running.is_empty() { @wait_for_round(edit pass) })
 }
@@ -142,7 +137,7 @@ fn Receivers.wait_for_round(edit self, edit pass: Pass) {
   began = Clock.monotonic()
   @elapsed += min(began - @last_read, max_time_away)
   until_timeout = pass.next_deadline().map(deadline => deadline - @elapsed) else forever
-  until_restart = @next_restart().map(due => due - began) else forever
+  until_restart = pass.next_restart().map(due => due - began) else forever
   tasks.limit_waits(max(min(until_timeout, until_restart), 0s), () => @running.wait())
   @last_read = Clock.monotonic()
   @elapsed += @last_read - began
@@ -153,8 +148,7 @@ fn Receivers.wait_for_round(edit self, edit pass: Pass) {
       :output(index, chunk) => pass.receive(index, chunk, now)
       :exited(index, result) => {
         @relay_errors(pass, index, [], has_ended: true)
-        @runs[index].end(result.status, @last_read)
-        pass.end_receiver(index, result.status, now, will_restart: @runs[index].due() is not none)
+        pass.end_receiver(index, result.status, now, @last_read)
       }
       :error(index, chunk) => @relay_errors(pass, index, chunk, has_ended: false)
       :writable(_) => {}

@@ -16,6 +16,7 @@ pub data Report is Json {
 
 pub type Ending = unfinished | finished | interrupted | output_lost
 
+// The JSON leaves out `station` and `exit` when there's none.
 pub data StationReport is Json {
   receiver: Text,
   station: u16? = none,

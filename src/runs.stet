@@ -1,18 +1,19 @@
-// Decides whether a receiver is started again, and when. It uses no ports, so its rules can be
-// proved.
+// The record of a receiver's runs, which decides whether it's started again, and when. It uses no
+// ports, so its rules can be proved.
 import exec
 
 const restart_delay = 1s
 
 pub type Restarts = Int where it >= 0, "must be 0 or more"
 
-type State = running | waiting(until: MonotonicTime) | over
+// The state of the latest run.
+type State = running | waiting(exec.ExitStatus, until: MonotonicTime) | over(exec.ExitStatus)
 
 // The runs of one receiver, from its first start.
 pub type Runs {
   state: State = :running,
   max_restarts: Restarts,
-  restarts: Int = 0,
+  pub readonly restarts: Int = 0,
   // Only proofs keep these: the option's N, and how each run ended.
   allowed: ProofOnly<Int>,
   endings: ProofOnly<List<exec.ExitStatus>> = proof_only([]),
@@ -20,17 +21,18 @@ pub type Runs {
   // There are at most N + 1 runs, and each but the latest has ended.
   claim 0 <= @restarts <= @max_restarts <= @allowed
   claim @endings.size == @restarts + if @state is :running { 0 } else { 1 }
+  claim if @exit() is some(status) { @endings.last() == status }
   claim every method {
     @allowed == old @allowed and @max_restarts <= old @max_restarts
   }
 
   // No run follows one that exited with 0.
   claim every run in 0..@restarts { @endings[run] != :exited(0) }
-  claim if @state is :waiting(_) {
+  claim if @state is :waiting(_, _) {
     @restarts < @max_restarts and @endings[@restarts] != :exited(0)
   }
 
-pub fn has_failed(status: exec.ExitStatus) -> Bool {
+fn is_failure(status: exec.ExitStatus) -> Bool {
   status is not :exited(0) | :canceled  // It's canceled if we stopped it.
 }
 
@@ -41,9 +43,19 @@ pub fn Runs.new(max_restarts: Restarts) -> Runs {
   Runs { max_restarts, allowed: proof_only(max_restarts) }
 }
 
+// How the latest run ended, unless it's still going.
+pub fn Runs.exit(self) -> exec.ExitStatus? {
+  match @state {
+    :running => none
+    :waiting(status, _) | :over(status) => status
+  }
+}
+
+pub fn Runs.has_failed(self) -> Bool { @exit() is some(status) and is_failure(status) }
+
 // When the next run is to start, if the receiver is waiting for one.
 pub fn Runs.due(self) -> MonotonicTime? {
-  if @state is :waiting(until) { until } else { none }
+  if @state is :waiting(_, until) { until } else { none }
 }
 
 pub fn Runs.end(edit self, status: exec.ExitStatus, now: MonotonicTime) {
@@ -55,8 +67,8 @@ pub fn Runs.end(edit self, status: exec.ExitStatus, now: MonotonicTime) {
   claim every later: MonotonicTime { @is_due(later) == (is_owed and later >= now + 1s) }
 
   @endings = proof_only(@endings + [status])
-  may_restart = has_failed(status) and @restarts < @max_restarts
-  @state = if may_restart { :waiting(now + restart_delay) } else { :over }
+  may_restart = is_failure(status) and @restarts < @max_restarts
+  @state = if may_restart { :waiting(status, now + restart_delay) } else { :over(status) }
 }
 
 pub fn Runs.is_due(self, now: MonotonicTime) -> Bool { @due() is some(due) and due <= now }
@@ -75,5 +87,5 @@ pub fn Runs.stop_restarting(edit self) {
   claim @restarts == old @restarts and @max_restarts == @restarts
 
   @max_restarts = @restarts
-  if @state is :waiting(_) { @state = :over }
+  if @state is :waiting(status, _) { @state = :over(status) }
 }
