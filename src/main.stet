@@ -7,7 +7,7 @@ import tasks
 import ./pass { Pass }
 import ./receivers { Receivers }
 import ./recovered_file { RecoveredFile }
-import ./report { Report }
+import ./report { Ending, Report }
 import ./runs { Restarts }
 
 // Runs each RECEIVER, a shell command that writes one station's frames, and prints the whole
@@ -70,35 +70,49 @@ fn is_output_file(path: Path) -> Bool {
   }
 }
 
-fn refuse_output(cause: LogLine) -> u8 {
-  logging.error("can't use standard output", [("cause", cause)])
-  2
+// Says which of the program's own files standard output is, if any.
+fn output_clash(options: Options) -> LogLine? {
+  if is_output_file(options.report.path()) { return "it's the report" }
+  if options.recovered is some(file) and is_output_file(file.path()) {
+    return "it's the file for recovered packets"
+  }
+
+  none
+}
+
+// A pass can't be repeated, so this finds out beforehand if its files can't be written. It then
+// logs why, and returns none.
+fn prepare(options: Options) -> Pass? {
+  if output_clash(options) is some(cause) {
+    logging.error("can't use standard output", [("cause", cause)])
+    return none
+  }
+
+  var pass = Pass.new(options.receivers, options.timeout, options.restarts)
+  report_path = options.report.path()
+  if not save(pass.report(:unfinished), report_path) { return none }
+  if options.recovered is some(file) {
+    pass.recover_into(try create_recovered(file.path(), report_path))
+  }
+
+  pass
+}
+
+fn exit_code_after(pass: Pass, ending: Ending, is_report_saved: Bool) -> u8 {
+  if not is_report_saved or ending is :output_lost or pass.has_failed_to_recover() { return 3 }
+  if pass.is_suspect() { return 4 }
+  if pass.has_failed_receiver() { 1 } else { 0 }
 }
 
 fn run(options: Options) -> u8 {
   claim never uses Stdout except [Receivers.run]
 
-  report_path = options.report.path()
-  if is_output_file(report_path) { return refuse_output("it's the report") }
-  if options.recovered is some(file) and is_output_file(file.path()) {
-    return refuse_output("it's the file for recovered packets")
-  }
-
-  var pass = Pass.new(options.receivers, options.timeout, options.restarts)
-
-  // A pass can't be repeated, so find out now if its report can't be saved.
-  if not save(pass.report(:unfinished), report_path) { return 2 }
-  if options.recovered is some(file) {
-    pass.recover_into(create_recovered(file.path(), report_path) else return 2)
-  }
-
+  var pass = prepare(options) else return 2
   var receivers = Receivers.start(options.receivers)
   ending = receivers.run(edit pass)
   pass.sync_recovered()
-  if not save(pass.report(ending), report_path) { return 3 }
-  if ending is :output_lost or pass.has_failed_to_recover() { return 3 }
-  if pass.is_suspect() { return 4 }
-  if pass.has_failed_receiver() { 1 } else { 0 }
+  is_report_saved = save(pass.report(ending), options.report.path())
+  exit_code_after(pass, ending, is_report_saved)
 }
 
 fn main() -> u8 {
