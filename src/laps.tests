@@ -1,28 +1,40 @@
 // Checks long passes against what the satellite really sent. Unlike model.tests, this doesn't use
 // the rule for choosing a lap, so it doesn't share that rule's mistakes.
-import codec
 import io
-import json
 import system { FakeDisk }
 import ./counter { Counter }
 import ./pass { Pass }
 import ./recovered_file { RecoveredFile }
-import ./samples { encode }
+import ./samples { encode, payload_in, sequence_in }
 
 with Fs, Disk, FileInfo, FileControl = FakeDisk.new()
 
 type Sender = Int where 0 <= it <= 2
 
+// Each payload is its packet's true number.
+fn Pass.send(edit self, sender: Sender, numbers: [Int]) {
+  for number in numbers {
+    @receive(sender, encode(u16(sender), u16(number % 16384), 0, 1, "{number}"), 0s)
+  }
+}
+
+fn numbers_in(from: Int, to: Int) -> List<Int> { List.filled_by(to - from, index => from + index) }
+
+fn number_in(line: Str) -> Int { payload_in(line).to_int() else panic("not a number: {line}") }
+
+// Ends every receiver, and returns the output.
+fn Pass.finish(edit self, now: Duration) -> Text {
+  for sender in 0..@report(:unfinished).stations.size {
+    @end_receiver(sender, :exited(0), now, Clock.monotonic())
+  }
+
+  @take_output()
+}
+
 // A station sends its next packet. Then it may lose a run of them, and send the one after that.
 data Turn { sender: Sender, lost: Lost? }
 
 type Lost = Int where 0 <= it <= 8190
-
-// Each payload is its packet's true number.
-fn number_in(line: Str) -> Int {
-  hex = json.parse(line).at("payload").text() catch e { panic("bad line: {e}") }
-  (codec.from_hex(hex) else panic("bad hex: {hex}")).to_int() else panic("not a number: {hex}")
-}
 
 test "however far apart the stations are, each packet that was heard is written once, as itself" (
   first_counter: Counter,
@@ -43,9 +55,7 @@ test "however far apart the stations are, each packet that was heard is written 
     }
   }
 
-  for sender in 0..3 { pass.end_receiver(sender, :exited(0), 0s, Clock.monotonic()) }
-
-  output = pass.take_output()
+  output = pass.finish(0s)
   expect output.lines().map(number_in) == heard.keys().sorted()
   for line in output.lines() {
     number = number_in(line)
@@ -58,14 +68,6 @@ test "however far apart the stations are, each packet that was heard is written 
   expect report.stations.all(station => station.frames.too_late + station.frames.conflict == 0)
 }
 
-fn Pass.send(edit self, sender: Sender, numbers: [Int]) {
-  for number in numbers {
-    @receive(sender, encode(u16(sender), u16(number % 16384), 0, 1, "{number}"), 0s)
-  }
-}
-
-fn numbers_in(from: Int, to: Int) -> List<Int> { List.filled_by(to - from, index => from + index) }
-
 test "a station whose buffered frames come after a long outage is back in the newest lap" {
   var pass = Pass.new(["steady", "faded"], 5s)
   pass.send(1, numbers_in(0, 8))
@@ -73,9 +75,8 @@ test "a station whose buffered frames come after a long outage is back in the ne
   pass.time_out(5s)
   pass.send(1, [8, 9] + numbers_in(20_000, 20_003))
   pass.send(0, [20_000, 20_002])
-  for sender in 0..2 { pass.end_receiver(sender, :exited(0), 5s, Clock.monotonic()) }
 
-  output = pass.take_output()
+  output = pass.finish(5s)
   expect output.lines().map(number_in).last_items(3) == [20_000, 20_001, 20_002]
 }
 
@@ -116,9 +117,8 @@ test "after an outage of any length, a station's packets are written once, as th
   if not is_ahead { pass.send(0, afterward) }
   pass.send(1, numbers_in(back, back + 4))
   if is_ahead { pass.send(0, afterward) }
-  for sender in 0..2 { pass.end_receiver(sender, :exited(0), 5s, Clock.monotonic()) }
 
-  output = pass.take_output()
+  output = pass.finish(5s)
   heard = Set.of([1998] + meanwhile + numbers_in(back, back + 4))
   expect output.lines().map(number_in) == heard.keys().sorted()
   expect output.lines().all(line => line.starts_with("\{\"sequence\":{number_in(line)},"))
@@ -151,12 +151,11 @@ test "a slow station that rises late or skips has its packets written once, as t
   pass.send(0, fast)
   if is_written { pass.time_out(5s) }
   pass.send(1, slow)
-  for sender in 0..2 { pass.end_receiver(sender, :exited(0), 5s, Clock.monotonic()) }
+  output = pass.finish(5s)
 
   // After a timeout, what the other had gone past comes too late.
   in_time = slow.filter(number => not is_written or number > back + behind)
   heard = Set.of(fast + in_time)
-  output = pass.take_output()
   expect output.lines().map(number_in) == heard.keys().sorted()
   expect output.lines().all(line => line.starts_with("\{\"sequence\":{number_in(line)},"))
 }
@@ -183,10 +182,8 @@ test "a station that keeps up loses no packet, though every payload is the same"
     }
   }
 
-  for sender in 0..3 { pass.end_receiver(sender, :exited(0), 0s, Clock.monotonic()) }
-
-  output = pass.take_output()
-  expect output.lines().map(line => json.parse(line).at("sequence").int()) == numbers
+  output = pass.finish(0s)
+  expect output.lines().map(sequence_in) == numbers
 }
 
 type Skip = Int where 0 <= it <= 8190
@@ -220,12 +217,8 @@ test "however far each replay of a recording gets, each packet is written once, 
     pass.restart_receiver(sender, Clock.monotonic() + 1s)
   }
 
-  for sender in 0..3 {
-    pass.end_receiver(sender, :exited(0), now, Clock.monotonic())
-  }
-
-  output = pass.take_output()
-  expect output.lines().map(line => json.parse(line).at("sequence").int()) == recording[..heard]
+  output = pass.finish(now)
+  expect output.lines().map(sequence_in) == recording[..heard]
   if not is_idle { expect output.lines().map(number_in) == recording[..heard] }
 }
 
@@ -269,13 +262,8 @@ test "each packet that was heard whole is in one output, and the rest are gaps" 
     }
   }
 
-  for sender in 0..3 {
-    plain.end_receiver(sender, :exited(0), now, Clock.monotonic())
-    pass.end_receiver(sender, :exited(0), now, Clock.monotonic())
-  }
-
-  output = pass.take_output()
-  expect output == plain.take_output()
+  output = pass.finish(now)
+  expect output == plain.finish(now)
 
   numbers = Set.of(heard.map(((number, _)) => number)).keys().sorted()
   whole = numbers.filter(number => heard.has((number, 0)) and heard.has((number, 1)))

@@ -12,7 +12,7 @@ import server/scenarios {
 }
 import ./merger { Gap }
 import ./report { FrameCounts, Report, StationReport }
-import ./samples { encode }
+import ./samples { encode, payload_in, sequence_in }
 
 // Stands in for the shell. A receiver's command is a list of steps:
 //
@@ -123,10 +123,7 @@ fn saved_report() -> Report {
 // Returns the payloads in the output's complete lines.
 fn payloads(output: Str) -> List<Text> {
   (complete, some(_)) = output.cut_last('\n') else return []
-  complete.lines().map(line => {
-    hex = json.parse(line).at("payload").text() catch e { panic("bad line: {e}") }
-    (codec.from_hex(hex) else panic("bad hex: {hex}")).utf8_lossy()
-  })
+  complete.lines().map(payload_in)
 }
 
 test "a packet is one line of JSON" with scenarios {
@@ -159,14 +156,7 @@ test "a slow station mends what a fast one lost, across the wrap" with scenarios
 fn packets_from(receivers: Str) -> Text {
   result = reassemble("--timeout 1h {receivers}")
   expect result.exit_code == 0
-
-  var words = List<Text>()
-  for line in result.stdout.lines() {
-    sequence = json.parse(line).at("sequence").int() catch e { panic("bad line: {e}") }
-    words.push("{sequence}={payloads("{line}\n")[0]}")
-  }
-
-  words.join(" ")
+  result.stdout.lines().map(line => "{sequence_in(line)}={payload_in(line)}").join(" ")
 }
 
 test "a very slow station's copy isn't written again, and its next packet fills in" with scenarios {
