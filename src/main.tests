@@ -16,14 +16,14 @@ import ./samples { encode, payload_in, sequence_in }
 
 // Stands in for the shell. A receiver's command is a list of steps:
 //
-//     5       sends all of packet 5             2s      sleeps, as does 300ms
-//     5:0/2   sends its fragment 0 of 2         exit=3  exits with that code
-//     5!      sends it with a bit flipped       say=hi  writes that to standard error
-//     cut     sends the start of a long frame   deaf    sleeps, and ignores SIGTERM
-//     5=a     sends packet 5, holding "a"       5=a*6/2 sends "aaaaaa", in 2 fragments
-//     5:0/2=a sends that fragment, holding "a"  until_stopped waits for SIGTERM, and goes on
-//     5^100   sends only its first 100 bytes    5=echo9 sends it, holding two frames of station 9
-//     noise   sends 3 bytes of it
+//     5        sends all of packet 5                 2s             sleeps, as does 300ms
+//     5:0/2    sends its fragment 0 of 2             exit=3         exits with that code
+//     5=a      sends packet 5, holding "a"           say=hi         writes that to standard error
+//     5:0/2=a  sends that fragment, holding "a"      deaf           sleeps, and ignores SIGTERM
+//     5=a*6/2  sends "aaaaaa", in 2 fragments        until_stopped  waits for SIGTERM, and goes on
+//     5=echo9  holds two frames of station 9         noise          sends 3 bytes of noise
+//     5!       sends it with a bit flipped
+//     5^20     sends only its first 20 bytes
 //
 // Otherwise a fragment's payload is its counter and index, as in "<5.0>". The first word is the
 // station's id. If the receiver is restarted, "|" comes between its runs, as in "1 5 exit=3 | 1 6".
@@ -67,10 +67,6 @@ fn number(digits: Str) -> u16 { u16(digits.to_int() else panic("not a number: {d
 
 fn frame_for(station: u16, word: Str) -> List<u8> {
   if word == "noise" { return copy "???".bytes }
-  if word == "cut" {
-    return copy encode(station, 0, 0, 1, List.filled(1000, u8(0)))[..20]
-  }
-
   if word.cut('^') is (whole, some(size)) { return copy frame_for(station, whole)[..number(size)] }
   if word.strip_suffix("!") is some(sound) {
     var bytes = frame_for(station, sound)
@@ -227,15 +223,16 @@ test "corrupt frames don't keep a station from timing out" with scenarios {
 test "a receiver's last frame is cut short, and the whole ones behind it still count"
     with scenarios {
   on_machine(() => {
-    result = reassemble("'1 1 cut 2 4 cut' '2 1 1s 5'")
+    result = reassemble("'1 1 0=L*1000^20 2 4 0=L*1000^20' '2 1 1s 5'")
     expect payloads(result.stdout) == ["<1.0>", "<2.0>", "<4.0>", "<5.0>"]
     expect saved_report().stations[0].frames.corrupt == 2
 
     // They're merged before the station counts as ended, or packet 2 would be a gap.
-    expect payloads(reassemble("'1 1 cut 2 2s' '2 1 3'").stdout) == ["<1.0>", "<2.0>", "<3.0>"]
+    expect payloads(reassemble("'1 1 0=L*1000^20 2 2s' '2 1 3'").stdout)
+      == ["<1.0>", "<2.0>", "<3.0>"]
 
     // Nor is it waited for after them.
-    process = start_command("--report report.json '1 1 cut 2' '2 1 4 600s'")
+    process = start_command("--report report.json '1 1 0=L*1000^20 2' '2 1 4 600s'")
     expect process.wait_for_exit(1s) is none
     expect payloads(process.stdout()) == ["<1.0>", "<2.0>", "<4.0>"]
   })
@@ -290,7 +287,7 @@ test "noise and corrupt frames behind one that lost its end restart no timeout" 
 
 test "frames that are found as a receiver ends start the others' time then" with scenarios {
   on_machine(() => {
-    result = reassemble("'1 1 cut 3 20s' '2 1 22s 2'")
+    result = reassemble("'1 1 0=L*1000^20 3 20s' '2 1 22s 2'")
     expect payloads(result.stdout) == ["<1.0>", "<2.0>", "<3.0>"]
   })
 }
@@ -570,22 +567,25 @@ fn is_in_order_once_each(process: HostProcess) -> Bool {
   true
 }
 
-fn watch_pass(interrupt_after: Duration) -> HostProcess {
-  process = start_command("--report report.json {three_stations}")
-  always(
-    () => is_in_order_once_each(process),
-    () => {
-      if process.wait_for_exit(interrupt_after) is none { process.signal(:term) }
-      expect process.wait_for_exit(1h) is not none
-    },
-  )
-
+// Runs a pass of those packets, and checks its output at every step.
+fn watch_pass(arguments: Str, interrupt_after: Duration) -> HostProcess {
+  process = start_command("--report report.json {arguments}")
+  always(() => is_in_order_once_each(process), () => wait_or_interrupt(process, interrupt_after))
   process
+}
+
+fn wait_or_interrupt(process: HostProcess, interrupt_after: Duration) {
+  if process.wait_for_exit(interrupt_after) is none { process.signal(:term) }
+  expect process.wait_for_exit(1h) is not none
+}
+
+fn has_complete_report() -> Bool {
+  read_file("report.json") is not none and saved_report().ending is :finished | :interrupted
 }
 
 test "in any order of the stations' steps, each packet is written once" with scenarios {
   on_machine(() => {
-    process = simulate(only: [], () => watch_pass(1h))
+    process = simulate(only: [], () => watch_pass(three_stations, 1h))
     expect process.exit_code() == 0 and payloads(process.stdout()) == their_packets
     expect saved_report().gaps == [Gap { sequence: 3, counter: 1, packets: 1, reason: :missing }]
   })
@@ -595,8 +595,8 @@ test "whatever fails, no packet is written twice, and the report counts those th
     with scenarios {
   on_machine(() => {
     interrupt_after = each(500ms, 3s, 1h)
-    process = simulate(() => watch_pass(interrupt_after))
-    if read_file("report.json") is not none and saved_report().ending is :finished | :interrupted {
+    process = simulate(() => watch_pass(three_stations, interrupt_after))
+    if has_complete_report() {
       expect saved_report().packets == payloads(process.stdout()).size
     }
   })
@@ -604,7 +604,7 @@ test "whatever fails, no packet is written twice, and the report counts those th
 
 test "a signal that comes together with frames drops no packet" with scenarios {
   on_machine(() => {
-    process = simulate(only: [], () => watch_pass(each(1s, 5s)))
+    process = simulate(only: [], () => watch_pass(three_stations, each(1s, 5s)))
     report = saved_report()
     expect report.ending == :interrupted and report.packets == payloads(process.stdout()).size
   })
@@ -802,8 +802,7 @@ test "packets are recovered while the receivers are being stopped" with scenario
 // they bring packets 1 to 3, and half of 4.
 fn watch_recovery(interrupt_after: Duration) -> HostProcess {
   process = start_recovering("'1 0 2:0/2 5 10s 6' '2 9s 1 2:1/2 3:0/2' '3 9s 3:1/2 1 2:1/2 4:0/2'")
-  if process.wait_for_exit(interrupt_after) is none { process.signal(:term) }
-  expect process.wait_for_exit(1h) is not none
+  wait_or_interrupt(process, interrupt_after)
 
   written = payloads(process.stdout()) + payloads(read_file("late.jsonl") else "")
   expect Set.of(written).size == written.size
@@ -834,7 +833,7 @@ test "whatever fails, no packet is in both outputs, and the report counts the re
   on_machine(() => {
     interrupt_after = each(9s, 1h)
     process = simulate(() => watch_recovery(interrupt_after))
-    if read_file("report.json") is not none and saved_report().ending is :finished | :interrupted {
+    if has_complete_report() {
       expect saved_report().packets == payloads(process.stdout()).size
       expect saved_report().recovered_packets == process.stderr().count("packet recovered")
 
@@ -870,7 +869,7 @@ test "a failed receiver is started again, until it exits with 0" with scenarios 
 
 test "a receiver is restarted at most N times, and its counts add up" with scenarios {
   on_machine(() => {
-    runs = "1 0=a exit=7 | 1 1=b cut exit=8 | 1 2=c exit=9 | 1 3=z"
+    runs = "1 0=a exit=7 | 1 1=b 0=L*1000^20 exit=8 | 1 2=c exit=9 | 1 3=z"
     result = reassemble("--restarts 2 '{runs}'")
     expect result.exit_code == 1 and payloads(result.stdout) == ["a", "b", "c"]
     expect starts_of(1) == 3
@@ -1078,30 +1077,15 @@ test "known limit: a replay that conflicts in two packets close together leaves 
 
 // All three fail together, and so restart together. Between them they have all but packet 1. A
 // simulation's delays can add up to seconds, so their timeout is long.
-const failing_stations: List<Text> = [
-  "1 16382 16383:0/2 cut exit=7 | 1 16382 2 3:1/2 | 1",
-  "2 16382 exit=7 | 2 16383:1/2 exit=7 | 2 3:0/2 4 exit=7 | 2",
-  "3 exit=7 | 3 cut exit=7 | 3 0 2 4 5 | 3",
-]
-
-fn watch_restarts(interrupt_after: Duration) -> HostProcess {
-  receivers = "'{failing_stations.join("' '")}'"
-  process = start_command("--report report.json --timeout 1h --restarts 2 {receivers}")
-  always(
-    () => is_in_order_once_each(process),
-    () => {
-      if process.wait_for_exit(interrupt_after) is none { process.signal(:term) }
-      expect process.wait_for_exit(1h) is not none
-    },
-  )
-
-  process
-}
+const failing_stations = "--timeout 1h --restarts 2"
+  + " '1 16382 16383:0/2 0=L*1000^20 exit=7 | 1 16382 2 3:1/2 | 1'"
+  + " '2 16382 exit=7 | 2 16383:1/2 exit=7 | 2 3:0/2 4 exit=7 | 2'"
+  + " '3 exit=7 | 3 0=L*1000^20 exit=7 | 3 0 2 4 5 | 3'"
 
 test "in any order of the receivers' failures and restarts, each packet is written once"
     with scenarios {
   on_machine(() => {
-    process = simulate(only: [], () => watch_restarts(1h))
+    process = simulate(only: [], () => watch_pass(failing_stations, 1h))
     expect process.exit_code() == 1 and payloads(process.stdout()) == their_packets
     expect restarts_and_exits() == [(1, "exit code 0"), (2, "exit code 7"), (2, "exit code 0")]
     expect [1, 2, 3].map(starts_of) == [2, 3, 3]
@@ -1128,9 +1112,9 @@ test "whatever fails, no receiver is started too often, and no packet is written
     with scenarios {
   on_machine(() => {
     interrupt_after = each(1s, 1h)
-    process = simulate(() => watch_restarts(interrupt_after))
+    process = simulate(() => watch_pass(failing_stations, interrupt_after))
     expect [1, 2, 3].all(station => starts_of(station) <= 3)
-    if read_file("report.json") is not none and saved_report().ending is :finished | :interrupted {
+    if has_complete_report() {
       expect saved_report().packets == payloads(process.stdout()).size
       expect saved_report().stations.sum(station => station.restarts)
         == process.stderr().count("receiver restarted")
@@ -1194,8 +1178,7 @@ fn outcome(arguments: Str, stalls: [Duration], signal_after: Duration) -> List<T
   var left = List<Text>()
   with_slow_reader(stalls, () => {
     process = start_recovering("--verbose --timeout 2200ms --restarts 12 {arguments}")
-    if process.wait_for_exit(signal_after) is none { process.signal(:term) }
-    expect process.wait_for_exit(1h) is not none
+    wait_or_interrupt(process, signal_after)
     left = [process.stdout(), recovered(), read_file("report.json") else "none"]
       + records(process.stderr())
   })
