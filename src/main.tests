@@ -1,125 +1,118 @@
-// These tests run the real main on a simulated machine, in simulated time.
+// Runs the real main on a simulated machine, in simulated time. The tests here are of the checks
+// before a pass and of the exit code, and scenes/ has a file for each other subject.
 import codec
-import io
 import json
-import sockets
 import tasks
 import time
 import unix
 import server/scenarios {
-  CommandResult, HostProcess, main_host, read_file, run_command, set_disk_fault, start_command,
-  write_file,
+  HostProcess, main_host, read_file, run_command, set_disk_fault, start_command, write_file,
 }
 import ./merger { Gap }
-import ./report { FrameCounts, Report, StationReport }
-import ./samples { encode, payload_in, sequence_in }
-
-// Stands in for the shell. A receiver's command is a list of steps:
-//
-//     5        sends all of packet 5                 2s             sleeps, as does 300ms
-//     5:0/2    sends its fragment 0 of 2             exit=3         exits with that code
-//     5=a      sends packet 5, holding "a"           say=hi         writes that to standard error
-//     5:0/2=a  sends that fragment, holding "a"      deaf           sleeps, and ignores SIGTERM
-//     5=a*6/2  sends "aaaaaa", in 2 fragments        until_stopped  waits for SIGTERM, and goes on
-//     5=echo9  holds two frames of station 9         noise          sends 3 bytes of noise
-//     5!       sends it with a bit flipped
-//     5^20     sends only its first 20 bytes
-//
-// Otherwise a fragment's payload is its counter and index, as in "<5.0>". The first word is the
-// station's id. If the receiver is restarted, "|" comes between its runs, as in "1 5 exit=3 | 1 6".
-fn play_receiver(_program: Str) -> u8 {
-  runs = "{Env.args()[1]}".split('|').map(run => run.words().map(word => copy word))
-  var words = runs[0]
-  if runs.size > 1 {
-    earlier = count_start(words[0]) catch _ { return 1 }
-    words = runs[earlier]
-  }
-
-  for word in words[1..] {
-    if word.strip_prefix("exit=") is some(code) { return u8(number(code)) }
-    if word.strip_prefix("say=") is some(text) {
-      io.print_error(text)
-    } else if word == "deaf" {
-      _ = sockets.receive_signals([:term], _ => tasks.sleep(1h))
-    } else if word == "until_stopped" {
-      _ = sockets.until_signal([:term], 1h, () => tasks.sleep(1h))
-    } else if word.strip_suffix("ms") is some(ms) {
-      if tasks.sleep(1ms * number(ms)) is not :woke { return 1 }
-    } else if word.strip_suffix("s") is some(seconds) {
-      if tasks.sleep(1s * number(seconds)) is not :woke { return 1 }
-    } else {
-      io.write_stdout(frame_for(number(words[0]), word)) catch _ { return 1 }
-    }
-  }
-
-  0
+import ./report { FrameCounts, StationReport }
+import ./scenes/fake_receiver { echo_of, play_receiver }
+import ./scenes/helpers {
+  lines_of, packets_from, payloads, reassemble, records, recovered, restarts_and_exits,
+  saved_report, start_recovering, starts_of, wait_or_interrupt,
 }
 
-// Adds a mark to the station's file of starts, and returns how many came before.
-fn count_start(station: Str) -> Int {
-  path: Path = "./starts-{station}"
-  earlier = io.read_text(path) catch io.Error { reason: :missing, .. } { "" }
-  io.save(path, "{earlier}+")
-  earlier.size
-}
-
-fn number(digits: Str) -> u16 { u16(digits.to_int() else panic("not a number: {digits}")) }
-
-fn frame_for(station: u16, word: Str) -> List<u8> {
-  if word == "noise" { return copy "???".bytes }
-  if word.cut('^') is (whole, some(size)) { return copy frame_for(station, whole)[..number(size)] }
-  if word.strip_suffix("!") is some(sound) {
-    var bytes = frame_for(station, sound)
-    bytes[bytes.size - 1] ^= 1
-    return bytes
-  }
-
-  (name, contents) = word.cut('=')
-  (counter, part) = name.cut(':')
-  if part is none and contents is some(text) {
-    return frames_holding(station, number(counter) % 16384, text)
-  }
-
-  (index, count) = (part else "0/1").cut('/')
-  payload = contents else "<{counter}.{index}>"
-  encode(station, number(counter), number(index), number(count else "1"), payload)
-}
-
-fn echo_of(station: u16) -> List<u8> {
-  encode(station, 5000, 0, 1, "z") + encode(station, 5001, 0, 1, "z")
-}
-
-fn frames_holding(station: u16, counter: u16, contents: Str) -> List<u8> {
-  if contents.strip_prefix("echo") is some(other) {
-    return encode(station, counter, 0, 1, echo_of(number(other)))
-  }
-
-  (repeated, fragments) = contents.cut('/')
-  (text, times) = repeated.cut('*')
-  count = number(fragments else "1")
-  payload = text.repeat(number(times else "1") / count)
-  var bytes = List<u8>()
-  for index in 0..Int(count) {
-    bytes.append(encode(station, counter, u16(index), count, payload))
-  }
-
-  bytes
-}
-
-fn on_machine(scene: fn()) {
+pub fn on_machine(scene: fn()) {
   scenarios.run(main, autostart: false, other_programs: play_receiver, scene)
 }
 
-fn reassemble(arguments: Str) -> CommandResult { run_command("--report report.json {arguments}") }
+// Stands in for the reader of the output. Before each write, it stalls for the next of these times.
+shared type SlowReader { stalls: Deque<Duration> }
 
-fn saved_report() -> Report {
-  json.decode<Report>(read_file("report.json") else panic("there's no report"))
+shared port Stalls = SlowReader { next }
+
+fn SlowReader.next(edit self) -> Duration { @stalls.pop_front() else 0s }
+
+data SlowStdout {}
+
+SlowStdout is Stdout {
+  forward write, flush
+
+  fn write_unbuffered(self, data: [u8], more_ms: Int) -> Stdout.write_unbuffered {
+    stall = Stalls.next()
+    if stall > 0s and tasks.sleep(stall) is not :woke { return :canceled }
+    Stdout.write_unbuffered(data, more_ms)
+  }
 }
 
-// Returns the payloads in the output's complete lines.
-fn payloads(output: Str) -> List<Text> {
-  (complete, some(_)) = output.cut_last('\n') else return []
-  complete.lines().map(payload_in)
+pub fn with_slow_reader(stalls: [Duration], scene: fn()) {
+  scenarios.run(
+    () => {
+      var reader = SlowReader { stalls: Deque() }
+      for stall in stalls { reader.stalls.push_back(stall) }
+      with Stalls = take reader {
+        with Stdout = SlowStdout {} { main() }
+      }
+    },
+    autostart: false,
+    other_programs: play_receiver,
+    scene,
+  )
+}
+
+test "a wrong command line exits with 2" with scenarios {
+  on_machine(() => {
+    expect reassemble(each("", "--timeout 0s '1 1'")).exit_code == 2
+    expect run_command("'1 1'").exit_code == 2
+  })
+}
+
+test "no receiver starts unless N is a whole number from 0 up" with scenarios {
+  on_machine(() => {
+    result = reassemble("--restarts {each("-1", "1.5", "two", "''", "1e3")} '1 0=a | 1'")
+    expect result.exit_code == 2 and result.stdout == "" and starts_of(1) == 0
+  })
+}
+
+test "a report that can't be saved is found out before the pass" with scenarios {
+  on_machine(() => {
+    result = run_command("--report missing/report.json '1 1'")
+    expect result.exit_code == 2 and result.stdout == ""
+    expect result.stderr.contains("can't save the report")
+  })
+}
+
+test "no receiver starts if the file for recovered packets can't be made, or is the report"
+    with scenarios {
+  on_machine(() => {
+    path = each("no/such/folder/late.jsonl", ".", "report.json", "./report.json")
+    result = reassemble("--recovered {path} '1 say=started 0=a'")
+    expect result.exit_code == 2 and result.stdout == "" and records(result.stderr).size == 1
+    expect result.stderr.contains("can't create the file for recovered packets")
+    expect saved_report().ending == :unfinished
+  })
+}
+
+test "a receiver that fails doesn't stop the others, and the exit code is 1" with scenarios {
+  on_machine(() => {
+    result = reassemble("'1 exit=127' '2 1 1s 2'")
+    expect result.exit_code == 1 and payloads(result.stdout) == ["<1.0>", "<2.0>"]
+    failed = saved_report().stations[0]
+    expect failed.exit == "exit code 127" and failed.station is none
+  })
+}
+
+test "a report that can't be saved after the pass says that it's unfinished" with scenarios {
+  on_machine(() => {
+    process = start_command("--report report.json '1 1 10s'")
+    expect process.wait_for_exit(5s) is none
+    set_disk_fault(:full)
+    expect process.wait_for_exit(1m) == 3 and saved_report().ending == :unfinished
+  })
+}
+
+test "a report that's lost after a signal exits with 3, and not by the signal" with scenarios {
+  on_machine(() => {
+    process = start_command("--report report.json '1 1 600s'")
+    expect process.wait_for_exit(5s) is none
+    set_disk_fault(:full)
+    process.signal(:term)
+    expect process.wait_for_exit(1m) == 3
+  })
 }
 
 test "a packet is one line of JSON" with scenarios {
@@ -146,13 +139,6 @@ test "a slow station mends what a fast one lost, across the wrap" with scenarios
     result = reassemble("'1 16382 16383! 0:1/2 1' '2 2s 16382 16383 0:0/2 1'")
     expect payloads(result.stdout) == ["<16382.0>", "<16383.0>", "<0.0><0.1>", "<1.0>"]
   })
-}
-
-// Runs a pass that has to exit with 0, and returns its packets as in "0=a 100=b", by sequence.
-fn packets_from(receivers: Str) -> Text {
-  result = reassemble("--timeout 1h {receivers}")
-  expect result.exit_code == 0
-  result.stdout.lines().map(line => "{sequence_in(line)}={payload_in(line)}").join(" ")
 }
 
 test "a very slow station's copy isn't written again, and its next packet fills in" with scenarios {
@@ -292,13 +278,6 @@ test "frames that are found as a receiver ends start the others' time then" with
   })
 }
 
-test "a wrong command line exits with 2" with scenarios {
-  on_machine(() => {
-    expect reassemble(each("", "--timeout 0s '1 1'")).exit_code == 2
-    expect run_command("'1 1'").exit_code == 2
-  })
-}
-
 test "the report has the gaps, and what became of each station's frames" with scenarios {
   on_machine(() => {
     fast = "7 16383 0! 3 4:0/2 5"
@@ -378,37 +357,6 @@ test "each time that a station times out is counted" with scenarios {
     expect reassemble("'1 1 9' '2 1 20s 2 20s 3 20s'").exit_code == 0
     expect saved_report().stations.map(station => station.timeouts) == [0, 3]
   })
-}
-
-test "a receiver that fails doesn't stop the others, and the exit code is 1" with scenarios {
-  on_machine(() => {
-    result = reassemble("'1 exit=127' '2 1 1s 2'")
-    expect result.exit_code == 1 and payloads(result.stdout) == ["<1.0>", "<2.0>"]
-    failed = saved_report().stations[0]
-    expect failed.exit == "exit code 127" and failed.station is none
-  })
-}
-
-test "a report that can't be saved is found out before the pass" with scenarios {
-  on_machine(() => {
-    result = run_command("--report missing/report.json '1 1'")
-    expect result.exit_code == 2 and result.stdout == ""
-    expect result.stderr.contains("can't save the report")
-  })
-}
-
-test "a report that can't be saved after the pass says that it's unfinished" with scenarios {
-  on_machine(() => {
-    process = start_command("--report report.json '1 1 10s'")
-    expect process.wait_for_exit(5s) is none
-    set_disk_fault(:full)
-    expect process.wait_for_exit(1m) == 3 and saved_report().ending == :unfinished
-  })
-}
-
-// Returns each log record from its level on, since the time comes before that.
-fn records(stderr: Str) -> List<Text> {
-  stderr.lines().map(line => copy (line.cut(',').1 else panic("not a record: {line}")))
 }
 
 test "each event is logged as a record, with its station" with scenarios {
@@ -526,16 +474,6 @@ test "a receiver that ignores the signal gets 2s" with scenarios {
   })
 }
 
-test "a report that's lost after a signal exits with 3, and not by the signal" with scenarios {
-  on_machine(() => {
-    process = start_command("--report report.json '1 1 600s'")
-    expect process.wait_for_exit(5s) is none
-    set_disk_fault(:full)
-    process.signal(:term)
-    expect process.wait_for_exit(1m) == 3
-  })
-}
-
 test "a reader that goes away ends the pass with 3, and the report says so" with scenarios {
   on_machine(() => {
     process = start_command("--report report.json '1 5s 1 600s'")
@@ -574,11 +512,6 @@ fn watch_pass(arguments: Str, interrupt_after: Duration) -> HostProcess {
   process
 }
 
-fn wait_or_interrupt(process: HostProcess, interrupt_after: Duration) {
-  if process.wait_for_exit(interrupt_after) is none { process.signal(:term) }
-  expect process.wait_for_exit(1h) is not none
-}
-
 fn has_complete_report() -> Bool {
   read_file("report.json") is not none and saved_report().ending is :finished | :interrupted
 }
@@ -610,12 +543,6 @@ test "a signal that comes together with frames drops no packet" with scenarios {
   })
 }
 
-fn recovered() -> Text { read_file("late.jsonl") else panic("there's no late.jsonl") }
-
-fn start_recovering(arguments: Str) -> HostProcess {
-  start_command("--report report.json --recovered late.jsonl {arguments}")
-}
-
 // Runs a pass whose last receiver lingers. Returns its output, and the recovered packets as they
 // were while it was still running.
 fn recover_from(receivers: [Str], exit_code: Int = 0) -> (Text, Text) {
@@ -624,14 +551,6 @@ fn recover_from(receivers: [Str], exit_code: Int = 0) -> (Text, Text) {
   so_far = recovered()
   expect process.wait_for_exit(1m) == exit_code and recovered() == so_far
   (process.stdout(), so_far)
-}
-
-fn lines_of(packets: [(Int, Int, Str)]) -> Text {
-  packets
-    .map(((sequence, counter, payload)) => {
-      "\{\"sequence\":{sequence},\"counter\":{counter},\"payload\":\"{codec.hex(payload)}\"}\n"
-    })
-    .join("")
 }
 
 test "a station that has timed out completes gaps, in a file that was emptied" with scenarios {
@@ -720,17 +639,6 @@ test "a suspect pass recovers no more" with scenarios {
     expect output == lines_of([(0, 0, "a"), (3, 3, "d"), (4, 4, "e")])
     expect late == lines_of([(1, 1, "b")])
     expect saved_report().gaps == [Gap { sequence: 2, counter: 2, packets: 1, reason: :missing }]
-  })
-}
-
-test "no receiver starts if the file for recovered packets can't be made, or is the report"
-    with scenarios {
-  on_machine(() => {
-    path = each("no/such/folder/late.jsonl", ".", "report.json", "./report.json")
-    result = reassemble("--recovered {path} '1 say=started 0=a'")
-    expect result.exit_code == 2 and result.stdout == "" and records(result.stderr).size == 1
-    expect result.stderr.contains("can't create the file for recovered packets")
-    expect saved_report().ending == :unfinished
   })
 }
 
@@ -847,16 +755,9 @@ test "whatever fails, no packet is in both outputs, and the report counts the re
   })
 }
 
-// Starts are only counted for a receiver whose command has several runs.
-fn starts_of(station: Int) -> Int { (read_file("starts-{station}") else "").size }
-
 fn time_of(record: Str) -> Moment {
   text = json.parse(record).at("time").text() catch e { panic("bad record: {e}") }
   time.parse(text) else panic("not a time: {text}")
-}
-
-fn restarts_and_exits() -> List<(Int, Text)> {
-  saved_report().stations.map(station => (station.restarts, station.exit else "null"))
 }
 
 test "a failed receiver is started again, until it exits with 0" with scenarios {
@@ -930,13 +831,6 @@ test "a restarted receiver keeps its station id" with scenarios {
     result = reassemble("--restarts 2 '1 0=a exit=7 | 9 1=z exit=7 | 1 5=f'")
     expect result.exit_code == 0 and result.stdout == lines_of([(0, 0, "a"), (5, 5, "f")])
     expect saved_report().stations.map(each => (each.station, each.frames.corrupt)) == [(1, 1)]
-  })
-}
-
-test "no receiver starts unless N is a whole number from 0 up" with scenarios {
-  on_machine(() => {
-    result = reassemble("--restarts {each("-1", "1.5", "two", "''", "1e3")} '1 0=a | 1'")
-    expect result.exit_code == 2 and result.stdout == "" and starts_of(1) == 0
   })
 }
 
@@ -1120,40 +1014,6 @@ test "whatever fails, no receiver is started too often, and no packet is written
         == process.stderr().count("receiver restarted")
     }
   })
-}
-
-// Stands in for the reader of the output. Before each write, it stalls for the next of these times.
-shared type SlowReader { stalls: Deque<Duration> }
-
-shared port Stalls = SlowReader { next }
-
-fn SlowReader.next(edit self) -> Duration { @stalls.pop_front() else 0s }
-
-data SlowStdout {}
-
-SlowStdout is Stdout {
-  forward write, flush
-
-  fn write_unbuffered(self, data: [u8], more_ms: Int) -> Stdout.write_unbuffered {
-    stall = Stalls.next()
-    if stall > 0s and tasks.sleep(stall) is not :woke { return :canceled }
-    Stdout.write_unbuffered(data, more_ms)
-  }
-}
-
-fn with_slow_reader(stalls: [Duration], scene: fn()) {
-  scenarios.run(
-    () => {
-      var reader = SlowReader { stalls: Deque() }
-      for stall in stalls { reader.stalls.push_back(stall) }
-      with Stalls = take reader {
-        with Stdout = SlowStdout {} { main() }
-      }
-    },
-    autostart: false,
-    other_programs: play_receiver,
-    scene,
-  )
 }
 
 type Seconds = Int where 1 <= it <= 9
