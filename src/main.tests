@@ -1,6 +1,5 @@
 // Runs the real main on a simulated machine, in simulated time. The tests here are of the checks
 // before a pass and of the exit code, and scenes/ has a file for each other subject.
-import codec
 import json
 import tasks
 import time
@@ -10,10 +9,10 @@ import server/scenarios {
 }
 import ./merger { Gap }
 import ./report { FrameCounts, StationReport }
-import ./scenes/fake_receiver { echo_of, play_receiver }
+import ./scenes/fake_receiver { play_receiver }
 import ./scenes/helpers {
-  lines_of, packets_from, payloads, reassemble, records, recovered, restarts_and_exits,
-  saved_report, start_recovering, starts_of, wait_or_interrupt,
+  lines_of, payloads, reassemble, records, recovered, restarts_and_exits, saved_report,
+  start_recovering, starts_of, wait_or_interrupt,
 }
 
 pub fn on_machine(scene: fn()) {
@@ -115,169 +114,6 @@ test "a report that's lost after a signal exits with 3, and not by the signal" w
   })
 }
 
-test "a packet is one line of JSON" with scenarios {
-  on_machine(() => {
-    result = reassemble("'1 16383 1'")
-    expect result.exit_code == 0
-    expect result.stdout.lines() == [
-      `{"sequence":0,"counter":16383,"payload":"3c31363338332e303e"}`,
-      `{"sequence":2,"counter":1,"payload":"3c312e303e"}`,
-    ]
-  })
-}
-
-test "a packet of 65,536 bytes is written whole" with scenarios {
-  on_machine(() => {
-    hex = "6162".repeat(32_768)
-    expect reassemble("'1 0=ab*32768/2'").stdout
-      == `{"sequence":0,"counter":0,"payload":"` + hex + "\"}\n"
-  })
-}
-
-test "a slow station mends what a fast one lost, across the wrap" with scenarios {
-  on_machine(() => {
-    result = reassemble("'1 16382 16383! 0:1/2 1' '2 2s 16382 16383 0:0/2 1'")
-    expect payloads(result.stdout) == ["<16382.0>", "<16383.0>", "<0.0><0.1>", "<1.0>"]
-  })
-}
-
-test "a very slow station's copy isn't written again, and its next packet fills in" with scenarios {
-  on_machine(() => {
-    expect packets_from("'1 0=a 100=b 6000=c 12000=d' '2 2s 100=b 101=e'")
-      == "0=a 100=b 101=e 6000=c 12000=d"
-    expect saved_report().stations[1].frames
-      == FrameCounts { total: 2, late: 2, late_copy: 1, fill_in: 1 }
-  })
-}
-
-test "a copy from a lap before is old if it would move the newest on by 17, and new if by 16"
-    with scenarios {
-  on_machine(() => {
-    expect packets_from("'1 2s 0=a 100=b 8000=c 16000=d 16467=e' '2 0=a 4s 100=b 101=f'")
-      == "0=a 100=b 101=f 8000=c 16000=d 16467=e"
-    expect packets_from("'1 0=a 100=b 8000=c 16000=d 16468=e' '2 2s 16484=b'")
-      == "0=a 100=b 8000=c 16000=d 16468=e 16484=b"
-  })
-}
-
-test "a jump ahead is new if its payload differs, or its station is past the lap before"
-    with scenarios {
-  on_machine(() => {
-    expect packets_from("'1 0=a 100=b 6000=c 12000=d' '2 2s 16484=x 16485=e'")
-      == "0=a 100=b 6000=c 12000=d 16484=x 16485=e"
-    expect packets_from("'1 0=a 6000=a 12000=a 16384=a 22384=a'")
-      == "0=a 6000=a 12000=a 16384=a 22384=a"
-  })
-}
-
-test "packets come out during the pass, and a hung station delays them by the timeout"
-    with scenarios {
-  on_machine(() => {
-    process = start_command("--report report.json --timeout 10s '1 1 1s 3 600s' '2 1 600s'")
-    expect process.wait_for_exit(10s) is none and payloads(process.stdout()) == ["<1.0>"]
-    expect process.wait_for_exit(2s) is none and payloads(process.stdout()) == ["<1.0>", "<3.0>"]
-    expect process.wait_for_exit(1h) == 0
-  })
-}
-
-test "the timeout is 5s by default" with scenarios {
-  on_machine(() => {
-    process = start_command("--report report.json '1 1 600s' '2 600s'")
-    expect process.wait_for_exit(4900ms) is none and process.stdout() == ""
-    expect process.wait_for_exit(200ms) is none and payloads(process.stdout()) == ["<1.0>"]
-  })
-}
-
-test "each station times out at its own time" with scenarios {
-  on_machine(() => {
-    // Station 2 is awaited from the start, and station 3 from its frame 4s in.
-    process = start_command("--report report.json --timeout 10s '1 1 3' '2 600s' '3 4s 1 600s'")
-    expect process.wait_for_exit(9s) is none and process.stdout() == ""
-    expect process.wait_for_exit(2s) is none and payloads(process.stdout()) == ["<1.0>"]
-    expect process.wait_for_exit(2s) is none and payloads(process.stdout()) == ["<1.0>"]
-    expect process.wait_for_exit(2s) is none and payloads(process.stdout()) == ["<1.0>", "<3.0>"]
-  })
-}
-
-test "corrupt frames don't keep a station from timing out" with scenarios {
-  on_machine(() => {
-    process = start_command("--report report.json '1 1' '2 2s 1! 2s 1! 600s'")
-    expect process.wait_for_exit(6s) is none and payloads(process.stdout()) == ["<1.0>"]
-  })
-}
-
-test "a receiver's last frame is cut short, and the whole ones behind it still count"
-    with scenarios {
-  on_machine(() => {
-    result = reassemble("'1 1 0=L*1000^20 2 4 0=L*1000^20' '2 1 1s 5'")
-    expect payloads(result.stdout) == ["<1.0>", "<2.0>", "<4.0>", "<5.0>"]
-    expect saved_report().stations[0].frames.corrupt == 2
-
-    // They're merged before the station counts as ended, or packet 2 would be a gap.
-    expect payloads(reassemble("'1 1 0=L*1000^20 2 2s' '2 1 3'").stdout)
-      == ["<1.0>", "<2.0>", "<3.0>"]
-
-    // Nor is it waited for after them.
-    process = start_command("--report report.json '1 1 0=L*1000^20 2' '2 1 4 600s'")
-    expect process.wait_for_exit(1s) is none
-    expect payloads(process.stdout()) == ["<1.0>", "<2.0>", "<4.0>"]
-  })
-}
-
-test "frames in a damaged frame's payload aren't merged, and it counts as one" with scenarios {
-  on_machine(() => {
-    result = reassemble("'1 0=echo9! 250ms 1=a 2=echo1! 3=echo1 4=b 5=echo1!'")
-    expect result.exit_code == 0
-      and result.stdout.lines() == [
-        `{"sequence":0,"counter":1,"payload":"61"}`,
-        `{"sequence":2,"counter":3,"payload":"` + codec.hex(echo_of(1)) + `"}`,
-        `{"sequence":3,"counter":4,"payload":"62"}`,
-      ]
-
-    report = saved_report()
-    expect report.gaps == [Gap { sequence: 1, counter: 2, packets: 1, reason: :missing }]
-    expect report.stations.map(each => (each.station, each.frames))
-      == [(1, FrameCounts { total: 6, first: 3, corrupt: 3 })]
-  })
-}
-
-test "frames that take the place of a long frame's end are merged, even if they just fill it"
-    with scenarios {
-  on_machine(() => {
-    expect packets_from("'1 0=a 1=L*2000^1976 2=c 3=d 4=e 5=L*2000^1990 6=g 7=h 8=i'")
-      == "0=a 2=c 3=d 4=e 6=g 7=h 8=i"
-  })
-}
-
-test "a station isn't timed out while its good frames wait behind one that lost its end"
-    with scenarios {
-  // The second sends only 100 bytes of packet 1, and is the only one with packet 5.
-  (count, timeout, filler) = each((60, "5s", "x*18"), (16, "2s", "x"))
-  words = List.filled_by(count, packet => "{packet}={if packet == 1 { "L*2000" } else { filler }}")
-  one = words.filter(word => not word.starts_with("5=")).join(" 250ms ")
-  two = words.join(" 250ms ").replace("L*2000", "L*2000^100")
-  on_machine(() => {
-    result = reassemble("--timeout {timeout} '1 {one}' '2 {two}'")
-    expect result.exit_code == 0 and payloads(result.stdout).size == count
-    expect saved_report().stations.map(station => station.timeouts) == [0, 0]
-  })
-}
-
-test "noise and corrupt frames behind one that lost its end restart no timeout" with scenarios {
-  on_machine(() => {
-    junk = "250ms noise 250ms 1=b! ".repeat(7)
-    result = reassemble("--timeout 1s '1 0=a 2=c 3=d' '2 0=a 1=L*2000^100 {junk} 1=b 2=c 3=d'")
-    expect result.exit_code == 0 and payloads(result.stdout) == ["a", "c", "d"]
-  })
-}
-
-test "frames that are found as a receiver ends start the others' time then" with scenarios {
-  on_machine(() => {
-    result = reassemble("'1 1 0=L*1000^20 3 20s' '2 1 22s 2'")
-    expect payloads(result.stdout) == ["<1.0>", "<2.0>", "<3.0>"]
-  })
-}
-
 test "the report has the gaps, and what became of each station's frames" with scenarios {
   on_machine(() => {
     fast = "7 16383 0! 3 4:0/2 5"
@@ -341,21 +177,6 @@ test "a pass with 100 conflicts is suspect and exits with 4, and one with 99 isn
     result = reassemble("--timeout 1h '{muddled(conflicts)}'")
     expect result.exit_code == exit_code and payloads(result.stdout) == ["a".repeat(conflicts), "b"]
     expect result.stderr.contains("pass is suspect") == is_suspect and says_suspect() == is_suspect
-  })
-}
-
-test "a station that timed out and came back is reported" with scenarios {
-  on_machine(() => {
-    expect payloads(reassemble("'1 1 3' '2 1 20s 2 4'").stdout) == ["<1.0>", "<3.0>", "<4.0>"]
-    slow = saved_report().stations[1]
-    expect slow.timeouts == 1 and slow.frames.too_late == 1
-  })
-}
-
-test "each time that a station times out is counted" with scenarios {
-  on_machine(() => {
-    expect reassemble("'1 1 9' '2 1 20s 2 20s 3 20s'").exit_code == 0
-    expect saved_report().stations.map(station => station.timeouts) == [0, 3]
   })
 }
 
@@ -897,75 +718,6 @@ test "once the output is lost, nothing is started again" with scenarios {
     process.close_output()
     expect process.wait_for_exit(1m) == 3 and saved_report().ending == :output_lost
     expect restarts_and_exits()[..2] == [(0, "exit code 7"), (1, "null")] and starts_of(1) == 1
-  })
-}
-
-test "a run that replays its receiver's recording has no packet written twice" with scenarios {
-  on_machine(() => {
-    recording = "1 0=a 4000=b 8000=c 12000=d"
-    expect packets_from("--restarts 1 '{recording} exit=7 | {recording} 12001=e'")
-      == "0=a 4000=b 8000=c 12000=d 12001=e"
-  })
-}
-
-test "each replay goes back to its receiver's own first frame, however many laps ago"
-    with scenarios {
-  on_machine(() => {
-    recording = "100=b 6000=c 12000=d 18000=e 24000=f 30000=g"
-    runs = "2 2s {recording} exit=7 | 2 100=b 6000=c exit=7 | 2 {recording} 30001=h"
-    expect packets_from("--restarts 2 '1 0=a 100=b' '{runs}'") == "0=a {recording} 30001=h"
-  })
-}
-
-test "a run that begins with another payload, or repeats a later frame, is no replay"
-    with scenarios {
-  on_machine(() => {
-    runs = "1 0=i 4000=i 8000=i 12000=i exit=7 | 1 16384=x exit=7 | 1 20384=i 20385=z"
-    expect packets_from("--restarts 2 '{runs}'")
-      == "0=i 4000=i 8000=i 12000=i 16384=x 20384=i 20385=z"
-  })
-}
-
-test "a replay neither holds up gaps that its station has passed, nor times it out" with scenarios {
-  on_machine(() => {
-    receivers = "'1 0=a 6000=b 12000=c exit=7 | 1 0=a 600s' '2 0=a 6000=b 2s 12000=c 600s'"
-    process = start_command("--report report.json --restarts 1 {receivers}")
-    expect process.wait_for_exit(3s) is none and payloads(process.stdout()) == ["a", "b", "c"]
-    expect process.wait_for_exit(1h) == 0 and saved_report().stations[0].timeouts == 0
-  })
-}
-
-test "a run after a replay that failed goes on from its station's furthest packet" with scenarios {
-  on_machine(() => {
-    runs = "1 0=i 6000=i 12000=i exit=7 | 1 0=i exit=7 | 1 16385=i"
-    expect packets_from("--restarts 2 '{runs}'") == "0=i 6000=i 12000=i 16385=i"
-  })
-}
-
-test "known limit: a run that resends from over half a lap back, but not from its start, repeats"
-    with scenarios {
-  on_machine(() => {
-    expect packets_from("--restarts 1 '1 0=z 1=a 6000=b 8193=c exit=7 | 1 1=a'")
-      == "0=z 1=a 6000=b 8193=c"
-    expect packets_from("--restarts 1 '2 0=z 1=a 6000=b 8194=c exit=7 | 2 1=a'")
-      == "0=z 1=a 6000=b 8194=c 16385=a"
-  })
-}
-
-test "known limit: a run that begins on the next lap's repeat of its first frame loses packets"
-    with scenarios {
-  on_machine(() => {
-    runs = "1 0=i 1=a 2=b 6000=c 12000=d exit=7 | 1 16384=i 16385=x 16386=y 16387=z"
-    expect packets_from("--restarts 1 '{runs}'") == "0=i 1=a 2=b 6000=c 12000=d 16386=y 16387=z"
-  })
-}
-
-test "known limit: a replay that conflicts in two packets close together leaves its lap"
-    with scenarios {
-  on_machine(() => {
-    recording = "2 1s 0=a 1=x 2=y 6000=d 12000=e"
-    expect packets_from("--restarts 1 '1 0=a 1=b 2=c' '{recording} exit=7 | {recording}'")
-      == "0=a 1=b 2=c 6000=d 12000=e 16385=x 16386=y 22384=d 28384=e"
   })
 }
 
