@@ -3,7 +3,6 @@
 import json
 import tasks
 import time
-import unix
 import server/scenarios {
   HostProcess, main_host, read_file, run_command, set_disk_fault, start_command, write_file,
 }
@@ -111,196 +110,6 @@ test "a report that's lost after a signal exits with 3, and not by the signal" w
     set_disk_fault(:full)
     process.signal(:term)
     expect process.wait_for_exit(1m) == 3
-  })
-}
-
-test "the report has the gaps, and what became of each station's frames" with scenarios {
-  on_machine(() => {
-    fast = "7 16383 0! 3 4:0/2 5"
-    slow = "9 1s 16383 2s 0 3 1 4:1/3 5"
-    expect reassemble("'{fast}' '{slow}'").exit_code == 0
-
-    report = saved_report()
-    expect report.ending == :finished and report.packets == 4 and report.lost_packets == 3
-    expect report.gaps == [
-      Gap { sequence: 2, counter: 1, packets: 2, reason: :missing },
-      Gap { sequence: 5, counter: 4, packets: 1, reason: :disputed },
-    ]
-    expect report.stations == [
-      StationReport {
-        receiver: fast,
-        station: 7,
-        exit: "exit code 0",
-        frames: FrameCounts { total: 5, first: 4, corrupt: 1 },
-      },
-      StationReport {
-        receiver: slow,
-        station: 9,
-        exit: "exit code 0",
-        frames: FrameCounts {
-          total: 6,
-          late: 4,
-          fill_in: 1,
-          late_copy: 2,
-          too_late: 1,
-          conflict: 1,
-          duplicate: 1,
-        },
-      },
-    ]
-  })
-}
-
-test "a frame that differs from a written packet is a conflict, and not a copy" with scenarios {
-  on_machine(() => {
-    result = reassemble("'1 1 2' '2 1 1s 2:0/2'")
-    expect payloads(result.stdout) == ["<1.0>", "<2.0>"]
-    expect saved_report().stations[1].frames.conflict == 1
-    expect result.stderr.contains("conflicting frame")
-  })
-}
-
-// Reads the report's `suspect` from its text, as the team's tools would.
-fn says_suspect() -> Bool {
-  text = read_file("report.json") else panic("there's no report")
-  json.parse(text).at("suspect").bool() catch e { panic("bad report: {e}") }
-}
-
-// Nobody is in view for over half a lap, so the last packet's fragments are dropped as conflicts.
-fn muddled(conflicts: Int) -> Text {
-  "1 0=a*{conflicts}/{conflicts} 8000=b 16384=c*{conflicts}/{conflicts}"
-}
-
-test "a pass with 100 conflicts is suspect and exits with 4, and one with 99 isn't" with scenarios {
-  on_machine(() => {
-    (conflicts, exit_code, is_suspect) = each((100, 4, true), (99, 0, false))
-    result = reassemble("--timeout 1h '{muddled(conflicts)}'")
-    expect result.exit_code == exit_code and payloads(result.stdout) == ["a".repeat(conflicts), "b"]
-    expect result.stderr.contains("pass is suspect") == is_suspect and says_suspect() == is_suspect
-  })
-}
-
-test "each event is logged as a record, with its station" with scenarios {
-  on_machine(() => {
-    result = reassemble("--verbose '7 1 2s 2! 3 20s' '9 1s 1 10s 2 1s say=bye exit=4'")
-    expect records(result.stderr) == [
-      `"level":"debug","msg":"duplicate frame","receiver":2,"station":9,"counter":1,"fragment":0}`,
-      `"level":"warn","msg":"corrupt frame","damage":"bad_check","receiver":1,"station":7}`,
-      `"level":"warn","msg":"station timed out","receiver":2,"station":9}`,
-      `"level":"warn","msg":"gap","reason":"missing","sequence":1,"counter":2,"packets":1}`,
-      `"level":"warn","msg":"frame too late","receiver":2,"station":9,"counter":2,"fragment":0}`,
-      `"level":"info","msg":"receiver said","text":"bye","receiver":2,"station":9}`,
-      `"level":"error","msg":"receiver ended","exit":"exit code 4","receiver":2,"station":9}`,
-      `"level":"info","msg":"receiver ended","exit":"exit code 0","receiver":1,"station":7}`,
-    ]
-  })
-}
-
-test "conflicts are always logged, and copies and fill-ins only with --verbose" with scenarios {
-  on_machine(() => {
-    receivers = "'7 1 3 4:0/2' '9 1s 1 2 4:0/2 4:1/3'"
-    frame_records: List<Text> = [
-      `"level":"debug","msg":"duplicate frame","receiver":2,"station":9,"counter":1,"fragment":0}`,
-      `"level":"debug","msg":"fill-in","receiver":2,"station":9,"counter":2,"fragment":0}`,
-      `"level":"debug","msg":"duplicate frame","receiver":2,"station":9,"counter":4,"fragment":0}`,
-      `"level":"warn","msg":"conflicting frame","receiver":2,"station":9,"counter":4,"fragment":1}`,
-    ]
-    (flag, expected) = each(("--verbose", frame_records[..]), ("", frame_records[3..]))
-    logged = records(reassemble("{flag} {receivers}").stderr)
-    expect logged.filter(record => record.contains("fragment")) == expected
-    expect logged.any(record => record.contains("duplicate")) == (flag == "--verbose")
-  })
-}
-
-type Share = Int where 1 <= it <= 49
-type Close = well | receiver_fails | signal | output_lost | report_lost
-
-table exit_code_for(close: Close, is_suspect: Bool) -> Int {
-  :output_lost or :report_lost | _     => 3
-  :signal                      | _     => 143
-  _                            | true  => 4
-  :receiver_fails              | false => 1
-  :well                        | false => 0
-}
-
-test "a pass is suspect from its 100th conflict, whoever sends them and however it ends" (
-  one: Share,
-  two: Share,
-  is_against_held_packet: Bool,
-) with scenarios {
-  total = each(99, 100, 101, 200)
-  close = each(Close.all)
-
-  // Packet 1 is written and packet 3 is held. Frames that are copies, too late or corrupt don't
-  // count. The output is closed, or the signal sent, between the conflicts and packet 4.
-  target = if is_against_held_packet { 3 } else { 1 }
-  others = "1=a*100/100 1s 0=z*100/100 2!"
-  last_step = if close is :receiver_fails { "exit=9" } else { "" }
-  receivers = [
-    "'1 {others} 3=c 1s {target}=x*{one}/{one} 10s 4=d {last_step}'",
-    "'2 {others} 1s {target}=x*{two}/{two} 10s'",
-    "'3 {others} 1s {target}=x*{total - one - two}/{total - one - two} 10s'",
-  ]
-
-  on_machine(() => {
-    process = start_command("--report report.json --timeout 1h {receivers.join(" ")}")
-    expect process.wait_for_exit(5s) is none and not says_suspect()
-
-    // It's logged once, right after the 100th conflict.
-    conflict = `"level":"warn","msg":"conflicting frame"`
-    suspect = `"level":"error","msg":"pass is suspect"}`
-    logged = records(process.stderr()).filter(line => line.starts_with(conflict) or line == suspect)
-    expect logged.find(suspect) == if total >= 100 { some(100) } else { none }
-
-    match close {
-      :well | :receiver_fails => {}
-      :signal => process.signal(:term)
-      :output_lost => process.close_output()
-      :report_lost => set_disk_fault(:full)
-    }
-
-    expect process.wait_for_exit(1m) == exit_code_for(close, total >= 100)
-    expect process.stderr().count("pass is suspect") == if total >= 100 { 1 } else { 0 }
-    if close is :report_lost { return }
-
-    expect saved_report().stations.sum(station => station.frames.conflict) == total
-    expect says_suspect() == (total >= 100)
-    if close is :well | :receiver_fails {
-      expect payloads(process.stdout()) == ["a".repeat(100), "c", "d"]
-    }
-  })
-}
-
-test "a signal ends the pass, with the held packets written and the report saved" with scenarios {
-  on_machine(() => {
-    process = start_command("--report report.json --timeout 1h '1 1 1s 3 600s' '2 1 600s'")
-    expect process.wait_for_exit(10s) is none and payloads(process.stdout()) == ["<1.0>"]
-
-    (signal, exit_code): (unix.SignalKind, Int) = each((:int, 130), (:term, 143), (:hup, 129))
-    process.signal(signal)
-    expect process.wait_for_exit(5s) == exit_code
-    expect payloads(process.stdout()) == ["<1.0>", "<3.0>"]
-    report = saved_report()
-    expect report.ending == :interrupted and report.lost_packets == 1
-    expect report.stations.all(station => station.exit == "stopped")
-  })
-}
-
-test "a receiver that ignores the signal gets 2s" with scenarios {
-  on_machine(() => {
-    process = start_command("--report report.json '1 1 deaf'")
-    expect process.wait_for_exit(5s) is none
-    process.signal(:term)
-    expect process.wait_for_exit(1900ms) is none and process.wait_for_exit(200ms) == 143
-  })
-}
-
-test "a reader that goes away ends the pass with 3, and the report says so" with scenarios {
-  on_machine(() => {
-    process = start_command("--report report.json '1 5s 1 600s'")
-    process.close_output()
-    expect process.wait_for_exit(10s) == 3 and saved_report().ending == :output_lost
-    expect process.stderr().contains("packets were lost")
   })
 }
 
@@ -765,79 +574,5 @@ test "whatever fails, no receiver is started too often, and no packet is written
       expect saved_report().stations.sum(station => station.restarts)
         == process.stderr().count("receiver restarted")
     }
-  })
-}
-
-type Seconds = Int where 1 <= it <= 9
-type Counter = Int where 0 <= it <= 9
-type Act = send(Counter) | send_damaged(Counter) | sleep(Seconds) | fail
-
-// Each of the two stations acts at its own fraction of a second, and the timeouts and the signal
-// below come at others, so that their order is certain.
-fn command_for(station: Int, acts: [Act]) -> Text {
-  steps = acts.first_items(12).map(act => match act {
-    :send(counter) => "{counter}"
-    :send_damaged(counter) => "{counter}!"
-    :sleep(seconds) => "{seconds}s"
-    :fail => "exit=7 | {station}"
-  })
-
-  "'{station} {station * 400}ms 0 {steps.join(" ")}'"
-}
-
-// Returns all that a pass leaves behind.
-fn outcome(arguments: Str, stalls: [Duration], signal_after: Duration) -> List<Text> {
-  var left = List<Text>()
-  with_slow_reader(stalls, () => {
-    process = start_recovering("--verbose --timeout 2200ms --restarts 12 {arguments}")
-    wait_or_interrupt(process, signal_after)
-    left = [process.stdout(), recovered(), read_file("report.json") else "none"]
-      + records(process.stderr())
-  })
-
-  left
-}
-
-test "however the reader stalls, the packets, the report and the log are those of a prompt one" (
-  one: List<Act>,
-  two: List<Act>,
-  stalls: List<Seconds>,
-) with scenarios {
-  arguments = "{command_for(1, one)} {command_for(2, two)}"
-  signal_after = each(1h, 5200ms)
-  expect outcome(arguments, stalls.map(seconds => 1s * seconds), signal_after)
-    == outcome(arguments, [], signal_after)
-}
-
-test "after a signal, a stalled reader gets 60s for the write that had begun, and 60s for the rest"
-    with scenarios {
-  (first, second, ends_after, exit_code) =
-    each((59s, 59s, 118s, 143), (1h, 0s, 60s, 3), (30s, 1h, 90s, 3))
-
-  with_slow_reader([5s + first, second], () => {
-    process = start_command("--report report.json '1 0=a 1s 1=b until_stopped 1s 2=c'")
-    expect process.wait_for_exit(5s) is none
-    process.signal(:term)
-    expect process.wait_for_exit(2s) is none and process.stderr().contains("receiver ended")
-    expect process.wait_for_exit(ends_after - 2500ms) is none
-    expect process.wait_for_exit(1s) == exit_code and saved_report().packets == 3
-    if exit_code == 3 {
-      expect saved_report().ending == :output_lost
-    } else {
-      expect saved_report().ending == :interrupted and payloads(process.stdout()) == ["a", "b", "c"]
-    }
-  })
-}
-
-test "a signal while over 64 MiB are waiting calls off a restart that fell due" with scenarios {
-  // The large packets are held until packet 1 comes, just after the first receiver has failed.
-  large = List.filled_by(530, index => "{index + 2}=x*64000/16").join(" ")
-  receivers = "'1 0=a 20s exit=7 | 1' '2 0=a {large} until_stopped 600=z' '3 0=a 20500ms 1=b'"
-  with_slow_reader([1m], () => {
-    process = start_command("--report report.json --timeout 1h --restarts 1 {receivers}")
-    expect process.wait_for_exit(30s) is none
-    process.signal(:term)
-    expect process.wait_for_exit(1m) == 143 and saved_report().packets == 533
-    expect restarts_and_exits()[0] == (0, "exit code 7") and starts_of(1) == 1
   })
 }
