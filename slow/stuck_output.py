@@ -4,7 +4,6 @@
     stet build -o tmp/reassemble && PROGRAM=$PWD/tmp/reassemble slow/stuck_output.py
 """
 import itertools
-import json
 import multiprocessing
 import os
 import signal
@@ -13,7 +12,7 @@ import tempfile
 import time
 
 sys.path.insert(0, os.path.join(os.path.dirname(os.path.abspath(__file__)), "../test"))
-from helpers import finish, frame, record, start_blocked, wait_for_file
+from helpers import finish, frame, record, saved_report, start_blocked, wait_for_file
 
 LARGE = bytes(10000)
 
@@ -32,8 +31,7 @@ def test_the_report_is_saved_and_true(room, is_held, comes_back):
         assert packets == [(0, LARGE), (2, b"hi")] and report["ending"] == "interrupted"
     else:
         exit_code = process.wait(70)
-        with open("report.json") as file:
-            report = json.load(file)
+        report = saved_report()
         assert (exit_code, report["ending"]) == (3, "output_lost"), (exit_code, report["ending"])
     assert report["lost_packets"] == 1 and report["stations"][0]["frames"]["total"] == 2
 

@@ -6,9 +6,8 @@ import signal
 import threading
 import time
 
-from helpers import finish, frame, record, start, start_blocked, wait_for_file
+from helpers import LARGEST, finish, frame, record, start, start_blocked, wait_for_file
 
-LARGEST = bytes(65513)
 FADE = (frame(2, 1, bytes(1000))[:-1] + b"?") * 200  # More corrupt frames than a pipe holds.
 
 

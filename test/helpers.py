@@ -8,6 +8,7 @@ import time
 import zlib
 
 COMMAND = [os.environ["PROGRAM"], "--report", "report.json"]
+LARGEST = bytes(65513)  # The largest payload that a frame can hold.
 
 
 def with_check(data):
@@ -32,7 +33,7 @@ def start(*arguments, log_path="log"):
 def start_blocked(*arguments, stream="stdout", room=0):
     """Starts a pass in which this stream's pipe has only `room` bytes free, until it's read."""
     reader, writer = os.pipe()
-    size = fcntl.fcntl(writer, fcntl.F_SETPIPE_SZ, 1 << 20)  # The program would enlarge a small one.
+    size = fcntl.fcntl(writer, fcntl.F_SETPIPE_SZ, 1 << 20)  # The program enlarges a small one.
     os.write(writer, b" " * (size - room))
     with open("log", "wb") as log:
         streams = {"stdout": subprocess.PIPE, "stderr": log, stream: writer}
@@ -49,10 +50,34 @@ def wait_for_file(process, name):
     os.remove(name)
 
 
-def finish(process, exit_code=0):
-    """Returns the rest of the packets as (sequence, payload), and the report."""
-    lines = map(json.loads, process.stdout)
-    packets = [(line["sequence"], bytes.fromhex(line["payload"])) for line in lines]
-    assert process.wait() == exit_code, process.returncode
+def lines_in(path):
+    with open(path, "rb") as file:
+        return file.readlines()
+
+
+def packets_in(lines):
+    """Returns the packets as (sequence, payload)."""
+    return [(line["sequence"], bytes.fromhex(line["payload"])) for line in map(json.loads, lines)]
+
+
+def logged(field, lines=None, **wanted):
+    """Returns this field of each record that has the wanted values, by default from the log."""
+    records = map(json.loads, lines_in("log") if lines is None else lines)
+    return [each[field] for each in records if wanted.items() <= each.items()]
+
+
+def said(**wanted):
+    """Returns the lines that the receivers printed as errors."""
+    return logged("text", msg="receiver said", **wanted)
+
+
+def saved_report():
     with open("report.json") as file:
-        return packets, json.load(file)
+        return json.load(file)
+
+
+def finish(process, exit_code=0):
+    """Returns the rest of the packets, and the report."""
+    packets = packets_in(process.stdout)
+    assert process.wait() == exit_code, process.returncode
+    return packets, saved_report()

@@ -1,23 +1,14 @@
 #!/usr/bin/env -S python3 -B
 """Runs the built program with --recovered, on real files and pipes, and on a long pass."""
-import json
 import os
 import random
 import resource
 import signal
 import subprocess
 
-from helpers import COMMAND, finish, frame, record, start, wait_for_file
-
-
-def packets_in(path):
-    with open(path) as file:
-        lines = map(json.loads, file)
-        return [(line["sequence"], bytes.fromhex(line["payload"])) for line in lines]
-
-
-def errors_in(log):
-    return [each["msg"] for each in map(json.loads, log) if each["level"] == "error"]
+from helpers import (
+    COMMAND, finish, frame, lines_in, logged, packets_in, record, start, wait_for_file,
+)
 
 
 def gaps_in(report):
@@ -38,7 +29,7 @@ def test_frames_that_a_receiver_flushes_as_it_stops_are_recovered():
     wait_for_file(process, "ready")
     process.send_signal(signal.SIGTERM)
     packets, report = finish(process, exit_code=-signal.SIGTERM)
-    assert packets == [(0, b"hi"), (2, b"hi")] and packets_in("late") == [(1, b"hi")]
+    assert packets == [(0, b"hi"), (2, b"hi")] and packets_in(lines_in("late")) == [(1, b"hi")]
     assert report["ending"] == "interrupted" and report["gaps"] == []
 
 
@@ -52,8 +43,7 @@ def test_a_file_that_takes_nothing(path):
     assert [sequence for sequence, _ in packets] == [0, 4, 5] and report["ending"] == "finished"
     assert report["recovered_packets"] == 0
     assert gaps_in(report) == [(1, 1, "incomplete"), (2, 2, "missing")]
-    with open("log") as log:
-        assert errors_in(log) == ["can't write recovered packets"]
+    assert logged("msg", level="error") == ["can't write recovered packets"]
 
 
 def test_a_line_that_only_partly_fits_is_cut_off():
@@ -63,8 +53,9 @@ def test_a_line_that_only_partly_fits_is_cut_off():
         capture_output=True,
         preexec_fn=lambda: resource.setrlimit(resource.RLIMIT_FSIZE, (4096, 4096)),
     )
-    assert result.returncode == 3 and packets_in("late") == [(1, b"hi")]
-    assert errors_in(result.stderr.splitlines()) == ["can't write recovered packets"]
+    assert result.returncode == 3 and packets_in(lines_in("late")) == [(1, b"hi")]
+    errors = logged("msg", result.stderr.splitlines(), level="error")
+    assert errors == ["can't write recovered packets"]
 
 
 def test_a_long_pass_whose_slow_station_is_always_too_late():
@@ -93,10 +84,10 @@ def test_a_long_pass_whose_slow_station_is_always_too_late():
     record("printed", (process.stdout.readline() for _ in in_time))
     record("go", [])
     rest, report = finish(process)
-    assert [sequence for sequence, _ in packets_in("printed")] == in_time and rest == []
+    assert [sequence for sequence, _ in packets_in(lines_in("printed"))] == in_time and rest == []
 
     late = sorted(set(whole(heard[0] | heard[1])) - set(in_time))
-    assert packets_in("late") == [(number, b"".join(parts[number])) for number in late]
+    assert packets_in(lines_in("late")) == [(number, b"".join(parts[number])) for number in late]
     lost = [first + n for first, packets, _ in gaps_in(report) for n in range(packets)]
     assert lost == sorted(set(range(count)) - set(in_time) - set(late))
     assert (report["recovered_packets"], report["lost_packets"]) == (len(late), len(lost))
@@ -105,7 +96,7 @@ def test_a_long_pass_whose_slow_station_is_always_too_late():
 
     # This is README.md's way to join the two.
     subprocess.run("sort -t: -k2,2n printed late > archive", shell=True, check=True)
-    assert [sequence for sequence, _ in packets_in("archive")] == sorted(in_time + late)
+    assert [sequence for sequence, _ in packets_in(lines_in("archive"))] == sorted(in_time + late)
 
 
 test_a_link_to_the_report_is_refused()

@@ -1,12 +1,11 @@
 #!/usr/bin/env -S python3 -B
 """Runs the built program with real receivers that fail and are started again."""
-import json
 import os
 import signal
 import threading
 import time
 
-from helpers import finish, frame, record, start, start_blocked, wait_for_file
+from helpers import finish, frame, record, said, start, start_blocked, wait_for_file
 
 
 def receiver(name, *runs):
@@ -53,9 +52,7 @@ def test_no_error_line_spans_two_runs():
     short = receiver("one", "printf half >&2; exit 7", "echo next >&2")
     endless = receiver("two", "head -c 3000000 /dev/zero >&2; exit 7", "echo next >&2")
     finish(start("--restarts", "1", short, endless))
-    with open("log") as log:
-        said = [each for each in map(json.loads, log) if "text" in each]
-    texts = [[each["text"] for each in said if each["receiver"] == number] for number in (1, 2)]
+    texts = [said(receiver=number) for number in (1, 2)]
     assert texts == [["half", "next"], ["(a line that's too long to log)", "next"]], texts
 
 

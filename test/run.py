@@ -6,7 +6,7 @@ import random
 import signal
 import time
 
-from helpers import finish, frame, record, start
+from helpers import finish, frame, record, said, start
 
 
 def test_copies_and_a_missing_receiver():
@@ -15,29 +15,23 @@ def test_copies_and_a_missing_receiver():
     assert packets == [(0, b"hi")]
     assert sum(station["frames"]["duplicate"] for station in report["stations"]) == 1
     assert report["stations"][2]["exit"] == "exit code 127"
-    with open("log") as log:
-        assert any(json.loads(line)["msg"] == "receiver said" for line in log)
-
-
-def logged_texts():
-    with open("log") as log:
-        return [each["text"] for each in map(json.loads, log) if "text" in each]
+    assert said()
 
 
 def test_each_line_of_a_receivers_errors_is_logged():
     finish(start("printf 'one\\ntwo\\n' >&2"))
-    assert logged_texts() == ["one", "two"]
+    assert said() == ["one", "two"]
 
 
 def test_an_error_line_that_comes_in_pieces_is_logged_whole():
     finish(start("exec >&2; printf 'tilt 12\\302'; sleep 0.2; printf '\\260 ok\\nno newline'"))
-    assert logged_texts() == ["tilt 12\u00b0 ok", "no newline"]
+    assert said() == ["tilt 12\u00b0 ok", "no newline"]
 
 
 def test_an_endless_error_line_is_skipped():
     finish(start("exec >&2; head -c 3000000 /dev/zero; echo; echo next; head -c 3000000 /dev/zero"))
     skipped = "(a line that's too long to log)"
-    assert logged_texts() == [skipped, "next", skipped], logged_texts()
+    assert said() == [skipped, "next", skipped], said()
 
 
 def test_a_killed_receiver_has_failed():

@@ -1,10 +1,9 @@
 #!/usr/bin/env -S python3 -B
 """Runs the built program with its standard output sent to one of its other files."""
-import json
 import os
 import subprocess
 
-from helpers import frame, record
+from helpers import frame, logged, record
 
 record("one", [frame(1, 0), frame(1, 2), frame(1, 1)])
 
@@ -30,7 +29,7 @@ def test_by_any_name_it_is_refused_and_no_file_changes(option, name):
     before = files()
     result = run(*(word for pair in options.items() for word in pair), output="out")
     assert result.returncode == 2 and files() == before, (option, name, result)
-    assert [json.loads(line)["level"] for line in result.stderr.splitlines()] == ["error"]
+    assert logged("level", result.stderr.splitlines()) == ["error"]
 
 
 def test_a_file_of_its_own_gets_the_packets():

@@ -6,9 +6,7 @@ import subprocess
 import sys
 import time
 
-from helpers import COMMAND, finish, frame, record, start_blocked
-
-LARGEST = bytes(65513)
+from helpers import COMMAND, LARGEST, finish, frame, lines_in, record, start_blocked
 
 # Writes a file of 40-byte frames, one for each packet from 0 up, at 2000 a second from the given
 # time on. A packet that the station missed is 40 zeros.
@@ -48,7 +46,7 @@ def test_the_pass_goes_on_while_64_mib_are_waiting():
     record("one", (frame(1, number, bytes(65_500)) for number in range(512)))
     process = start_blocked("cat one")
     deadline = time.monotonic() + 30
-    while "receiver ended" not in open("log").read():
+    while not any(b"receiver ended" in line for line in lines_in("log")):  # It may end in mid-line.
         assert time.monotonic() < deadline
         time.sleep(0.05)
     packets, _ = finish(process)
