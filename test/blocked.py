@@ -6,11 +6,19 @@ import signal
 import threading
 import time
 
-from helpers import LARGEST, finish, frame, record, start, start_blocked, wait_for_file
+from helpers import (
+    LARGEST, case, finish, frame, record, run_tests, start, start_blocked, wait_for_file,
+)
 
 FADE = (frame(2, 1, bytes(1000))[:-1] + b"?") * 200  # More corrupt frames than a pipe holds.
 
 
+@case("stdout", "cat fade rest")
+@case("stdout", "dd if=rest bs=1400")
+@case("stdout", "seq 50000 >&2; cat rest")
+@case("stderr", "cat fade rest")
+@case("stderr", "dd if=rest bs=1400")
+@case("stderr", "seq 50000 >&2; cat rest")
 def test_a_slow_reader_times_nobody_out(stream, backlog):
     # Packet 0 or the log can't be written, while the station that has packet 1 is waited for.
     record("fast", [frame(1, 0), frame(1, 2)])
@@ -27,6 +35,8 @@ def test_a_slow_reader_times_nobody_out(stream, backlog):
     assert report["stations"][1]["timeouts"] == 0
 
 
+@case("cat /dev/zero")
+@case("yes >&2")
 def test_a_receiver_that_floods_its_pipes_still_times_out(flood):
     record("fast", [frame(1, 0)])
     process = start("--timeout", "1s", "cat fast", flood, log_path=os.devnull)
@@ -36,6 +46,8 @@ def test_a_receiver_that_floods_its_pipes_still_times_out(flood):
     assert packets == [(0, b"hi")] and report["stations"][1]["timeouts"] == 1
 
 
+@case(room=65536)  # The pipe fills in the middle of a line.
+@case(room=0)
 def test_a_signal_waits_for_a_blocked_output(room):
     record("first", [frame(1, 0, LARGEST)])
     record("second", [frame(1, 1)])
@@ -56,6 +68,9 @@ def slowly(lines, stall, pause):
         yield line
 
 
+@case(early=0, stall=3)
+@case(early=0, pause=0.002)
+@case(early=1, pause=0.002)  # It's mid-write.
 def test_a_slow_reader_costs_a_stopping_receiver_no_frames(early, stall=0, pause=0):
     frames = [frame(1, number, bytes(1000)) for number in range(2000)]
     record("early", frames[:early])
@@ -70,14 +85,4 @@ def test_a_slow_reader_costs_a_stopping_receiver_no_frames(early, stall=0, pause
     assert packets == [(number, bytes(1000)) for number in range(2000)], len(packets)
 
 
-for stream in ["stdout", "stderr"]:
-    test_a_slow_reader_times_nobody_out(stream, "cat fade rest")
-    test_a_slow_reader_times_nobody_out(stream, "dd if=rest bs=1400")
-    test_a_slow_reader_times_nobody_out(stream, "seq 50000 >&2; cat rest")
-test_a_receiver_that_floods_its_pipes_still_times_out("cat /dev/zero")
-test_a_receiver_that_floods_its_pipes_still_times_out("yes >&2")
-test_a_signal_waits_for_a_blocked_output(room=65536)  # The pipe fills in the middle of a line.
-test_a_signal_waits_for_a_blocked_output(room=0)
-test_a_slow_reader_costs_a_stopping_receiver_no_frames(early=0, stall=3)
-test_a_slow_reader_costs_a_stopping_receiver_no_frames(early=0, pause=0.002)
-test_a_slow_reader_costs_a_stopping_receiver_no_frames(early=1, pause=0.002)  # It's mid-write.
+run_tests(globals())

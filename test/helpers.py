@@ -1,9 +1,10 @@
-"""Makes frames, and runs the built program, $PROGRAM."""
+"""Makes frames, runs the built program, $PROGRAM, and finds a script's tests."""
 import fcntl
 import json
 import os
 import struct
 import subprocess
+import tempfile
 import time
 import zlib
 
@@ -81,3 +82,23 @@ def finish(process, exit_code=0):
     packets = packets_in(process.stdout)
     assert process.wait() == exit_code, process.returncode
     return packets, saved_report()
+
+
+def case(*arguments, **keywords):
+    """Has a test run with these arguments. It may have several cases."""
+    def add_to(test):
+        test.cases = [(arguments, keywords)] + getattr(test, "cases", [])
+        return test
+
+    return add_to
+
+
+def run_tests(names):
+    """Runs each case of each function named test_..., in a new folder. Call it last."""
+    top = os.getcwd()
+    for name, test in list(names.items()):  # Python may add to them, as it does for a warning.
+        if name.startswith("test_"):
+            for arguments, keywords in getattr(test, "cases", [((), {})]):
+                print(name, arguments, keywords, flush=True)
+                os.chdir(tempfile.mkdtemp(dir=top))
+                test(*arguments, **keywords)

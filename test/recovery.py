@@ -7,7 +7,8 @@ import signal
 import subprocess
 
 from helpers import (
-    COMMAND, finish, frame, lines_in, logged, packets_in, record, start, wait_for_file,
+    COMMAND, case, finish, frame, lines_in, logged, packets_in, record, run_tests, start,
+    wait_for_file,
 )
 
 
@@ -33,7 +34,10 @@ def test_frames_that_a_receiver_flushes_as_it_stops_are_recovered():
     assert report["ending"] == "interrupted" and report["gaps"] == []
 
 
+@case("/dev/full")
+@case("pipe")
 def test_a_file_that_takes_nothing(path):
+    os.mkfifo("pipe")
     record("one", [frame(1, number) for number in [0, 4, 1, 2, 5]])
     process = start("--recovered", path, "until [ -e go ]; do sleep 0.05; done; rm go; cat one")
     if path == "pipe":
@@ -99,10 +103,4 @@ def test_a_long_pass_whose_slow_station_is_always_too_late():
     assert [sequence for sequence, _ in packets_in(lines_in("archive"))] == sorted(in_time + late)
 
 
-test_a_link_to_the_report_is_refused()
-test_frames_that_a_receiver_flushes_as_it_stops_are_recovered()
-test_a_file_that_takes_nothing("/dev/full")
-os.mkfifo("pipe")
-test_a_file_that_takes_nothing("pipe")
-test_a_line_that_only_partly_fits_is_cut_off()
-test_a_long_pass_whose_slow_station_is_always_too_late()
+run_tests(globals())

@@ -5,7 +5,9 @@ import signal
 import threading
 import time
 
-from helpers import finish, frame, record, said, start, start_blocked, wait_for_file
+from helpers import (
+    case, finish, frame, record, run_tests, said, start, start_blocked, wait_for_file,
+)
 
 
 def receiver(name, *runs):
@@ -79,6 +81,9 @@ def test_a_signal_while_the_log_is_blocked_calls_off_a_restart_that_fell_due():
     assert len(starts("one")) == 1 and report["stations"][0]["restarts"] == 0, report
 
 
+@case(run_length=2000, repeated=1000)
+# These stations get laps apart, so README.md's "Limits" has them resume within 16 packets.
+@case(run_length=30_000, repeated=10)
 def test_a_long_pass_in_which_each_station_fails_twice(run_length, repeated):
     # Each run begins by repeating the last one's end. Each station misses a third of the packets.
     def command(station):
@@ -95,6 +100,8 @@ def test_a_long_pass_in_which_each_station_fails_twice(run_length, repeated):
     assert restarts_and_exits(report) == [(2, "exit code 0")] * 2
 
 
+@case(10_000, 10_050)
+@case(100_000, 120_000)
 def test_a_run_that_replays_the_recording(first_length, second_length):
     record("short", (frame(1, n, b"%d" % n) for n in range(first_length)))
     record("long", (frame(1, n, b"%d" % n) for n in range(second_length)))
@@ -104,13 +111,4 @@ def test_a_run_that_replays_the_recording(first_length, second_length):
     assert report["gaps"] == []
 
 
-test_a_receiver_that_is_killed_in_mid_frame()
-test_nothing_is_left_of_a_run_when_the_next_begins_or_the_pass_ends()
-test_no_error_line_spans_two_runs()
-test_a_flood_from_another_receiver_holds_up_no_restart()
-test_a_signal_while_the_log_is_blocked_calls_off_a_restart_that_fell_due()
-test_a_long_pass_in_which_each_station_fails_twice(run_length=2000, repeated=1000)
-# These stations get laps apart, so README.md's "Limits" has them resume within 16 packets.
-test_a_long_pass_in_which_each_station_fails_twice(run_length=30_000, repeated=10)
-test_a_run_that_replays_the_recording(10_000, 10_050)
-test_a_run_that_replays_the_recording(100_000, 120_000)
+run_tests(globals())

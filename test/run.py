@@ -6,7 +6,7 @@ import random
 import signal
 import time
 
-from helpers import finish, frame, record, said, start
+from helpers import finish, frame, record, run_tests, said, start
 
 
 def test_copies_and_a_missing_receiver():
@@ -131,14 +131,4 @@ def test_a_long_pass():
     assert [station["frames"]["corrupt"] for station in report["stations"]] == damaged
 
 
-test_copies_and_a_missing_receiver()
-test_each_line_of_a_receivers_errors_is_logged()
-test_an_error_line_that_comes_in_pieces_is_logged_whole()
-test_an_endless_error_line_is_skipped()
-test_a_killed_receiver_has_failed()
-test_a_signal_stops_the_receivers_and_writes_what_was_held()
-test_frames_that_a_receiver_flushes_as_it_stops_are_merged()
-test_a_closed_output_stops_all_of_a_receivers_processes_gently()
-test_a_very_slow_station_that_rose_late_repeats_nothing()
-test_a_frame_inside_a_damaged_one_is_not_written()
-test_a_long_pass()
+run_tests(globals())

@@ -6,7 +6,9 @@ import subprocess
 import sys
 import time
 
-from helpers import COMMAND, LARGEST, finish, frame, lines_in, record, start_blocked
+from helpers import (
+    COMMAND, LARGEST, case, finish, frame, lines_in, record, run_tests, start_blocked,
+)
 
 # Writes a file of 40-byte frames, one for each packet from 0 up, at 2000 a second from the given
 # time on. A packet that the station missed is 40 zeros.
@@ -68,6 +70,8 @@ def test_beyond_64_mib_the_pass_waits_and_times_nobody_out():
     assert [station["timeouts"] for station in report["stations"]] == [0, 0]
 
 
+@case(count=10)
+@case(count=600)
 def test_a_stalled_reader_that_goes_away_ends_the_pass(count):
     record("one", (frame(1, number, LARGEST) for number in range(count)))
     process = start_blocked("cat one; sleep 60")
@@ -85,9 +89,4 @@ def test_no_record_lands_inside_a_line_when_the_log_shares_the_pipe():
     assert process.wait() == 0 and sum("payload" in line for line in lines) == 45_000
 
 
-test_a_stalled_reader_costs_no_packet_in_an_outage()
-test_the_pass_goes_on_while_64_mib_are_waiting()
-test_beyond_64_mib_the_pass_waits_and_times_nobody_out()
-test_a_stalled_reader_that_goes_away_ends_the_pass(count=10)
-test_a_stalled_reader_that_goes_away_ends_the_pass(count=600)
-test_no_record_lands_inside_a_line_when_the_log_shares_the_pipe()
+run_tests(globals())
