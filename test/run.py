@@ -1,10 +1,7 @@
 #!/usr/bin/env -S python3 -B
-"""Runs the built program with real receivers, pipes and signals, and on a long pass."""
-import json
+"""Runs the built program with real receivers and pipes, and on a long pass."""
 import os
 import random
-import signal
-import time
 
 from helpers import finish, frame, record, run_tests, said, start
 
@@ -39,33 +36,6 @@ def test_a_killed_receiver_has_failed():
     packets, report = finish(start("cat one; kill -KILL $$"), exit_code=1)
     assert packets == [(0, b"hi")]
     assert report["stations"][0]["exit"] == "killed by signal 9"
-
-
-def test_a_signal_stops_the_receivers_and_writes_what_was_held():
-    record("fast", [frame(1, 0), frame(1, 2)])
-    record("slow", [frame(2, 0)])
-    stubborn = "trap '' TERM; echo $$ > pid; cat slow; exec sleep 60"
-    process = start("--timeout", "1h", "cat fast; sleep 60", stubborn)
-    assert json.loads(process.stdout.readline())["sequence"] == 0
-    signaled = time.monotonic()
-    process.send_signal(signal.SIGTERM)
-    packets, report = finish(process, exit_code=-signal.SIGTERM)
-    assert time.monotonic() - signaled >= 2, "the stubborn receiver didn't get its 2 s"
-    assert packets == [(2, b"hi")]
-    assert report["ending"] == "interrupted" and report["lost_packets"] == 1
-    with open("pid") as file:
-        assert not os.path.exists(f"/proc/{int(file.read())}")
-
-
-def test_frames_that_a_receiver_flushes_as_it_stops_are_merged():
-    record("early", [frame(1, 0)])
-    record("last", [frame(1, 1)])
-    process = start("trap 'cat last; exit' TERM; cat early; while :; do sleep 0.1; done")
-    assert json.loads(process.stdout.readline())["sequence"] == 0
-    time.sleep(0.3)
-    process.send_signal(signal.SIGTERM)
-    packets, _ = finish(process, exit_code=-signal.SIGTERM)
-    assert packets == [(1, b"hi")]
 
 
 def test_a_closed_output_stops_all_of_a_receivers_processes_gently():

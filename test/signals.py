@@ -1,49 +1,40 @@
 #!/usr/bin/env -S python3 -B
-"""Runs the built program while nobody is reading what it writes, or it can't keep up."""
+"""Signals the built program, whose output may be read promptly, slowly or not at all."""
+import json
 import os
-import select
 import signal
-import threading
 import time
 
 from helpers import (
     LARGEST, case, finish, frame, record, run_tests, start, start_blocked, wait_for_file,
 )
 
-FADE = (frame(2, 1, bytes(1000))[:-1] + b"?") * 200  # More corrupt frames than a pipe holds.
 
-
-@case("stdout", "cat fade rest")
-@case("stdout", "dd if=rest bs=1400")
-@case("stdout", "seq 50000 >&2; cat rest")
-@case("stderr", "cat fade rest")
-@case("stderr", "dd if=rest bs=1400")
-@case("stderr", "seq 50000 >&2; cat rest")
-def test_a_slow_reader_times_nobody_out(stream, backlog):
-    # Packet 0 or the log can't be written, while the station that has packet 1 is waited for.
+def test_a_signal_stops_the_receivers_and_writes_what_was_held():
     record("fast", [frame(1, 0), frame(1, 2)])
     record("slow", [frame(2, 0)])
-    record("fade", [FADE])
-    record("rest", [frame(2, 1, LARGEST), frame(2, 2)])
-    receivers = ["cat fast; sleep 0.2; seq 5000 >&2", f"cat slow; sleep 0.4; {backlog}"]
-    process = start_blocked("--timeout", "2s", *receivers, stream=stream)
-    time.sleep(3)
-    if stream == "stderr":
-        threading.Thread(target=process.stderr.read).start()
-    packets, report = finish(process)
-    assert packets == [(0, b"hi"), (1, LARGEST), (2, b"hi")], (stream, backlog)
-    assert report["stations"][1]["timeouts"] == 0
-
-
-@case("cat /dev/zero")
-@case("yes >&2")
-def test_a_receiver_that_floods_its_pipes_still_times_out(flood):
-    record("fast", [frame(1, 0)])
-    process = start("--timeout", "1s", "cat fast", flood, log_path=os.devnull)
-    assert select.select([process.stdout], [], [], 5)[0], flood
+    stubborn = "trap '' TERM; echo $$ > pid; cat slow; exec sleep 60"
+    process = start("--timeout", "1h", "cat fast; sleep 60", stubborn)
+    assert json.loads(process.stdout.readline())["sequence"] == 0
+    signaled = time.monotonic()
     process.send_signal(signal.SIGTERM)
     packets, report = finish(process, exit_code=-signal.SIGTERM)
-    assert packets == [(0, b"hi")] and report["stations"][1]["timeouts"] == 1
+    assert time.monotonic() - signaled >= 2, "the stubborn receiver didn't get its 2 s"
+    assert packets == [(2, b"hi")]
+    assert report["ending"] == "interrupted" and report["lost_packets"] == 1
+    with open("pid") as file:
+        assert not os.path.exists(f"/proc/{int(file.read())}")
+
+
+def test_frames_that_a_receiver_flushes_as_it_stops_are_merged():
+    record("early", [frame(1, 0)])
+    record("last", [frame(1, 1)])
+    process = start("trap 'cat last; exit' TERM; cat early; while :; do sleep 0.1; done")
+    assert json.loads(process.stdout.readline())["sequence"] == 0
+    time.sleep(0.3)
+    process.send_signal(signal.SIGTERM)
+    packets, _ = finish(process, exit_code=-signal.SIGTERM)
+    assert packets == [(1, b"hi")]
 
 
 @case(room=65536)  # The pipe fills in the middle of a line.

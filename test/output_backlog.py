@@ -1,5 +1,5 @@
 #!/usr/bin/env -S python3 -B
-"""Runs the built program while its output waits for a reader, up to 64 MiB of it and beyond."""
+"""Checks that no packet is lost while lines wait for the reader, up to 64 MiB and beyond."""
 import json
 import os
 import subprocess
