@@ -41,6 +41,12 @@ def test_a_receiver_that_is_killed_in_mid_frame():
     assert second - first >= 1 and third - second >= 1
 
 
+def test_a_pipeline_fails_only_if_its_last_command_does():
+    record("a", [frame(1, 0, b"a")])
+    packets, report = finish(start("--restarts", "1", "(cat a; exit 7) | cat"))
+    assert packets == [(0, b"a")] and restarts_and_exits(report) == [(0, "exit code 0")]
+
+
 def test_nothing_is_left_of_a_run_when_the_next_begins_or_the_pass_ends():
     linger = "setsid sleep 60 & echo $! > pid"
     command = receiver("one", f"{linger}; exit 7", f"kill -0 $(cat pid) && exit 8; {linger}")

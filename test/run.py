@@ -2,8 +2,9 @@
 """Runs the built program with real receivers and pipes, and on a long pass."""
 import os
 import random
+import subprocess
 
-from helpers import finish, frame, record, run_tests, said, start
+from helpers import COMMAND, finish, frame, record, run_tests, said, start
 
 
 def test_copies_and_a_missing_receiver():
@@ -13,6 +14,11 @@ def test_copies_and_a_missing_receiver():
     assert sum(station["frames"]["duplicate"] for station in report["stations"]) == 1
     assert report["stations"][2]["exit"] == "exit code 127"
     assert said()
+
+
+def test_receivers_get_no_standard_input():
+    command = COMMAND + ['test -z "$(cat)"']
+    assert subprocess.run(command, input=b"not for them\n", capture_output=True).returncode == 0
 
 
 def test_each_line_of_a_receivers_errors_is_logged():

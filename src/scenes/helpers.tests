@@ -49,7 +49,7 @@ pub fn saved_report() -> Report {
 }
 
 pub fn restarts_and_exits() -> List<(Int, Text)> {
-  saved_report().stations.map(station => (station.restarts, station.exit else "null"))
+  saved_report().stations.map(station => (station.restarts, station.exit else "none"))
 }
 
 pub fn recovered() -> Text { read_file("late.jsonl") else panic("there's no late.jsonl") }

@@ -2,7 +2,7 @@
 import server/scenarios { start_command }
 import /src/main { on_machine }
 import /src/report { FrameCounts }
-import ./helpers { packets_from, payloads, reassemble, saved_report }
+import ./helpers { lines_of, packets_from, payloads, reassemble, saved_report }
 
 test "a packet is one line of JSON" with scenarios {
   on_machine(() => {
@@ -27,6 +27,22 @@ test "a slow station mends what a fast one lost, across the wrap" with scenarios
   on_machine(() => {
     result = reassemble("'1 16382 16383! 0:1/2 1' '2 2s 16382 16383 0:0/2 1'")
     expect payloads(result.stdout) == ["<16382.0>", "<16383.0>", "<0.0><0.1>", "<1.0>"]
+  })
+}
+
+test "the pass begins with a slower station's earlier packet" with scenarios {
+  on_machine(() => {
+    result = reassemble("--verbose --timeout 1h '1 16383:0/2=b 0=d' '2 1500ms 16382=a 16383:1/2=c'")
+    expect result.stdout == lines_of([(0, 16382, "a"), (1, 16383, "bc"), (2, 0, "d")])
+    expect result.exit_code == 0 and result.stderr.contains("fill-in")
+  })
+}
+
+test "a counter that's 8191 ahead is new, and one that's 8192 ahead is late" with scenarios {
+  on_machine(() => {
+    result = reassemble("'1 0=a 8191=b 16383=x 16382=c'")
+    expect result.stdout == lines_of([(0, 0, "a"), (8191, 8191, "b"), (16382, 16382, "c")])
+    expect result.exit_code == 0 and result.stderr.contains("frame too late")
   })
 }
 
@@ -125,5 +141,16 @@ test "known limit: a replay that conflicts in two packets close together leaves 
     recording = "2 1s 0=a 1=x 2=y 6000=d 12000=e"
     expect packets_from("--restarts 1 '1 0=a 1=b 2=c' '{recording} exit=7 | {recording}'")
       == "0=a 1=b 2=c 6000=d 12000=e 16385=x 16386=y 22384=d 28384=e"
+  })
+}
+
+test "known limit: a counter that's reset, or a stale or foreign first frame, costs what follows"
+    with scenarios {
+  on_machine(() => {
+    expect packets_from("'1 3000=a 3001=b 0=c 1=d'") == "0=a 1=b" and saved_report().gaps == []
+    expect packets_from("'1 5000=z 0=a 1=b'") == "0=z" and saved_report().gaps == []
+
+    // The damaged frame isn't complete, so the frames of station 9 in its payload come first.
+    expect packets_from("'1 0=echo9! noise 1=a 2=b'") == "0=z 1=z"
   })
 }

@@ -4,7 +4,7 @@ import server/scenarios { read_file, set_disk_fault, start_command }
 import /src/main { on_machine }
 import /src/merger { Gap }
 import /src/report { FrameCounts, StationReport }
-import ./helpers { payloads, reassemble, records, saved_report }
+import ./helpers { lines_of, payloads, reassemble, records, restarts_and_exits, saved_report }
 
 // Reads the report's `suspect` from its text, as the team's tools would.
 fn says_suspect() -> Bool {
@@ -62,6 +62,36 @@ test "the report has the gaps, and what became of each station's frames" with sc
         },
       },
     ]
+  })
+}
+
+// Returns which of `station` and `exit` the report's text has for this receiver.
+fn optional_keys(index: Int) -> List<Text> {
+  tree = json.parse(read_file("report.json") else "") catch e { panic("bad report: {e}") }
+  keys: List<Text> = ["station", "exit"]
+  keys.filter(key => tree.at("stations").item(index).get(key) is not none)
+}
+
+test "the report leaves out a station id or an exit that there isn't" with scenarios {
+  on_machine(() => {
+    one = "1 0=a 1:0/2=b 1:0/3=x 1:1/2=c 2:0/2=d 3=e 2s"
+    process = start_command("--report report.json '{one}' '2 say=no_lock exit=3'")
+    expect process.wait_for_exit(1s) is none
+    expect saved_report().ending == :unfinished and optional_keys(0) == []
+
+    expect process.wait_for_exit(1m) == 1 and process.stderr().contains("no_lock")
+    expect process.stdout() == lines_of([(0, 0, "a"), (3, 3, "e")])
+    expect optional_keys(0) == ["station", "exit"] and optional_keys(1) == ["exit"]
+    expect restarts_and_exits() == [(0, "exit code 0"), (0, "exit code 3")]
+
+    report = saved_report()
+    expect (report.ending, report.packets, report.lost_packets) == (:finished, 2, 2)
+    expect report.gaps == [
+      Gap { sequence: 1, counter: 1, packets: 1, reason: :disputed },
+      Gap { sequence: 2, counter: 2, packets: 1, reason: :incomplete },
+    ]
+    expect report.stations[0].station == 1
+    expect report.stations[0].frames == FrameCounts { total: 6, first: 5, conflict: 1 }
   })
 }
 

@@ -149,6 +149,6 @@ test "once the output is lost, nothing is started again" with scenarios {
     process = start_command("--report report.json --restarts 5 {receivers}")
     process.close_output()
     expect process.wait_for_exit(1m) == 3 and saved_report().ending == :output_lost
-    expect restarts_and_exits()[..2] == [(0, "exit code 7"), (1, "null")] and starts_of(1) == 1
+    expect restarts_and_exits()[..2] == [(0, "exit code 7"), (1, "none")] and starts_of(1) == 1
   })
 }

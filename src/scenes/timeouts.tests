@@ -1,7 +1,7 @@
 // How long a pass waits for a station that's behind.
 import server/scenarios { start_command }
 import /src/main { on_machine }
-import ./helpers { payloads, reassemble, saved_report }
+import ./helpers { lines_of, payloads, reassemble, saved_report }
 
 test "packets come out during the pass, and a hung station delays them by the timeout"
     with scenarios {
@@ -37,6 +37,14 @@ test "a station that timed out and came back is reported" with scenarios {
     expect payloads(reassemble("'1 1 3' '2 1 20s 2 4'").stdout) == ["<1.0>", "<3.0>", "<4.0>"]
     slow = saved_report().stations[1]
     expect slow.timeouts == 1 and slow.frames.too_late == 1
+  })
+}
+
+test "a station that timed out and came back is waited for again" with scenarios {
+  on_machine(() => {
+    result = reassemble("--timeout 2s '1 0=a 2=c 3250ms 4=e' '2 0=a 3s 1=x 2=c 500ms 3=d'")
+    expect result.stdout == lines_of([(0, 0, "a"), (2, 2, "c"), (3, 3, "d"), (4, 4, "e")])
+    expect result.exit_code == 0 and result.stderr.contains("station timed out")
   })
 }
 
@@ -80,5 +88,14 @@ test "frames that are found as a receiver ends start the others' time then" with
   on_machine(() => {
     result = reassemble("'1 1 0=L*1000^20 3 20s' '2 1 22s 2'")
     expect payloads(result.stdout) == ["<1.0>", "<2.0>", "<3.0>"]
+  })
+}
+
+test "known limit: a pause in the downlink times out a station that missed the packet before it"
+    with scenarios {
+  on_machine(() => {
+    (before_pause, expected) = each(("", "a b d"), ("1=b", "a b c d"))
+    result = reassemble("'1 0=a 1=b 6s 3=d' '2 500ms 0=a {before_pause} 6s 2=c 3=d'")
+    expect payloads(result.stdout).join(" ") == expected
   })
 }
