@@ -168,7 +168,7 @@ fn complete_length(rest: [u8]) -> Int? {
   length
 }
 
-// Reads a whole stream by the rules in NOTES.md, with no chunks and nothing to carry between them.
+// Reads a whole stream by the rules in README.md, with no chunks and nothing to carry between them.
 fn read_plainly(bytes: [u8]) -> Text {
   var words = List<Text>(), stations = List<u16>(), at = 0
   while at < bytes.size {
