@@ -63,7 +63,7 @@ test "a good frame that ends at a corrupt one's stated length doesn't wait for w
   expect reader.add(bytes_of(:head_before(1)) + sample(2)).map(describe) == ["bad_check", "2"]
 }
 
-test "a good frame is said to be waiting once, even if it outlasts the frame that it was first behind" {
+test "a waiting frame is reported once, even if it outlasts the frame that it was first behind" {
   var reader = Reader.new()
   bytes = concat([bytes_of(:head_before(2)), bytes_of(:long_head), sample(2)])
   expect reader.add(bytes).map(describe) == ["waiting"]
