@@ -325,6 +325,14 @@ pub fn Merger.accept(edit self, sender: Size, take frame: Frame, now: Duration) 
     return Receipt { arrival: :too_late, late }
   }
 
+  // This step keeps the proof that nothing is held that wasn't sent from needing a long search.
+  prove if @pending.get(place) is some(held) {
+    every index, fragment in held.fragments {
+      (fit is :added and index == sent.index and fragment == sent)
+        or (had is some(before) and before.fragments.get(index) == fragment)
+    }
+  }
+
   if fit is :added { @checksums[key] = sum }
   if fit is :conflict { @stations[sender].last_conflict = place }
 
